@@ -1,0 +1,27 @@
+fn shown(input: [u8]) -> List<Text> {
+  parse(input).map(each => "{each.line}: {each.path.utf8_lossy()} {each.destination.utf8_lossy()}")
+}
+
+test "blank lines and comments are skipped, but counted" {
+  expect shown("") == []
+  expect shown("# old new\n\n/a /b\n \t\n/c /d#top") == ["3: /a /b", "5: /c /d#top"]
+}
+
+test "a list that a spreadsheet saved" {
+  expect shown("\u{feff}/a\t/b\r\n  /café \t https://new.example/ \r\n")
+    == ["1: /a /b", "2: /café https://new.example/"]
+}
+
+test "a path doesn't have to be UTF-8" {
+  expect parse(['/', 0xe9, ' ', '/', 0xff])[0].path == ['/', 0xe9]
+}
+
+test "a line needs exactly two paths" {
+  line = each("/a", "/a,/b", "/a /b 301", "/a b\t/c")
+  expect shown("/x /y\n{line}\n") fails BadLine { line: 2, fault: :not_two_paths }
+}
+
+test "control characters are refused" {
+  line = each("/a\u{0} /b", "/a /b\rSet-Cookie:x", "/a \u{1b}[2J", "/a\u{7f} /b")
+  expect shown(line) fails BadLine { line: 1, fault: :control_character }
+}
