@@ -1,0 +1,117 @@
+// Reads an automaton straight from its bytes. It maps each old path to the number of a rewrite.
+//
+// The first state is the start, and every edge leads to a later one. A state has one of two forms.
+// A byte from 0x20 up is a whole state, which isn't final, and has one edge on that byte to the
+// state just after it. So the part of a path that no other shares is plain text. Any other state
+// is:
+//
+//   1 byte   0x10 if it's final, plus its number of edges, or plus 15 if it has 15 or more
+//   1 byte   if it has 15 or more, how many more
+//   varint   if it's final, the number of its rewrite
+//   bytes    the byte on each edge, in rising order
+//   varints  the target of each edge. 2n means n bytes after this varint, and 2n + 1 means n bytes
+//            before the automaton's end, which is shorter for the endings that most paths share
+must not panic
+
+import leb128
+
+pub const first_plain_byte = 0x20
+pub const final_flag = 0x10
+pub const many_edges = 15
+
+// The bytes of a pack don't follow its format.
+pub data Damaged {}
+
+// A state in the longer form. Its targets start at `targets_at`.
+data State { rewrite: Size?, edge_bytes: [u8], targets_at: Size }
+
+// Returns the number of the path's rewrite, or none if the path isn't in the automaton.
+pub fn look_up(states: [u8], path: [u8]) -> Size? fails Damaged {
+  var at: Size = 0
+  for byte in path {
+    head = states.get(at) else fail Damaged {}
+    if head >= first_plain_byte {
+      if head != byte { return none }
+      at += 1
+      continue
+    }
+
+    state = read_state(states, at)
+    edge = try state.edge_bytes.find(byte)
+    at = skip_varints(states, state.targets_at, edge)
+    at = read_target(states, edit at)
+  }
+
+  head = states.get(at) else fail Damaged {}
+  if head >= first_plain_byte { none } else { read_state(states, at).rewrite }
+}
+
+// The edges of a state that are still to be followed, and the length of the path that led to it.
+data Branch { depth: Size, edge_bytes: [u8], targets_at: Size }
+
+// Calls `visit` with each path and the number of its rewrite, in the order of the paths.
+pub fn each_path<E>(states: [u8], visit: fn([u8], Size) fails E) fails E | Damaged {
+  var path = List<u8>(), branches = List<Branch>()
+  var at: Size = 0
+  loop {
+    rest = states.slice(at, states.size) else fail Damaged {}
+    plain_size = rest.find_where(head => head < first_plain_byte) else fail Damaged {}
+    path.extend(rest[..plain_size])
+
+    State { rewrite, edge_bytes, targets_at } = read_state(states, at + plain_size)
+    if rewrite is some(number) { visit(path, number) }
+
+    var branch = Branch { depth: path.size, edge_bytes, targets_at }
+    while branch.edge_bytes.is_empty() { branch = branches.pop() else return }
+
+    path.truncate(branch.depth)
+    path.push(branch.edge_bytes[0])
+    branch.edge_bytes = branch.edge_bytes[1..]
+    at = read_target(states, edit branch.targets_at)
+    branches.push(branch)
+  }
+}
+
+inline fn read_state(states: [u8], start: Size) -> State fails Damaged {
+  head = states.get(start) else fail Damaged {}
+  var at: Size = start + 1, edge_count = Int(head & many_edges)
+  if edge_count == many_edges {
+    edge_count += states.get(at) else fail Damaged {}
+    at += 1
+  }
+
+  rewrite: Size? = if (head & final_flag) == 0 { none } else { read_number(states, edit at) }
+  edge_bytes = states.slice(at, at + edge_count) else fail Damaged {}
+  State { rewrite, edge_bytes, targets_at: at + edge_count }
+}
+
+inline fn read_target(states: [u8], edit at: Size) -> Size fails Damaged {
+  // Even in a damaged automaton, no walk can go around in a circle.
+  claim if succeeds { old at < result < states.size }
+
+  code = read_number(states, edit at)
+  target = if code % 2 == 0 { at + code / 2 } else { states.size - code / 2 }
+  if not at <= target < states.size { fail Damaged {} }
+  target
+}
+
+// Reads a varint, and moves `at` past it.
+pub inline fn read_number(bytes: [u8], edit at: Size) -> Size fails Damaged {
+  claim if succeeds { old at < at <= bytes.size }
+
+  var end: Int = at
+  number = leb128.read(bytes, edit end) else fail Damaged {}
+  at = end
+  Size.of(number) else fail Damaged {}
+}
+
+fn skip_varints(bytes: [u8], start: Size, count: Size) -> Size fails Damaged {
+  var at = start, left = count
+  while left > 0 {
+    byte = bytes.get(at) else fail Damaged {}
+    left -= Int(byte < 0x80)
+    at += 1
+  }
+
+  at
+}
