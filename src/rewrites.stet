@@ -1,0 +1,208 @@
+// A rewrite makes a destination from fixed text and from segments of the old path, which it may
+// respell. A segment ends at / ? & or =, so "/p?id=7" has four: "", "p", "id" and "7". They're
+// numbered from 0, or back from -1.
+//
+// A rewrite is run straight from its code:
+//
+//   1 byte    twice its number of swaps, plus 1 if it turns capitals to lower case
+//   swaps     for each, the text to find and the text to put there, each after a varint of its size
+//   the rest  pieces. The varint 2n and then n bytes is fixed text. 2f + 1 and then l copies the
+//             segments from f to l and what's between them, where f and l are in zigzag form
+must not panic
+
+import leb128
+import ./automaton { Damaged, read_number }
+
+pub const separators = ascii_set("/?&=")
+pub const max_swaps = 4
+
+// Replaces each `find` in the copied segments. Where two swaps fit, the earlier one is made.
+pub data Swap { find: [u8], put: [u8] }
+
+type Piece = text([u8]) | segments(first: Int, last: Int)
+
+pub type Rewrite { is_lowercased: Bool, swaps: [Swap; max_swaps], swap_count: Size, pieces: [u8] }
+  where swap_count <= max_swaps
+
+pub fn put_spelling(edit code: List<u8>, is_lowercased: Bool, swaps: [Swap]) {
+  require swaps.size <= max_swaps
+
+  code.push(u8(2 * swaps.size + Int(is_lowercased)))
+  for swap in swaps {
+    for text in [swap.find, swap.put] {
+      leb128.put(edit code, u64(text.size))
+      code.extend(text)
+    }
+  }
+}
+
+pub fn put_text(edit code: List<u8>, text: [u8]) {
+  if text.is_empty() { return }
+  leb128.put(edit code, u64(2 * text.size))
+  code.extend(text)
+}
+
+pub fn put_segments(edit code: List<u8>, first: i32, last: i32) {
+  leb128.put(edit code, u64(if first >= 0 { 4 * Int(first) + 1 } else { -4 * Int(first) - 1 }))
+  leb128.put_zigzag(edit code, last)
+}
+
+pub inline fn decode(code: [u8]) -> Rewrite fails Damaged {
+  head = code.first() else fail Damaged {}
+  swap_count = Int(head / 2)
+  if swap_count > max_swaps { fail Damaged {} }
+
+  var swaps = [Swap { find: code[..0], put: code[..0] }; max_swaps]
+  var at: Size = 1
+  for index in 0..swap_count {
+    find = read_sized(code, edit at)
+    if find.is_empty() { fail Damaged {} }
+    swaps[index] = Swap { find, put: read_sized(code, edit at) }
+  }
+
+  pieces = code.slice(at, code.size) else fail Damaged {}
+  Rewrite { is_lowercased: head % 2 == 1, swaps, swap_count, pieces }
+}
+
+// Appends the destination to `out`. Returns false if the path lacks a segment that's needed.
+pub fn Rewrite.apply(self, path: [u8], edit out: List<u8>) -> Bool fails Damaged {
+  @run(path, part => {
+    out.extend(part)
+    true
+  })
+}
+
+// Whether the rewrite turns this path into this destination. It stops at the first difference.
+pub fn Rewrite.explains(self, path: [u8], destination: [u8]) -> Bool fails Damaged {
+  var rest = destination
+  matches = @run(path, part => {
+    rest = rest.strip_prefix(part) else return false
+    true
+  })
+
+  matches and rest.is_empty()
+}
+
+// Returns the rewrite as a person would read it, such as `/shop/{2..-1} with "_" as "-"`.
+pub fn Rewrite.describe(self) -> List<u8> fails Damaged {
+  var text = List<u8>()
+  var at: Size = 0
+  while at < @pieces.size {
+    match read_piece(@pieces, edit at) {
+      :text(fixed) => text.extend(fixed)
+      :segments(first, last) if first == last => text.extend("\{{first}}")
+      :segments(first, last) => text.extend("\{{first}..{last}}")
+    }
+  }
+
+  if @is_lowercased { text.extend(" in lower case") }
+  for index, swap in @swaps[..@swap_count] {
+    text.extend(if index == 0 { " with " } else { ", " })
+    text.extend(concat(["\"", swap.find, "\" as \"", swap.put, "\""]))
+  }
+
+  text
+}
+
+// Passes the destination to `emit` in parts, for as long as that returns true.
+inline fn Rewrite.run(self, path: [u8], emit: fn([u8]) -> Bool) -> Bool fails Damaged {
+  var at: Size = 0
+  while at < @pieces.size {
+    goes_on = match read_piece(@pieces, edit at) {
+      :text(fixed) => emit(fixed)
+      :segments(first, last) =>
+        segments_of(path, first, last) is some(copied) and @respell(copied, emit)
+    }
+
+    if not goes_on { return false }
+  }
+
+  true
+}
+
+inline fn Rewrite.respell(self, text: [u8], emit: fn([u8]) -> Bool) -> Bool {
+  var rest = text
+  loop {
+    (kept, next) = @next_swap(rest)
+    if not (if @is_lowercased { emit_lowercased(kept, emit) } else { emit(kept) }) { return false }
+    (put, after) = next else return true
+    if not emit(put) { return false }
+    rest = after
+  }
+}
+
+// Returns the text before the first swap. If there is one, it also returns what that puts in, and
+// the text after it.
+inline fn Rewrite.next_swap(self, text: [u8]) -> ([u8], ([u8], [u8])?) {
+  if @swap_count == 0 { return (text, none) }
+  for at, byte in text {
+    for swap in @swaps[..@swap_count] {
+      if swap.find.first() == byte and text[at..].strip_prefix(swap.find) is some(after) {
+        return (text[..at], (swap.put, after))
+      }
+    }
+  }
+
+  (text, none)
+}
+
+inline fn emit_lowercased(text: [u8], emit: fn([u8]) -> Bool) -> Bool {
+  var lowered = [u8(0); 64]
+  for chunk in text.chunks(64) {
+    for at, byte in chunk { lowered[at] = byte.lower_ascii() }
+    if not emit(lowered[..chunk.size]) { return false }
+  }
+
+  true
+}
+
+inline fn read_piece(pieces: [u8], edit at: Size) -> Piece fails Damaged {
+  head = read_number(pieces, edit at)
+  if head % 2 == 0 { return :text(read_bytes(pieces, edit at, head / 2)) }
+  :segments(
+    leb128.from_zigzag(u64(head / 2)),
+    leb128.from_zigzag(u64(read_number(pieces, edit at))),
+  )
+}
+
+// Reads a varint, and then that many bytes.
+pub inline fn read_sized(bytes: [u8], edit at: Size) -> [u8] fails Damaged {
+  size = read_number(bytes, edit at)
+  read_bytes(bytes, edit at, size)
+}
+
+inline fn read_bytes(bytes: [u8], edit at: Size, size: Size) -> [u8] fails Damaged {
+  taken = bytes.slice(at, at + size) else fail Damaged {}
+  at += size
+  taken
+}
+
+fn segments_of(path: [u8], first: Int, last: Int) -> [u8]? {
+  start = try segment_start(path, first)
+  if last == -1 { return path[start..] }
+  last_start = try segment_start(path, last)
+  if last_start < start { return none }
+  path[start..last_start + path[last_start..].find_in_or_end(separators)]
+}
+
+fn segment_start(path: [u8], number: Int) -> Size? {
+  claim if result is some(start) { start <= path.size }
+
+  if number == 0 { return 0 }
+  var passed = 0
+  if number > 0 {
+    for at, byte in path {
+      passed += Int(separators.has(byte))
+      if passed == number { return at + 1 }
+    }
+
+    return none
+  }
+
+  for at, byte in reverse path {
+    passed -= Int(separators.has(byte))
+    if passed == number { return at + 1 }
+  }
+
+  if passed - 1 == number { 0 } else { none }
+}

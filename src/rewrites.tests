@@ -1,0 +1,64 @@
+// The code for "/new/" and then some segments.
+fn code_of(
+  first: i32,
+  last: i32,
+  swaps: [(Str, Str)] = [],
+  is_lowercased: Bool = false,
+) -> List<u8> {
+  var code = List<u8>(), list = List<Swap>()
+  for (find, put) in swaps { list.push(Swap { find, put }) }
+  put_spelling(edit code, is_lowercased, list)
+  put_text(edit code, "/new/")
+  put_segments(edit code, first, last)
+  code
+}
+
+fn rewritten(code: [u8], path: Str) -> Text? {
+  var out = List<u8>()
+  rewrite = decode(code)
+  if not rewrite.apply(path, edit out) { return none }
+  expect rewrite.explains(path, out)
+  expect not rewrite.explains(path, out[..out.size - 1])
+  expect not rewrite.explains(path, concat([out, "x"]))
+  out.into_text()
+}
+
+test "the code, worked by hand" {
+  expect code_of(2, -1, [("_", "")], true) == concat([[3, 1, '_', 0, 10], "/new/", [9, 1]])
+}
+
+test "segments are counted from either end" {
+  expect rewritten(code_of(2, -1), "/old/a/b/") == "/new/a/b/"
+  expect rewritten(code_of(2, -2), "/old/a/b/index.html") == "/new/a/b"
+  expect rewritten(code_of(-1, -1), "/item.php?lang=en&id=7") == "/new/7"
+  expect rewritten(code_of(0, 0), "a/b") == "/new/a"
+  expect rewritten(code_of(-2, 1), "a/b") == "/new/a/b"
+}
+
+test "a rewrite doesn't fit a path that lacks its segments" {
+  (first, last) = each((3, -1), (1, 3), (-4, -1), (2, -2))
+  expect rewritten(code_of(i32(first), i32(last)), "/a/b") is none
+}
+
+test "swaps are made in one pass, and only in what's copied" {
+  swaps = [("ab", "b"), ("a", "x"), ("b", "a"), ("new", "")]
+  expect rewritten(code_of(1, -1, swaps), "/aab/b-new") == "/new/xb/a-"
+}
+
+test "lower case" {
+  code = code_of(1, -1, [("Acme", "Zenith")], true)
+  expect rewritten(code, "/Acme/{"Big".repeat(50)}") == "/new/Zenith/{"big".repeat(50)}"
+}
+
+test "descriptions" {
+  expect decode(code_of(-1, -1)).describe() == `/new/{-1}`.bytes
+  expect decode(code_of(2, -1, [("acme", "zenith"), (".html", "")], true)).describe()
+    == `/new/{2..-1} in lower case with "acme" as "zenith", ".html" as ""`.bytes
+}
+
+test "damaged code is refused" {
+  expect decode([]) fails Damaged {}
+  expect decode([2, 0, 0]) fails Damaged {}  // It would find "" forever.
+  expect decode([2 * (max_swaps + 1)]) fails Damaged {}
+  expect rewritten([0, 4, 'a'], "/") fails Damaged {}
+}
