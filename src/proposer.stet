@@ -1,0 +1,108 @@
+// Describes one move as a rewrite, in the way that's likeliest to fit other moves too.
+import ./moves { Move }
+import ./rewrites { separators }
+
+// Matching segments takes quadratic time, so a move with more than this is just spelled out.
+const max_segments = 64
+
+data Span { start: Int, end: Int }
+
+// Holds only scratch space, so that a million moves need no allocation each.
+pub type Proposer {
+  old_segments: List<Span> = [],
+  new_segments: List<Span> = [],
+  sources: List<Int?> = [],  // For each new segment, the old one that it's copied from.
+}
+
+pub fn Proposer.new() -> Proposer { Proposer {} }
+
+// Sets `code` to a rewrite that copies the segments that haven't changed.
+pub fn Proposer.propose(edit self, move: Move, edit code: List<u8>) {
+  tested claim explains(code, move)
+
+  split(move.path, edit @old_segments)
+  split(move.destination, edit @new_segments)
+  @sources.clear()
+  @sources.grow_to(@new_segments.size, none)
+  if max(@old_segments.size, @new_segments.size) <= max_segments { @match_equal_segments(move) }
+
+  code.clear()
+  rewrites.put_spelling(edit code, false, [])
+  @put_pieces(move, edit code)
+}
+
+// For code that this program has just made, which can't be damaged.
+pub fn explains(code: [u8], move: Move) -> Bool {
+  rewrites.decode(code).explains(move.path, move.destination) catch _ {
+    panic("a rewrite was proposed that can't be read")
+  }
+}
+
+fn split(path: [u8], edit segments: List<Span>) {
+  segments.clear()
+  var start = 0
+  for at, byte in path {
+    if separators.has(byte) {
+      segments.push(Span { start, end: at })
+      start = at + 1
+    }
+  }
+
+  segments.push(Span { start, end: path.size })
+}
+
+fn Span.of(self, path: [u8]) -> [u8] { path[@start..@end] }
+
+// Where a segment appears twice, as in /2019/05/05, the one that carries on a copy is preferred.
+fn Proposer.match_equal_segments(edit self, move: Move) {
+  for index, span in @new_segments {
+    segment = span.of(move.destination)
+    if index > 0
+        and @sources[index - 1] is some(before)
+        and @old_segments.get(before + 1) is some(next)
+        and next.of(move.path) == segment {
+      @sources[index] = before + 1
+    } else if not segment.is_empty() {
+      @sources[index] = @old_segments.find_where(each => each.of(move.path) == segment)
+    }
+  }
+}
+
+fn Proposer.put_pieces(self, move: Move, edit code: List<u8>) {
+  var written = 0, index = 0
+  while index < @new_segments.size {
+    first = @sources[index] else {
+      index += 1
+      continue
+    }
+
+    rewrites.put_text(edit code, move.destination[written..@new_segments[index].start])
+    var last = first
+    while @joins_next(move, index, last) { (index, last) = (index + 1, last + 1) }
+    @put_segments(first, last, edit code)
+    written = @new_segments[index].end
+    index += 1
+  }
+
+  rewrites.put_text(edit code, move.destination[written..])
+}
+
+// Whether a copy that has reached this new segment, and this old one, can take the next ones too.
+fn Proposer.joins_next(self, move: Move, index: Int, source: Int) -> Bool {
+  index + 1 < @sources.size
+    and @sources[index + 1] == source + 1
+    and move.path[@old_segments[source].end] == move.destination[@new_segments[index].end]
+}
+
+// Counts from the path's end where that's likely to suit deeper paths too: for its last segment
+// alone, and for the end of a copy of several, if nothing after them is used.
+fn Proposer.put_segments(self, first: Int, last: Int, edit code: List<u8>) {
+  from_end = last - @old_segments.size
+  is_last_used = @sources.all(source => (source else 0) <= last)
+  if first == last {
+    number = if from_end == -1 { -1 } else { last }
+    rewrites.put_segments(edit code, i32(number), i32(number))
+  } else {
+    rewrites.put_segments(edit code, i32(first), i32(if is_last_used { from_end } else { last }))
+  }
+}
