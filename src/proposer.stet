@@ -1,5 +1,6 @@
 // Describes one move as a rewrite, in the way that's likeliest to fit other moves too.
 import ./moves { Move }
+import ./respelling { Spelling }
 import ./rewrites { separators }
 
 // Matching segments takes quadratic time, so a move with more than this is just spelled out.
@@ -16,19 +17,26 @@ pub type Proposer {
 
 pub fn Proposer.new() -> Proposer { Proposer {} }
 
-// Sets `code` to a rewrite that copies the segments that haven't changed.
-pub fn Proposer.propose(edit self, move: Move, edit code: List<u8>) {
+// Sets `code` to a rewrite that copies the segments that haven't changed. If it `may_respell`, it
+// also copies those whose spelling has changed in a way that a few swaps explain.
+pub fn Proposer.propose(edit self, move: Move, may_respell: Bool, edit code: List<u8>) {
   tested claim explains(code, move)
 
   split(move.path, edit @old_segments)
   split(move.destination, edit @new_segments)
   @sources.clear()
   @sources.grow_to(@new_segments.size, none)
-  if max(@old_segments.size, @new_segments.size) <= max_segments { @match_equal_segments(move) }
+
+  var spelling = Spelling(), is_guess = false
+  if max(@old_segments.size, @new_segments.size) <= max_segments {
+    @match_equal_segments(move)
+    is_guess = may_respell and @match_respelled_segments(move, edit spelling)
+  }
 
   code.clear()
-  rewrites.put_spelling(edit code, false, [])
+  spelling.put(edit code)
   @put_pieces(move, edit code)
+  if is_guess and not explains(code, move) { @propose(move, false, edit code) }
 }
 
 // For code that this program has just made, which can't be damaged.
@@ -68,6 +76,26 @@ fn Proposer.match_equal_segments(edit self, move: Move) {
   }
 }
 
+// Returns whether it matched any. It shrinks each new segment's span to the part that's copied.
+fn Proposer.match_respelled_segments(edit self, take move: Move, edit spelling: Spelling) -> Bool {
+  var has_matched = false
+  for index in reverse 0..@new_segments.size {
+    if @sources[index] is not none { continue }
+    span = @new_segments[index]
+    for source in reverse 0..@old_segments.size {
+      if @sources.has(source) { continue }
+      added = spelling.compare(@old_segments[source].of(move.path), span.of(move.destination))
+        else continue
+      @new_segments[index] = Span { start: span.start + added.before, end: span.end - added.after }
+      @sources[index] = source
+      has_matched = true
+      break
+    }
+  }
+
+  has_matched
+}
+
 fn Proposer.put_pieces(self, move: Move, edit code: List<u8>) {
   var written = 0, index = 0
   while index < @new_segments.size {
@@ -91,6 +119,7 @@ fn Proposer.put_pieces(self, move: Move, edit code: List<u8>) {
 fn Proposer.joins_next(self, move: Move, index: Int, source: Int) -> Bool {
   index + 1 < @sources.size
     and @sources[index + 1] == source + 1
+    and @new_segments[index + 1].start == @new_segments[index].end + 1
     and move.path[@old_segments[source].end] == move.destination[@new_segments[index].end]
 }
 

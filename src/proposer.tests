@@ -1,6 +1,6 @@
-fn proposed(path: Str, destination: Str) -> Text {
+fn proposed(path: Str, destination: Str, may_respell: Bool = true) -> Text {
   var proposer = Proposer(), code = List<u8>()
-  proposer.propose(Move { path, destination }, edit code)
+  proposer.propose(Move { path, destination }, may_respell, edit code)
   rewrites.decode(code).describe().utf8_lossy()
 }
 
@@ -23,6 +23,23 @@ test "a move with nothing in common, or with very many segments, is spelled out"
   expect proposed("/a".repeat(100), "/a".repeat(101)) == "/a".repeat(101)
 }
 
+test "words and punctuation are swapped, wherever they are" {
+  expect proposed("/p/big-acme-saw", "/p/big-zenith-saw") == `/{1..-1} with "acme" as "zenith"`
+  expect proposed("/p/acme-saw", "/p/new-name-saw") == `/{1..-1} with "acme" as "new-name"`
+  expect proposed("/wiki/Big_Acme_Saw.html", "/help/big-zenith-saw")
+    == `/help/{-1} in lower case with ".html" as "", "Acme" as "zenith", "_" as "-"`
+  expect proposed("/p/café_crème", "/p/café-crème") == `/{1..-1} with "_" as "-"`
+}
+
+test "text is added before and after a segment" {
+  expect proposed("/p/7", "/p/item-7.html") == `/{1}/item-{-1}.html`
+}
+
+test "a respelling isn't used if it doesn't explain the move, or isn't wanted" {
+  expect proposed("/p/a_b_c", "/p/a-b_c") == `/{1}/a-b_c`
+  expect proposed("/p/saw.html", "/p/gone.html", may_respell: false) == `/{1}/gone.html`
+}
+
 table Part | text: Str {
   slash    | "/"
   query    | "?"
@@ -40,6 +57,6 @@ test "any move is described exactly" (old_parts: List<Part>, new_parts: List<Par
   destination = new_parts.map(part => part.text).join("")
   move = Move { path, destination }
   var proposer = Proposer(), code = List<u8>()
-  proposer.propose(move, edit code)
+  proposer.propose(move, each(false, true), edit code)
   expect explains(code, move)
 }
