@@ -1,0 +1,197 @@
+// Chooses a rewrite for each move, so that a few rewrites explain nearly all of them.
+//
+// Each move proposes the rewrite that it needs. But one that swaps "acme" for "zenith" also fits
+// the pages that don't mention the name, so moves then trade theirs for ones that explain more.
+// Sorted moves that are alike are near each other, so each only has to try what its neighbors use.
+import parallel
+import ./catalog { Catalog }
+import ./moves { Move }
+import ./proposer { Proposer, explains }
+
+// A rewrite that fewer moves than this need isn't offered to others. Otherwise one misspelled
+// destination could become part of the usual rewrite, as a swap that no other path happens to meet.
+pub const min_pattern_size = 3
+
+// How many of its neighbors' rewrites each move tries.
+const recent_count = 6
+
+// How far back a newly proposed rewrite is tried, and how many moves in a row it may fail on.
+const max_look_back = 256
+const max_misses = 4
+
+// How many moves a thread takes at a time.
+const batch_size = 1 << 15
+
+pub data Learned {
+  rewrites: Catalog,    // Their codes, with the most used first.
+  choices: List<Size>,  // For each move, the number of its rewrite.
+}
+
+pub fn learn(moves: [Move]) -> Learned {
+  tested claim result.choices.size == moves.size
+  tested claim every at, move in moves { explains(result.rewrites.get(result.choices[at]), move) }
+
+  var proposed = Catalog()
+  var choices = propose_all(moves, true, edit proposed)
+  reconsider_rare(moves, edit choices, edit proposed)
+
+  votes = count_uses(choices, proposed)
+  scores = score(moves, choices, proposed, votes)
+  choices.parallel_chunks(batch_size, (first, edit batch) => {
+    trade_up(moves[first..first + batch.size], edit batch, proposed, scores)
+  })
+
+  renumber(choices, proposed)
+}
+
+// Adds each move's proposal to the catalog, and returns their numbers.
+fn propose_all(moves: [Move], may_respell: Bool, edit proposed: Catalog) -> List<Size> {
+  batches = parallel.map(moves.chunks(batch_size).list(), batch => {
+    var proposer = Proposer(), code = List<u8>(), codes = Catalog()
+    choices = batch.map(move => {
+      proposer.propose(move, may_respell, edit code)
+      codes.add(code)
+    })
+
+    Learned { rewrites: codes, choices }
+  })
+
+  var choices = List<Size>()
+  for batch in batches {
+    numbers = List.filled_by(batch.rewrites.count(), n => proposed.add(batch.rewrites.get(n)))
+    for choice in batch.choices { choices.push(numbers[choice]) }
+  }
+
+  choices
+}
+
+// When many pages move to /gone.html, each looks like a respelling of its own, since they share a
+// word. So a move whose proposal is rare makes a plainer one too, and keeps the better of them.
+fn reconsider_rare(moves: [Move], edit choices: [Size], edit proposed: Catalog) {
+  votes = count_uses(choices, proposed)
+  var rare = List<Size>()
+  for at, choice in choices {
+    if votes[choice] < min_pattern_size { rare.push(at) }
+  }
+
+  plain_choices = propose_all(rare.map(at => moves[at]), false, edit proposed)
+  var all_votes = count_uses(choices, proposed)
+  for index, plain in plain_choices { all_votes[plain] += Int(plain != choices[rare[index]]) }
+
+  for index, plain in plain_choices {
+    edit choice = choices[rare[index]]
+    if (all_votes[plain], -proposed.get(plain).size)
+        > (all_votes[choice], -proposed.get(choice).size) {
+      choice = plain
+    }
+  }
+}
+
+fn count_uses(choices: [Size], codes: Catalog) -> List<Int> {
+  var uses = List.filled(codes.count(), 0)
+  for choice in choices { uses[choice] += 1 }
+  uses
+}
+
+// Returns roughly how many moves each rewrite explains, or 0 if it isn't to be offered to others.
+fn score(moves: [Move], choices: [Size], proposed: Catalog, votes: [Int]) -> List<Int> {
+  batches = parallel.filled_by(moves.size.ceil_div(batch_size), batch => {
+    score_batch(
+      moves.chunk_up_to(batch, batch_size),
+      choices.chunk_up_to(batch, batch_size),
+      proposed,
+      votes,
+    )
+  })
+
+  var scores = List.filled(proposed.count(), 0)
+  for batch in batches {
+    for entry in batch { scores[entry.rewrite] += entry.score }
+  }
+
+  scores
+}
+
+// A rewrite may have several entries in the result, one for each time that it was among the recent.
+fn score_batch(moves: [Move], choices: [Size], proposed: Catalog, votes: [Int]) -> List<Entry> {
+  var recent = Recent {}, scored = List<Entry>()
+  for at, move in moves {
+    own = choices[at]
+    if votes[own] >= min_pattern_size and not recent.entries.any(entry => entry.rewrite == own) {
+      score = score_earlier(moves[..at], choices[..at], own, proposed.get(own))
+      if recent.add(Entry { rewrite: own, used_at: at, score }) is some(dropped) {
+        scored.push(dropped)
+      }
+    }
+
+    for edit entry in recent.entries {
+      if entry.rewrite == own or explains(proposed.get(entry.rewrite), move) {
+        entry.used_at = at
+        entry.score += 1
+      }
+    }
+  }
+
+  scored + recent.entries
+}
+
+// Counts the moves that a rewrite explains just before the one that proposed it. Without these, it
+// could lose to a narrower rewrite that was only proposed sooner.
+fn score_earlier(moves: [Move], choices: [Size], rewrite: Size, code: [u8]) -> Int {
+  var score = 0, misses = 0
+  for at in reverse max(moves.size - max_look_back, 0)..moves.size {
+    if choices[at] == rewrite or misses == max_misses { break }
+    if explains(code, moves[at]) { (score, misses) = (score + 1, 0) } else { misses += 1 }
+  }
+
+  score
+}
+
+// Gives each move the best rewrite that explains it, of those before it and then of those after it.
+fn trade_up(moves: [Move], edit choices: [Size], proposed: Catalog, scores: [Int]) {
+  var recent = Recent {}
+  for step in 0..2 * moves.size {
+    at = if step < moves.size { step } else { 2 * moves.size - 1 - step }
+    var best = choices[at]
+    for entry in recent.entries {
+      is_better = (entry.score, entry.rewrite) > (scores[best], best)
+      if is_better and explains(proposed.get(entry.rewrite), moves[at]) { best = entry.rewrite }
+    }
+
+    choices[at] = best
+    if edit recent.entries.first_where(entry => entry.rewrite == best) is some(entry) {
+      entry.used_at = step
+    } else if scores[best] > 0 {
+      _ = recent.add(Entry { rewrite: best, used_at: step, score: scores[best] })
+    }
+  }
+}
+
+// Drops the rewrites that no move uses, and gives the shortest numbers to the most used.
+fn renumber(take choices: List<Size>, proposed: Catalog) -> Learned {
+  uses = count_uses(choices, proposed)
+  var ranking = List.filled_by(uses.size, number => number)
+  ranking.retain(number => uses[number] > 0)
+  ranking.sort_by_int(number => -uses[number])
+
+  var rewrites = Catalog(), numbers = List.filled(uses.size, 0)
+  for number in ranking { numbers[number] = rewrites.add(proposed.get(number)) }
+  for edit choice in choices { choice = numbers[choice] }
+  Learned { rewrites, choices }
+}
+
+data Entry { rewrite: Size, used_at: Int, score: Int }
+
+// The last few rewrites that explained a move.
+type Recent { entries: List<Entry> = [] }
+
+// Returns the entry that had to make room, which is the one that has gone unused for longest.
+fn Recent.add(edit self, entry: Entry) -> Entry? {
+  if @entries.size < recent_count {
+    @entries.push(entry)
+    return none
+  }
+
+  oldest = try @entries.find_min_by(each => each.used_at)
+  replace(edit @entries[oldest], entry)
+}

@@ -1,0 +1,42 @@
+import ./flatten
+import ./rewrites
+
+// Returns each rewrite that's learned from these lines, after its number of moves.
+fn learned_from(lines: [Text]) -> List<Text> {
+  list = lines.join("\n")
+  learned = learn(flatten.flatten(moves.parse(list)).moves)
+  List.filled_by(learned.rewrites.count(), number => {
+    description = rewrites.decode(learned.rewrites.get(number)).describe().utf8_lossy()
+    "{learned.choices.count(choice => choice == number)} {description}"
+  })
+}
+
+test "nothing is learned from no moves" { expect learned_from([]) == [] }
+
+test "pages at any depth share a rewrite" {
+  lines =
+    List.filled_by(30, n => "/acme{"/sub".repeat(n % 3)}/{n} /zenith{"/sub".repeat(n % 3)}/{n}")
+  expect learned_from(lines) == [`30 /zenith/{2..-1}`]
+}
+
+test "a swap that few pages need is shared with those that don't need it" {
+  lines = List.filled_by(100, n => {
+    if n % 20 == 7 { "/p/{n}-acme /shop/{n}-zenith" } else { "/p/{n} /shop/{n}" }
+  })
+
+  expect learned_from(lines) == [`100 /shop/{-1} with "acme" as "zenith"`]
+}
+
+test "one misspelled destination doesn't become part of the usual rewrite" {
+  lines = List.filled_by(100, n => "/p/{n}-saw /shop/{n}-saw") + ["/p/0-axe /shop/0-axxe"]
+  expect learned_from(lines) == [`100 /shop/{-1}`, `1 /shop/0-axxe`]
+}
+
+test "many pages that move to one share a rewrite" {
+  expect learned_from(List.filled_by(50, n => "/p/{n}.html /gone.html")) == ["50 /gone.html"]
+}
+
+test "a page that moved twice gets one rewrite for both moves" {
+  lines = List.filled_by(10, n => "/Item_{n}.asp /acme/item-{n}\n/acme/item-{n} /zenith/item-{n}")
+  expect learned_from(lines) == [`20 /zenith/{-1} in lower case with ".asp" as "", "_" as "-"`]
+}
