@@ -1,0 +1,62 @@
+import crc
+import ./automaton { Damaged }
+import ./flatten
+
+const sample = """
+  /about /company
+  /acme/Big_Saw.html /zenith/big-saw
+  /acme/Old_Acme_Axe.html /zenith/old-zenith-axe
+  /p/1 /shop/1
+  /p/10 /shop/10
+  /p/2 /shop/2
+  """
+
+fn moves_in(list: Str) -> List<Move> { flatten.flatten(moves.parse(list)).moves }
+
+fn resolved(bytes: [u8], path: Str) -> Text? {
+  var destination = List<u8>()
+  if pack.open(bytes).resolve(path, edit destination) { destination.utf8_lossy() } else { none }
+}
+
+test "the file, worked by hand" {
+  body = concat([[1, 4, 0, 4], "/b", "/a", [0x10, 0]])
+  expect pack_moves(moves_in("/a /b")).bytes
+    == concat(["OLF", [1], crc.crc32c(0, body).le_bytes(), body])
+}
+
+test "a path that wasn't listed isn't redirected, though a rewrite fits it" {
+  bytes = pack_moves(moves_in(sample)).bytes
+  expect resolved(bytes, "/p/10") == "/shop/10"
+  expect resolved(bytes, "/acme/Old_Acme_Axe.html") == "/zenith/old-zenith-axe"
+  expect resolved(bytes, each("/p/20", "/p/3", "/p/", "/p/1/", "/P/1", "/shop/1", "")) is none
+}
+
+test "the last check notices a wrong destination, a missing path and an extra one" {
+  bytes = pack_moves(moves_in("/a /x\n/b /y")).bytes
+  expect holds_exactly(bytes, moves_in("/a /x\n/b /y"))
+  other = each("/a /x\n/b /z", "/a /x\n/c /y", "/a /x\n/b /y\n/c /z", "/a /x")
+  expect not holds_exactly(bytes, moves_in(other))
+}
+
+test "a pack with any bit flipped, or cut short anywhere, is refused" {
+  bytes = pack_moves(moves_in(sample)).bytes
+  for at in 0..bytes.size {
+    expect pack.open(bytes[..at]) fails _
+    for bit in 0..8 {
+      var damaged = copy bytes
+      damaged[at] ^= u8(1 << bit)
+      expect pack.open(damaged) fails _
+    }
+  }
+}
+
+test "damage under a matching checksum can't crash or hang a reader" (changes: List<(u8, u8)>) {
+  var bytes = pack_moves(moves_in(sample)).bytes
+  for (at, byte) in changes { bytes[8 + Int(at) % (bytes.size - 8)] = byte }
+  bytes.store_le32(4, crc.crc32c(0, bytes[8..]))
+  for path in ["/about", "/acme/Big_Saw.html", "/p/10"] {
+    _ = resolved(bytes, path) catch Damaged(_) { none }
+  }
+
+  pack.open(bytes).each_move((_, _, _) => {}) catch Damaged(_) {}
+}
