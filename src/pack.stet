@@ -12,7 +12,7 @@ import leb128
 import ./automaton { Damaged, read_number }
 import ./rewrites { Rewrite }
 
-const signature: [u8; 4] = ['O', 'L', 'F', 1]
+pub const signature: [u8; 4] = ['O', 'L', 'F', 1]
 const header_size = 8
 
 pub data NotAPack {}
