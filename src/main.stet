@@ -12,9 +12,10 @@ import ./packing { Packed }
 data Options { command: Command }
 
 type Command =
-  | pack(moves: cli.FileOrDash, PackOptions)  // pack a list with an old and a new path on each line
-  // print where these paths go, or those on standard input
-  | resolve(pack: cli.File, paths: List<Text>)
+  | pack(moves: cli.FileOrDash, PackOptions)    // pack a list of old and new paths
+  | resolve(pack: cli.File, paths: List<Text>)  // look up paths, or lines of standard input
+  | list(pack: cli.File)                        // print every move
+  | rewrites(pack: cli.File)                    // print each rewrite and how many moves use it
 
 data PackOptions {
   out: cli.File,  // where to save the pack
@@ -52,6 +53,8 @@ fn run(command: Command) -> Outcome {
   match command {
     :pack(list, options) => pack_list(list.path(), options.out.path())
     :resolve(file, paths) => resolve(pack.open(io.read(file.path())), paths)
+    :list(file) => print_moves(pack.open(io.read(file.path())))
+    :rewrites(file) => print_rewrites(pack.open(io.read(file.path())))
   }
 }
 
@@ -99,4 +102,24 @@ fn resolve(opened: Pack, paths: [Text]) -> Outcome {
 fn each_query<E>(paths: [Text], answer: fn([u8]) fails E) {
   if paths.is_empty() { io.each_stdin_line(answer) }
   for path in paths { answer(path) }
+}
+
+fn print_moves(opened: Pack) -> Outcome {
+  io.with_stdout(add => opened.each_move((path, destination, _) => {
+    for part in [path, "\t".bytes, destination, "\n".bytes] { add(part) }
+  }))
+
+  :complete
+}
+
+fn print_rewrites(opened: Pack) -> Outcome {
+  var uses = List.filled(opened.rewrite_count(), 0)
+  opened.each_path((_, number) => uses[number] += 1)
+  io.with_stdout(
+    add => for number, count in uses {
+      add(concat(["{count}\t", opened.rewrite(number).describe(), "\n"]))
+    }
+  )
+
+  :complete
 }

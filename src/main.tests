@@ -36,6 +36,66 @@ test "packs a list, and resolves paths from the pack" with scenarios {
   })
 }
 
+test "lists a pack's moves and its rewrites" with scenarios {
+  with_tool(() => {
+    expect run_command("list pack")
+      == CommandResult { stdout: "/acme/1\t/zenith/1\n/p/1\t/zenith/1\n/p/2\t/acme/2\n" }
+    expect run_command("rewrites pack")
+      == CommandResult { stdout: "2\t/zenith/\{-1}\n1\t/acme/\{-1}\n" }
+  })
+}
+
+test "an empty list makes a pack that redirects nothing" with scenarios {
+  with_tool(() => {
+    expect run_command("pack - -o pack").exit_code == 0
+    expect run_command(each("list pack", "rewrites pack")) == CommandResult {}
+    expect run_command("resolve pack / ''") == CommandResult { exit_code: 1, stdout: "\n\n" }
+  })
+}
+
+// Few enough that chains, loops and conflicts are common, and alike enough to share rewrites.
+const pages: List<Text> = [
+  "/", "/a", "/a/", "/a/1", "/a/2", "/a/3", "/a/X_1", "/b/1", "/b/2", "/b/3", "/b/x-1", "/b?id=1",
+]
+
+type Page = Int where 0 <= it < 12
+
+// Written from the spec alone: follow the list one move at a time.
+fn final_destination(lines: [(Page, Page)], start: Int) -> Int? {
+  var at = start
+  for hops in 0..=lines.size {
+    destinations = Set.of(lines.filter(line => line.0 == at).map(line => Int(line.1))).keys()
+    if destinations.size > 1 { return none }
+    at = destinations.first() else return if hops == 0 { none } else { at }
+  }
+
+  none
+}
+
+test "matches a plain model of the spec" (lines: List<(Page, Page)>) with scenarios {
+  var answers = "", listed = List<Text>(), left_out = List<Text>()
+  for page, path in pages {
+    if final_destination(lines, page) is some(end) {
+      answers.add(pages[end])
+      listed.push("{path}\t{pages[end]}\n")
+    } else if lines.any(line => line.0 == page) {
+      left_out.push(path)
+    }
+
+    answers.add("\n")
+  }
+
+  input = lines.map(line => "{pages[line.0]} {pages[line.1]}\n").join("")
+  with_tool(() => {
+    packing = run_command("pack - -o pack", input: input)
+    expect packing.exit_code == if left_out.is_empty() { 0 } else { 1 }
+    reported = packing.stdout.lines().map(line => "{line.words().get(2) else ""}")
+    expect reported.sorted() == left_out.sorted()
+    expect run_command("resolve pack", input: pages.join("\n")).stdout == answers
+    expect run_command("list pack").stdout == listed.sorted().join("")
+  })
+}
+
 test "what's left out is reported, and the rest is packed" with scenarios {
   with_tool(() => {
     packing = run_command("pack - -o pack", input: "/a /a\n/b /c\n/b /d\n/e /f\n")
