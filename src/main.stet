@@ -5,6 +5,7 @@ import system
 import ./automaton { Damaged }
 import ./flatten { Flattened }
 import ./moves { BadLine }
+import ./oddities
 import ./pack { NotAPack, Pack }
 import ./packing { Packed }
 
@@ -14,6 +15,7 @@ data Options { command: Command }
 type Command =
   | pack(moves: cli.FileOrDash, PackOptions)    // pack a list of old and new paths
   | resolve(pack: cli.File, paths: List<Text>)  // look up paths, or lines of standard input
+  | odd(pack: cli.File)                         // print the moves that break the usual pattern
   | list(pack: cli.File)                        // print every move
   | rewrites(pack: cli.File)                    // print each rewrite and how many moves use it
 
@@ -53,6 +55,7 @@ fn run(command: Command) -> Outcome {
   match command {
     :pack(list, options) => pack_list(list.path(), options.out.path())
     :resolve(file, paths) => resolve(pack.open(io.read(file.path())), paths)
+    :odd(file) => print_odd_moves(pack.open(io.read(file.path())))
     :list(file) => print_moves(pack.open(io.read(file.path())))
     :rewrites(file) => print_rewrites(pack.open(io.read(file.path())))
   }
@@ -104,6 +107,16 @@ fn each_query<E>(paths: [Text], answer: fn([u8]) fails E) {
   for path in paths { answer(path) }
 }
 
+fn print_odd_moves(opened: Pack) -> Outcome {
+  io.with_stdout(add => oddities.each_odd_move(opened, odd => {
+    add(concat([odd.path, "\t", odd.destination]))
+    if odd.expected is some(expected) { add(concat(["\texpected ", expected])) }
+    add("\n")
+  }))
+
+  :complete
+}
+
 fn print_moves(opened: Pack) -> Outcome {
   io.with_stdout(add => opened.each_move((path, destination, _) => {
     for part in [path, "\t".bytes, destination, "\n".bytes] { add(part) }
@@ -113,10 +126,8 @@ fn print_moves(opened: Pack) -> Outcome {
 }
 
 fn print_rewrites(opened: Pack) -> Outcome {
-  var uses = List.filled(opened.rewrite_count(), 0)
-  opened.each_path((_, number) => uses[number] += 1)
   io.with_stdout(
-    add => for number, count in uses {
+    add => for number, count in opened.rewrite_uses() {
       add(concat(["{count}\t", opened.rewrite(number).describe(), "\n"]))
     }
   )

@@ -45,10 +45,18 @@ test "lists a pack's moves and its rewrites" with scenarios {
   })
 }
 
+test "reports a move that breaks the pattern, and still follows it" with scenarios {
+  with_tool(() => {
+    _ = run_command("pack - -o pack", input: "/p/1 /q/1\n/p/2 /q/2\n/p/3 /g/3\n/p/4 /q/4")
+    expect run_command("odd pack") == CommandResult { stdout: "/p/3\t/g/3\texpected /q/3\n" }
+    expect run_command("resolve pack /p/3").stdout == "/g/3\n"
+  })
+}
+
 test "an empty list makes a pack that redirects nothing" with scenarios {
   with_tool(() => {
     expect run_command("pack - -o pack").exit_code == 0
-    expect run_command(each("list pack", "rewrites pack")) == CommandResult {}
+    expect run_command(each("list pack", "rewrites pack", "odd pack")) == CommandResult {}
     expect run_command("resolve pack / ''") == CommandResult { exit_code: 1, stdout: "\n\n" }
   })
 }

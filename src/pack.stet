@@ -41,7 +41,12 @@ pub fn open(bytes: [u8]) -> Pack fails NotAPack | Damaged {
   Pack { codes, states: body.slice(at, body.size) else fail Damaged {} }
 }
 
-pub fn Pack.rewrite_count(self) -> Size { @codes.size }
+// Returns how many moves use each rewrite.
+pub fn Pack.rewrite_uses(self) -> List<Int> fails Damaged {
+  var uses = List.filled(@codes.size, 0)
+  @each_path((_, number) => uses[number] += 1)
+  uses
+}
 
 pub fn Pack.rewrite(self, number: Size) -> Rewrite fails Damaged {
   rewrites.decode(@codes.get(number) else fail Damaged {})

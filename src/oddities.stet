@@ -1,0 +1,113 @@
+// Finds the moves that break the usual pattern.
+//
+// What's usual differs from one part of a site to the next, so a move is compared with the others
+// in its folder. If that settles nothing, it's compared with the folder above, and so on up.
+import ./learning { min_pattern_size }
+import ./pack { Pack }
+
+// A rewrite is rare in a folder if another is used there at least this many times as often.
+const rare_ratio = 50
+
+// `expected` is where the folder's main rewrite would have sent the path, if it has one that fits.
+pub data OddMove { path: [u8], destination: [u8], expected: [u8]? }
+
+// Calls `visit` with each odd move, in the order of their paths.
+pub fn each_odd_move<E>(opened: Pack, visit: fn(OddMove) fails E) {
+  suspects = find_suspects(opened)
+  var index = 0, next = 0, expected = List<u8>()
+  opened.each_move((path, destination, _) => {
+    if suspects.get(next) is some(suspect) and suspect.index == index {
+      next += 1
+      expected.clear()
+      fits = suspect.main_rewrite is some(main) and opened.rewrite(main).apply(path, edit expected)
+
+      // Two rewrites can agree on a path, and then nothing is odd about its move.
+      if not fits {
+        visit(OddMove { path, destination, expected: none })
+      } else if expected != destination {
+        visit(OddMove { path, destination, expected: expected[..] })
+      }
+    }
+
+    index += 1
+  })
+}
+
+// A move that's odd, by its position among the sorted moves.
+data Suspect { index: Size, main_rewrite: Size? }
+
+// A folder's moves are together in sorted order, and start at `first_move`.
+data Folder { name_size: Size, first_move: Size }
+
+type Survey {
+  choices: List<Size> = [],    // The rewrite of each move so far.
+  unsettled: List<Size> = [],  // The moves that no folder has settled yet, in order.
+  suspects: List<Suspect> = [],
+  uses_in_pack: List<Int>,
+  uses_in_folder: List<Int>,  // Scratch space, which is all zeros between folders.
+}
+
+fn find_suspects(opened: Pack) -> List<Suspect> {
+  uses_in_pack = opened.rewrite_uses()
+  var survey = Survey { uses_in_folder: List.filled(uses_in_pack.size, 0), uses_in_pack }
+  var folders: List<Folder> = [Folder { name_size: 0, first_move: 0 }], last_path = List<u8>()
+  opened.each_path((path, rewrite) => {
+    common_size = last_path.common_prefix(path).size
+    while folders[folders.size - 1].name_size > common_size {
+      survey.settle(folders.remove(folders.size - 1))
+    }
+
+    for at in common_size..path.size {
+      if path[at] == '/' {
+        folders.push(Folder { name_size: at + 1, first_move: survey.choices.size })
+      }
+    }
+
+    survey.unsettled.push(survey.choices.size)
+    survey.choices.push(rewrite)
+    last_path.truncate(common_size)
+    last_path.extend(path[common_size..])
+  })
+
+  for folder in reverse folders { survey.settle(folder) }
+  survey.suspects.sorted_by(suspect => suspect.index)
+}
+
+// Judges the unsettled moves of a folder whose last move has just been seen.
+fn Survey.settle(edit self, folder: Folder) {
+  choices = @choices[folder.first_move..]
+  first_unsettled = @unsettled.partition_point(index => index < folder.first_move)
+  if choices.size < min_pattern_size or first_unsettled == @unsettled.size { return }
+
+  var commonest = choices[0]
+  for choice in choices {
+    @uses_in_folder[choice] += 1
+    if @uses_in_folder[choice] > @uses_in_folder[commonest] { commonest = choice }
+  }
+
+  most_uses = @uses_in_folder[commonest]
+  is_regular =
+    2 * choices.count(choice => is_pattern(@uses_in_folder[choice], most_uses)) > choices.size
+  main_rewrite: Size? = if 2 * most_uses > choices.size { commonest } else { none }
+
+  for index in @unsettled.split_off(first_unsettled) {
+    choice = @choices[index]
+    uses = @uses_in_folder[choice]
+    if is_pattern(uses, most_uses) { continue }
+
+    // A small folder's one PDF isn't odd if all the other folders' PDFs move the same way.
+    if is_regular and (@uses_in_pack[choice] < min_pattern_size or is_rare(uses, most_uses)) {
+      @suspects.push(Suspect { index, main_rewrite })
+    } else {
+      @unsettled.push(index)
+    }
+  }
+
+  for choice in choices { @uses_in_folder[choice] = 0 }
+}
+
+fn is_rare(uses: Int, most_uses: Int) -> Bool { uses * rare_ratio <= most_uses }
+
+fn is_pattern(uses: Int, most_uses: Int) -> Bool {
+  uses >= min_pattern_size and not is_rare(uses, most_uses)
+}
