@@ -57,7 +57,7 @@ fn Builder.close_below(edit self, depth: Size) {
 
     parent_depth = @open[@open.size - 1].depth
     for byte in reverse @last_path[parent_depth + 1..closed.depth] {
-      target = @written.state(none, [Edge { byte, target }])
+      target = @written.state_before(byte, target)
     }
 
     @edges.push(Edge { byte: @last_path[parent_depth], target })
@@ -65,55 +65,78 @@ fn Builder.close_below(edit self, depth: Size) {
 }
 
 // The finished states, each of them different.
+//
+// Most are written next to one of their targets, and those need no hash table: there's only one
+// place to look for an equal one, which is next to the newest of its targets.
 type Written {
   reversed: List<u8> = [],
-  is_plain: List<Bool> = [],  // Whether each of those bytes is a state by itself.
+  is_address: List<Bool> = [false],  // Whether a state begins at each distance from the end.
   count: Size = 0,
-  signatures: Catalog = Catalog(),  // What each state in the longer form holds,
+  signatures: Catalog = Catalog(),  // What each of the other states holds,
   addresses: List<Size> = [],       // and where it is.
-  signature: List<u8> = [],         // Scratch space.
+  scratch: List<u8> = [],
 }
 
 // Returns the address of the one state that has this rewrite and these edges.
-//
-// Most states are a single byte, and those need no hash table. The only place for one is next to
-// its target, and if the target is the newest state, nothing can lead to it yet.
-inline fn Written.state(edit self, rewrite: Size?, edges: [Edge]) -> Size {
-  if rewrite is none and edges is [Edge { byte, target }] and byte >= first_plain_byte {
-    if target == @reversed.size {
-      @reversed.push(byte)
-      @is_plain.push(true)
-      @count += 1
-    }
+fn Written.state(edit self, rewrite: Size?, edges: [Edge]) -> Size {
+  if edges.max_by(edge => edge.target) is some(newest) {
+    // Nothing can lead to the last state yet.
+    if newest.target == @reversed.size { return @write(rewrite, edges) }
 
-    if @is_plain[target] and @reversed[target] == byte { return target + 1 }
+    @scratch.clear()
+    prepend_state(edit @scratch, newest.target, rewrite, edges)
+    address = newest.target + @scratch.size
+    if @reversed[newest.target..].starts_with(@scratch) and @is_address[address] { return address }
   }
 
-  @longer_state(rewrite, edges)
-}
-
-fn Written.longer_state(edit self, rewrite: Size?, edges: [Edge]) -> Size {
-  @signature.clear()
-  leb128.put(edit @signature, if rewrite is some(number) { u64(number) + 1 } else { 0 })
+  @scratch.clear()
+  leb128.put(edit @scratch, if rewrite is some(number) { u64(number) + 1 } else { 0 })
   for edge in edges {
-    @signature.push(edge.byte)
-    leb128.put(edit @signature, u64(edge.target))
+    @scratch.push(edge.byte)
+    leb128.put(edit @scratch, u64(edge.target))
   }
 
-  number = @signatures.add(@signature)
-  if number == @addresses.size {
-    prepend_state(edit @reversed, rewrite, edges)
-    @is_plain.grow_to(@reversed.size, false)
-    @addresses.push(@reversed.size)
-    @count += 1
-  }
-
+  number = @signatures.add(@scratch)
+  if number == @addresses.size { @addresses.push(@write(rewrite, edges)) }
   @addresses[number]
 }
 
-fn prepend_state(edit reversed: List<u8>, rewrite: Size?, edges: [Edge]) {
+// Does what `state` does for one edge, with shortcuts for the states that are a single byte.
+inline fn Written.state_before(edit self, byte: u8, target: Size) -> Size {
+  if byte >= first_plain_byte {
+    if target == @reversed.size {
+      @reversed.push(byte)
+      @is_address.push(true)
+      @count += 1
+    }
+
+    if @reversed[target] == byte and @is_address[target + 1] { return target + 1 }
+  }
+
+  @state(none, [Edge { byte, target }])
+}
+
+fn Written.write(edit self, rewrite: Size?, edges: [Edge]) -> Size {
+  prepend_state(edit @reversed, 0, rewrite, edges)
+  @is_address.grow_to(@reversed.size, false)
+  @is_address.push(true)
+  @count += 1
+  @reversed.size
+}
+
+// `offset` is how many of the automaton's bytes are left out of `reversed`.
+fn prepend_state(edit reversed: List<u8>, offset: Size, rewrite: Size?, edges: [Edge]) {
+  if rewrite is none
+      and edges is [edge]
+      and edge.byte >= first_plain_byte
+      and edge.target == offset + reversed.size {
+    reversed.push(edge.byte)
+    return
+  }
+
   for edge in reverse edges {
-    prepend_number(edit reversed, min(2 * (reversed.size - edge.target), 2 * edge.target + 1))
+    distance = offset + reversed.size - edge.target
+    prepend_number(edit reversed, min(2 * distance, 2 * edge.target + 1))
   }
 
   for edge in reverse edges { reversed.push(edge.byte) }

@@ -17,11 +17,6 @@ pub fn Catalog.count(self) -> Int { @bounds.size - 1 }
 
 pub fn Catalog.get(self, number: Int) -> [u8] { @bytes[@bounds[number]..@bounds[number + 1]] }
 
-pub fn Catalog.find(self, string: [u8]) -> Size? {
-  number = @slots[@probe(string, hash_of(string))].number
-  if number == 0 { none } else { Int(number) - 1 }
-}
-
 // Returns the string's number, which is the old `count()` if it's new.
 pub fn Catalog.add(edit self, string: [u8]) -> Size {
   hash = hash_of(string)

@@ -1,7 +1,6 @@
 test "agrees with a plain list" (strings: List<List<u8>>) {
   var catalog = Catalog(), model = List<List<u8>>()
   for string in strings + strings {
-    expect catalog.find(string) == model.find(string)
     model.push_unique(string)
     expect catalog.add(string) == model.find(string)
   }
@@ -17,5 +16,5 @@ test "tells apart strings that have the same hash" {
   }
 
   expect hashes.size < 200_000
-  expect catalog.find("/123456") == 123_456 and catalog.find("/200000") is none
+  expect catalog.add("/123456") == 123_456 and catalog.count() == 200_000
 }

@@ -1,6 +1,5 @@
 // Turns the list as it was written into one move for each old path, straight to its chain's end.
 import parallel
-import ./catalog { Catalog }
 import ./chains { Link, Reason }
 import ./moves { Listing, Move }
 
@@ -33,15 +32,17 @@ pub fn flatten(take listings: List<Listing>) -> Flattened {
   flat
 }
 
-// Each group has all the lines for one old path.
+// Each group has all the lines for one old path, and they're sorted by those paths.
 fn links_between(groups: [[Listing]]) -> List<Link> {
-  var paths = Catalog()
-  for group in groups { _ = paths.add(group[0].path) }
-
   parallel.map(groups, group => {
     destination = group[0].destination
     if group[1..].any(other => other.destination != destination) { return Link.conflicting }
-    if paths.find(destination) is some(next) { Link.to(next) } else { Link.final }
+    next = groups.partition_point(other => other[0].path < destination)
+    if next < groups.size and groups[next][0].path == destination {
+      Link.to(next)
+    } else {
+      Link.final
+    }
   })
 }
 

@@ -5,7 +5,7 @@
 // Sorted moves that are alike are near each other, so each only has to try what its neighbors use.
 import parallel
 import ./catalog { Catalog }
-import ./moves { Move }
+import ./moves { Move, prefetch_after }
 import ./proposer { Proposer, explains }
 
 // A rewrite that fewer moves than this need isn't offered to others. Otherwise one misspelled
@@ -48,8 +48,9 @@ pub fn learn(moves: [Move]) -> Learned {
 fn propose_all(moves: [Move], may_respell: Bool, edit proposed: Catalog) -> List<Size> {
   batches = parallel.map(moves.chunks(batch_size).list(), batch => {
     var proposer = Proposer(), code = List<u8>(), codes = Catalog()
-    choices = batch.map(move => {
-      proposer.propose(move, may_respell, edit code)
+    choices = List.filled_by(batch.size, at => {
+      prefetch_after(batch, at)
+      proposer.propose(batch[at], may_respell, edit code)
       codes.add(code)
     })
 
@@ -116,6 +117,7 @@ fn score(moves: [Move], choices: [Size], proposed: Catalog, votes: [Int]) -> Lis
 fn score_batch(moves: [Move], choices: [Size], proposed: Catalog, votes: [Int]) -> List<Entry> {
   var recent = Recent {}, scored = List<Entry>()
   for at, move in moves {
+    prefetch_after(moves, at)
     own = choices[at]
     if votes[own] >= min_pattern_size and not recent.entries.any(entry => entry.rewrite == own) {
       score = score_earlier(moves[..at], choices[..at], own, proposed.get(own))

@@ -4,6 +4,14 @@ must not panic
 // An old path, and where it's sent.
 pub data Move { path: [u8], destination: [u8] }
 
+// Sorted moves point all over the input, so a loop over them asks for each one a little early.
+pub inline fn prefetch_after(moves: [Move], at: Size) {
+  move = moves.get(at + 8) else return
+  move.path.prefetch(0)
+  move.destination.prefetch(0)
+  move.destination.prefetch(move.destination.size - 1)
+}
+
 // A move as the list gives it, before any chain is followed.
 pub data Listing { path: [u8], destination: [u8], line: Size }
 

@@ -2,7 +2,7 @@
 import parallel
 import ./builder { Builder }
 import ./learning
-import ./moves { Move }
+import ./moves { Move, prefetch_after }
 import ./pack { Pack }
 
 const batch_size = 1 << 14
@@ -17,7 +17,13 @@ pub fn pack_moves(moves: [Move]) -> Packed {
 
   learned = learning.learn(moves)
   var builder = Builder()
-  for at, move in moves { builder.add(move.path, learned.choices[at]) }
+  for at, move in moves {
+    prefetch_after(moves, at)
+
+    // allow(slow-guard): it compares two paths that are about to be read anyway.
+    builder.add(move.path, learned.choices[at])
+  }
+
   built = builder.finish()
 
   var codes = List<[u8]>()
@@ -45,8 +51,13 @@ pub fn holds_exactly(bytes: [u8], moves: [Move]) -> Bool {
 
 fn resolves_all(opened: Pack, moves: [Move]) -> Bool {
   var destination = List<u8>()
-  moves.all(move => {
+  for at, move in moves {
+    prefetch_after(moves, at)
     destination.clear()
-    opened.resolve(move.path, edit destination) and destination == move.destination
-  })
+    if not opened.resolve(move.path, edit destination) or destination != move.destination {
+      return false
+    }
+  }
+
+  true
 }
