@@ -49,27 +49,43 @@ pub fn look_up(states: [u8], path: [u8]) -> Size? fails Damaged {
 // The edges of a state that are still to be followed, and the length of the path that led to it.
 data Branch { depth: Size, edge_bytes: [u8], targets_at: Size }
 
-// Calls `visit` with each path and the number of its rewrite, in the order of the paths.
-pub fn each_path<E>(states: [u8], visit: fn([u8], Size) fails E) fails E | Damaged {
-  var path = List<u8>(), branches = List<Branch>()
-  var at: Size = 0
+// Visits every path in an automaton, in order.
+pub type Walk {
+  pub readonly path: List<u8> = [],
+  states: [u8],
+  branches: List<Branch> = [],
+  has_started: Bool = false,
+}
+
+pub fn Walk.new(take states: [u8]) -> Walk { Walk { states } }
+
+// Moves `path` on to the next one, and returns the number of its rewrite, or none at the end.
+pub fn Walk.advance(edit self) -> Size? fails Damaged {
   loop {
-    rest = states.slice(at, states.size) else fail Damaged {}
+    at = if @has_started { try @follow_next_edge() } else { 0 }
+    @has_started = true
+
+    rest = @states.slice(at, @states.size) else fail Damaged {}
     plain_size = rest.find_where(head => head < first_plain_byte) else fail Damaged {}
-    path.extend(rest[..plain_size])
+    @path.extend(rest[..plain_size])
 
-    State { rewrite, edge_bytes, targets_at } = read_state(states, at + plain_size)
-    if rewrite is some(number) { visit(path, number) }
-
-    var branch = Branch { depth: path.size, edge_bytes, targets_at }
-    while branch.edge_bytes.is_empty() { branch = branches.pop() else return }
-
-    path.truncate(branch.depth)
-    path.push(branch.edge_bytes[0])
-    branch.edge_bytes = branch.edge_bytes[1..]
-    at = read_target(states, edit branch.targets_at)
-    branches.push(branch)
+    State { rewrite, edge_bytes, targets_at } = read_state(@states, at + plain_size)
+    @branches.push(Branch { depth: @path.size, edge_bytes, targets_at })
+    if rewrite is not none { return rewrite }
   }
+}
+
+// Returns where the deepest edge that's left leads.
+inline fn Walk.follow_next_edge(edit self) -> Size? fails Damaged {
+  var branch = try @branches.pop()
+  while branch.edge_bytes.is_empty() { branch = try @branches.pop() }
+
+  @path.truncate(branch.depth)
+  @path.push(branch.edge_bytes[0])
+  branch.edge_bytes = branch.edge_bytes[1..]
+  target = read_target(@states, edit branch.targets_at)
+  @branches.push(branch)
+  target
 }
 
 inline fn read_state(states: [u8], start: Size) -> State fails Damaged {

@@ -14,18 +14,20 @@ test "looks up paths in an automaton that was written by hand" {
   expect look_up(pets, each("", "/", "/ca", "/dog", "/cot", "/eel", "/catss", "/\u{2}")) is none
 }
 
-test "lists its paths in order" {
-  var listed = List<Text>()
-  each_path(pets, (path, rewrite) => listed.push("{path.utf8_lossy()} {rewrite}"))
-  expect listed == ["/cat 0", "/cats 1", "/dogs 1"]
+fn listed(states: [u8]) -> List<Text> {
+  var walk = Walk(states), lines = List<Text>()
+  while walk.advance() is some(rewrite) { lines.push("{walk.path.utf8_lossy()} {rewrite}") }
+  lines
 }
 
+test "lists its paths in order" { expect listed(pets) == ["/cat 0", "/cats 1", "/dogs 1"] }
+
 test "an automaton that's cut short is refused" {
-  expect each_path(pets[..each(0..pets.size)], (_, _) => {}) fails Damaged {}
+  expect listed(pets[..each(0..pets.size)]) fails Damaged {}
 }
 
 test "an edge that leads backward is refused" {
   circle: List<u8> = [1, 'a', 2 * 3 + 1]
   expect look_up(circle, "a") fails Damaged {}
-  expect each_path(circle, (_, _) => {}) fails Damaged {}
+  expect listed(circle) fails Damaged {}
 }

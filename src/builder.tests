@@ -46,7 +46,8 @@ fn expect_exact_and_minimal(take by_path: Map<List<u8>, Int>) {
   expect states_in(built.states) == built.state_count
 
   var listed: Entries = []
-  automaton.each_path(built.states, (path, rewrite) => listed.push((path.list(), rewrite)))
+  var walk = automaton.Walk(built.states)
+  while walk.advance() is some(rewrite) { listed.push((walk.path, rewrite)) }
   expect listed == entries
 
   for (path, _) in entries {

@@ -5,11 +5,9 @@
 //   varint    the number of rewrites
 //   rewrites  each one's size as a varint, and then its code (rewrites.stet)
 //   the rest  the automaton (automaton.stet)
-must not panic
-
 import crc
 import leb128
-import ./automaton { Damaged, read_number }
+import ./automaton { Damaged, Walk, read_number }
 import ./rewrites { Rewrite }
 
 pub const signature: [u8; 4] = ['O', 'L', 'F', 1]
@@ -32,6 +30,9 @@ pub fn encode(codes: [[u8]], states: [u8]) -> List<u8> {
 }
 
 pub fn open(bytes: [u8]) -> Pack fails NotAPack | Damaged {
+  claim never panics
+  claim terminates
+
   if not bytes.starts_with(signature) { fail NotAPack {} }
   body = bytes.slice(header_size, bytes.size) else fail Damaged {}
   if bytes.le32(signature.size) != crc.crc32c(0, body) { fail Damaged {} }
@@ -54,6 +55,9 @@ pub fn Pack.rewrite(self, number: Size) -> Rewrite fails Damaged {
 
 // Appends the path's destination to `out`, or returns false if the path isn't in the pack.
 pub fn Pack.resolve(self, path: [u8], edit out: List<u8>) -> Bool fails Damaged {
+  claim never panics
+  claim terminates
+
   number = automaton.look_up(@states, path) else return false
   if not @rewrite(number).apply(path, edit out) { fail Damaged {} }
   true
@@ -61,10 +65,11 @@ pub fn Pack.resolve(self, path: [u8], edit out: List<u8>) -> Bool fails Damaged 
 
 // Calls `visit` with each path and its rewrite's number, in the order of the paths.
 pub fn Pack.each_path<E>(self, visit: fn([u8], Size) fails E) fails E | Damaged {
-  automaton.each_path(@states, (path, number) => {
+  var walk = Walk(@states)
+  while walk.advance() is some(number) {
     if number >= @codes.size { fail Damaged {} }
-    visit(path, number)
-  })
+    visit(walk.path, number)
+  }
 }
 
 // Calls `visit` with each path, its destination and its rewrite's number, in the order of the

@@ -1,0 +1,42 @@
+#!/usr/bin/env python3
+"""Runs a million moves through each command of the built program, and checks all that it prints."""
+import os
+import subprocess
+import sys
+
+sys.dont_write_bytecode = True
+import made_up_site
+
+
+def run(*arguments, given="", exit_code=0):
+    done = subprocess.run(
+        [os.environ["PROGRAM"], *arguments], input=given, capture_output=True, text=True
+    )
+    assert done.returncode == exit_code, (arguments, done.returncode, done.stderr)
+    return done.stdout.splitlines()
+
+
+moves, typos = made_up_site.make(1_000_000)
+step = dict(moves)
+final = {old: step.get(new, new) for old, new in moves}
+assert not any(new in step for new in final.values()), "no page has moved more than twice"
+
+broken = [("/a", "/b"), ("/b", "/a"), ("/c", "/d"), ("/c", "/e"), ("/f", "/c")]
+text = made_up_site.as_text(moves + broken)
+report = run("pack", "-", "-o", "pack", given=text, exit_code=1)
+assert [line.split()[2] for line in report] == ["/a", "/b", "/c", "/f"], report
+assert os.path.getsize("pack") < len(text) / 6
+
+assert run("resolve", "pack", given="\n".join(final)) == list(final.values())
+assert run("list", "pack") == [f"{old}\t{final[old]}" for old in sorted(final)]
+
+near_misses = [near for old, _ in moves[:200_000] for near in (old[:-1], old + "1", old + "/")]
+answers = run("resolve", "pack", given="\n".join(near_misses), exit_code=1)
+assert answers == [final.get(near, "") for near in near_misses]
+
+# The misspelled moves are odd, with those that lead to them. The site's six rules explain the rest.
+misspelled = {step[old] for old in typos}
+odd = sorted(old for old, new in final.items() if new in misspelled)
+assert [line.split("\t")[0] for line in run("odd", "pack")] == odd
+uses = [int(line.split("\t")[0]) for line in run("rewrites", "pack")]
+assert sum(uses[:6]) == len(final) - len(odd) and sum(uses) == len(final), uses
