@@ -15,3 +15,22 @@
 4. The automaton is minimal: no two of its states lead to the same endings with the same rewrites.
 5. A damaged pack is refused. It never crashes the command or sends a visitor to the wrong page.
 6. Packing never costs me my list of moves, or leaves me with half a pack.
+
+## Other rules
+- A path is any run of bytes with no space or control character, so a whole URL will do. Paths are
+  compared byte for byte: case, a final slash, a query, a fragment, a host and percent escapes all
+  count, both in chains and in lookups.
+- Blank lines and lines that start with `#` are skipped. CR LF and a byte-order mark are accepted.
+- Any other line that isn't two paths stops `pack`, and nothing is saved.
+- A repeated line is harmless. A path that moves to itself is a loop.
+- `pack` only replaces an empty file or another pack.
+- The same moves give the same pack, in whatever order they're listed.
+- A path that isn't UTF-8 can only be looked up through standard input.
+- A rewrite is a *pattern* in a folder if at least 3 moves there use it, and no other is used 50
+  times as often. A folder includes its subfolders, and the site's top is a folder too.
+- A move is judged in its own folder, and then in each one above, until one settles it. It's usual
+  if its rewrite is a pattern there. It's odd if most moves there follow patterns, and its rewrite
+  is either outnumbered 50 to 1 there or used by fewer than 3 moves in the pack.
+- `odd` gives an expected destination only if one rewrite has over half of that folder's moves, and
+  more than any one subfolder holds. A move that goes where it's expected isn't reported.
+- An odd move is still packed, and goes where the list says.

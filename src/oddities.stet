@@ -37,7 +37,7 @@ pub fn each_odd_move<E>(opened: Pack, visit: fn(OddMove) fails E) {
 data Suspect { index: Size, main_rewrite: Size? }
 
 // A folder's moves are together in sorted order, and start at `first_move`.
-data Folder { name_size: Size, first_move: Size }
+data Folder { name_size: Size, first_move: Size, largest_subfolder: Size = 0 }
 
 type Survey {
   choices: List<Size> = [],    // The rewrite of each move so far.
@@ -53,9 +53,7 @@ fn find_suspects(opened: Pack) -> List<Suspect> {
   var folders: List<Folder> = [Folder { name_size: 0, first_move: 0 }], last_path = List<u8>()
   opened.each_path((path, rewrite) => {
     common_size = last_path.common_prefix(path).size
-    while folders[folders.size - 1].name_size > common_size {
-      survey.settle(folders.remove(folders.size - 1))
-    }
+    while folders[folders.size - 1].name_size > common_size { survey.leave_folder(edit folders) }
 
     for at in common_size..path.size {
       if path[at] == '/' {
@@ -69,8 +67,16 @@ fn find_suspects(opened: Pack) -> List<Suspect> {
     last_path.extend(path[common_size..])
   })
 
-  for folder in reverse folders { survey.settle(folder) }
+  while not folders.is_empty() { survey.leave_folder(edit folders) }
   survey.suspects.sorted_by(suspect => suspect.index)
+}
+
+fn Survey.leave_folder(edit self, edit folders: List<Folder>) {
+  folder = folders.remove(folders.size - 1)
+  @settle(folder)
+  if edit folders.last() is some(parent) {
+    parent.largest_subfolder = max(parent.largest_subfolder, @choices.size - folder.first_move)
+  }
 }
 
 // Judges the unsettled moves of a folder whose last move has just been seen.
@@ -88,7 +94,10 @@ fn Survey.settle(edit self, folder: Folder) {
   most_uses = @uses_in_folder[commonest]
   is_regular =
     2 * choices.count(choice => is_pattern(@uses_in_folder[choice], most_uses)) > choices.size
-  main_rewrite: Size? = if 2 * most_uses > choices.size { commonest } else { none }
+
+  // The shop's rewrite may be the site's commonest, but it says nothing of where /about belongs.
+  is_main = 2 * most_uses > choices.size and most_uses > folder.largest_subfolder
+  main_rewrite: Size? = if is_main { commonest } else { none }
 
   for index in @unsettled.split_off(first_unsettled) {
     choice = @choices[index]

@@ -51,6 +51,10 @@ test "with several patterns and no main one, nothing is expected" {
   expect odd_among(lines + ["/about /company"]) == ["/about ?"]
 }
 
+test "a large section's rewrite isn't expected of a page outside it" {
+  expect odd_among(section("p", "shop", 20) + ["/about /company"]) == ["/about ?"]
+}
+
 test "where there's no pattern, no move breaks it" {
   expect odd_among(List.filled_by(each(0, 1, 20), n => "/p/{n} /page/{n * 7919 + 100}")) == []
 }
