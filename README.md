@@ -14,18 +14,18 @@ Build it with `stet build -o forwarder`. A list has an old path and a new one on
     moves:    10 (3 shortened from chains)
     left out: 3
     rewrites: 3
-    states:   118
-    bytes:    245 (the list has 708)
+    states:   119
+    bytes:    246 (the list has 708)
 
     $ ./forwarder resolve moves.pack /catalog/Big_Anvil.html
     /zenith/shop/big-anvil
 
     $ ./forwarder odd moves.pack
-    /acme/products/magnet	/zenith/shpo/magnet
+    /acme/products/magnet	/zenith/shpo/magnet	expected /zenith/shop/magnet
 
     $ ./forwarder rewrites moves.pack
-    6	/zenith/shop/{-1} in lower case with ".html" as "", "_" as "-"
-    3	/zenith/shop/{-1} with "acme" as "zenith"
+    6	/zenith/shop/{-1} with "acme" as "zenith"
+    3	/zenith/shop/{-1} in lower case with ".html" as "", "_" as "-"
     1	/zenith/shpo/{-1}
 
 | Command | What it does |
@@ -50,7 +50,7 @@ These were measured on four cores, with the million moves that test/made_up_site
 |-|-|
 | The list | 72 MB, or 12.6 MB sorted and gzipped |
 | The pack | 11.5 MB, mostly the pages' random names. Six rewrites explain all but 104 misspelled moves. |
-| Packing | 1.9 s, in 190 MB of memory |
+| Packing | 1.8 s, in 190 MB of memory |
 | Resolving | 7 ms to start, and then over a million paths a second |
 
 A million moves from `/p/N` to `/q/N` pack into 153 bytes. A million random ones don't shrink at all.

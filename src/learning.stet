@@ -37,8 +37,9 @@ pub fn learn(moves: [Move]) -> Learned {
 
   votes = count_uses(choices, proposed)
   scores = score(moves, choices, proposed, votes)
+  homes = home_folders(moves, choices, votes)
   choices.parallel_chunks(batch_size, (first, edit batch) => {
-    trade_up(moves[first..first + batch.size], edit batch, proposed, scores)
+    trade_up(moves[first..first + batch.size], edit batch, proposed, scores, homes)
   })
 
   renumber(choices, proposed)
@@ -149,15 +150,40 @@ fn score_earlier(moves: [Move], choices: [Size], rewrite: Size, code: [u8]) -> I
   score
 }
 
+// Returns, for each rewrite, the smallest folder that has all the moves that proposed it.
+fn home_folders(moves: [Move], choices: [Size], votes: [Int]) -> List<[u8]> {
+  var homes = List.filled(votes.size, "".bytes), seen = List.filled(votes.size, 0)
+  for at, choice in choices {
+    seen[choice] += 1
+    if seen[choice] == 1 { homes[choice] = moves[at].path }
+    if seen[choice] == votes[choice] {
+      common = homes[choice].common_prefix(moves[at].path)
+      homes[choice] = common[..(common.find_last('/') else -1) + 1]
+    }
+  }
+
+  homes
+}
+
 // Gives each move the best rewrite that explains it, of those before it and then of those after it.
-fn trade_up(moves: [Move], edit choices: [Size], proposed: Catalog, scores: [Int]) {
+//
+// One that's at home in the move's folder comes first. Otherwise a larger section's rewrite could
+// take most of a folder, and leave the moves that need the folder's own looking odd.
+fn trade_up(moves: [Move], edit choices: [Size], proposed: Catalog, scores: [Int], homes: [[u8]]) {
+  proposals = choices.list()
   var recent = Recent {}
   for step in 0..2 * moves.size {
     at = if step < moves.size { step } else { 2 * moves.size - 1 - step }
+    own = proposals[at]
+    path = moves[at].path
     var best = choices[at]
     for entry in recent.entries {
-      is_better = (entry.score, entry.rewrite) > (scores[best], best)
-      if is_better and explains(proposed.get(entry.rewrite), moves[at]) { best = entry.rewrite }
+      other = entry.rewrite
+      if other == best or (entry.score, other) <= (scores[own], own) { continue }
+      is_better = best == own
+        or (path.starts_with(homes[other]), entry.score, other)
+          > (path.starts_with(homes[best]), scores[best], best)
+      if is_better and explains(proposed.get(other), moves[at]) { best = other }
     }
 
     choices[at] = best

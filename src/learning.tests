@@ -40,3 +40,13 @@ test "a page that moved twice gets one rewrite for both moves" {
   lines = List.filled_by(10, n => "/Item_{n}.asp /acme/item-{n}\n/acme/item-{n} /zenith/item-{n}")
   expect learned_from(lines) == [`20 /zenith/{-1} in lower case with ".asp" as "", "_" as "-"`]
 }
+
+test "a folder keeps its own rewrite, though a larger section's fits most of it" {
+  catalog = List.filled_by(300, n => "/catalog/c{n}.html /shop/c{n}")
+  products = List.filled_by(200, n => {
+    if n % 60 == 7 { "/p/{n}-acme /shop/{n}-zenith" } else { "/p/{n} /shop/{n}" }
+  })
+
+  expect learned_from(catalog + products)
+    == [`300 /shop/{-1} with ".html" as ""`, `200 /shop/{-1} with "acme" as "zenith"`]
+}
