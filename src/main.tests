@@ -101,6 +101,9 @@ test "matches a plain model of the spec" (lines: List<(Page, Page)>) with scenar
     expect reported.sorted() == left_out.sorted()
     expect run_command("resolve pack", input: pages.join("\n")).stdout == answers
     expect run_command("list pack").stdout == listed.sorted().join("")
+
+    _ = run_command("pack - -o reversed", input: input.lines().reversed().join("\n"))
+    expect read_file_bytes("reversed") == read_file_bytes("pack")
   })
 }
 
