@@ -1,4 +1,5 @@
 // Follows chains of moves to their ends. Here each old path is just its number.
+part proofs/chains
 
 // What the list says of an old path.
 pub type Link =
@@ -29,6 +30,9 @@ pub fn follow(links: [Link]) -> List<Fate> {
     whole_chain(links, result, at, max_hops)
   }
 
+  // The reason that's given for leaving a path out is true of it.
+  claim every at in 0..links.size { has_true_reason(links, at, result[at]) }
+
   // A path counts as part of a loop until it's known not to be.
   var fates = List.filled(links.size, Fate.left_out(:in_loop))
   var is_visited = List.filled(links.size, false)
@@ -37,6 +41,7 @@ pub fn follow(links: [Link]) -> List<Fate> {
     invariant fates.size == links.size and is_visited.size == links.size and trail.size == 0
     invariant every path in 0..start { is_visited[path] }
     invariant is_sound(links, fates, is_visited, trail)
+    invariant has_true_reasons(links, fates, is_visited, trail)
 
     // Walk forward to the chain's end, or to a path that has been seen before.
     var at = start
@@ -44,6 +49,7 @@ pub fn follow(links: [Link]) -> List<Fate> {
       invariant fates.size == links.size and is_visited.size == links.size and 0 <= at < links.size
       invariant (every path in 0..start { is_visited[path] }) and (at == start or is_visited[start])
       invariant is_sound(links, fates, is_visited, trail)
+      invariant has_true_reasons(links, fates, is_visited, trail)
       invariant leads_to(links, is_visited, trail, at)
 
       is_visited[at] = true
@@ -58,14 +64,27 @@ pub fn follow(links: [Link]) -> List<Fate> {
     }
 
     // If the walk met its own trail, all of the trail from there on is a loop.
-    if trail.find(at) is some(loop_start) { trail.truncate(loop_start) }
+    if trail.find(at) is some(loop_start) {
+      prove every step in loop_start..trail.size { reaches(links, trail[step], trail[step]) } by {
+        around_loop(links, is_visited, trail, loop_start, step)
+      }
+
+      trail.truncate(loop_start)
+    }
 
     while trail.pop() is some(before) {
       invariant fates.size == links.size and 0 <= at < links.size
       invariant is_visited[at] and not trail.has(at)
       invariant is_sound(links, fates, is_visited, trail)
+      invariant has_true_reasons(links, fates, is_visited, trail)
       invariant leads_to(links, is_visited, trail, at)
 
+      // The paths that have their fates lead only to each other, so none leads back to this one.
+      prove every hops: Hops { after_hops(links, at, hops.count) != before } by {
+        stays_off_trail(links, fates, is_visited, trail + [before], at, hops.count)
+      }
+
+      proof reason_one_hop_before(links, before, at, fates[at])
       fates[before] = one_hop_before(fates[at])
       at = before
     }
@@ -96,29 +115,6 @@ spec fn agrees_with_link(links: [Link], fates: [Fate], at: Int) -> Bool {
   }
 }
 
-// A path that has been visited and isn't on the trail has its fate, and so has the one it moves to.
-spec fn is_sound(links: [Link], fates: [Fate], is_visited: [Bool], trail: [Size]) -> Bool {
-  every path in 0..links.size {
-    if is_visited[path] and not trail.has(path) {
-      agrees_with_link(links, fates, path)
-        and if links[path] is :to(next) { is_visited[next] and not trail.has(next) }
-    } else {
-      fates[path] is :left_out(:in_loop)
-    }
-  }
-}
-
-// The trail is a chain of visited paths, with none twice, that leads to `end`.
-spec fn leads_to(links: [Link], is_visited: [Bool], trail: [Size], end: Int) -> Bool {
-  every step in 0..trail.size {
-    trail[step] < links.size
-      and is_visited[trail[step]]
-      and links[trail[step]] is :to(next)
-      and next == (if step + 1 < trail.size { trail[step + 1] } else { end })
-      and every earlier in 0..step { trail[earlier] != trail[step] }
-  }
-}
-
 // What a visitor finds who follows the list by hand: the last old path of the chain, if they reach
 // it within this many hops, and without meeting a path that has two destinations.
 spec fn followed_by_hand(links: [Link], at: Int, max_hops: Int) -> Int? {
@@ -137,11 +133,31 @@ spec fn is_right(links: [Link], at: Int, fate: Fate, max_hops: Int) -> Bool {
   }
 }
 
-// Fates that agree with each link agree with whole chains.
-proof fn whole_chain(links: [Link], fates: [Fate], at: Int, max_hops: Int) {
-  require fates.size == links.size, 0 <= at < links.size
-  require every path in 0..links.size { agrees_with_link(links, fates, path) }
-  claim is_right(links, at, fates[at], max_hops)
+// Where a visitor is after this many hops, if each of them leads to an old path.
+pub spec fn after_hops(links: [Link], at: Int, hops: Int) -> Int? {
+  if not 0 <= at < links.size { return none }
+  if hops <= 0 { return at }
+  if links[at] is :to(next) { after_hops(links, next, hops - 1) } else { none }
+}
 
-  if max_hops >= 0 and links[at] is :to(next) { whole_chain(links, fates, next, max_hops - 1) }
+pub spec fn reaches(links: [Link], start: Int, end: Int) -> Bool {
+  any hops: Hops {
+    hops.count > 0 and after_hops(links, start, hops.count) == end
+  }
+}
+
+// A number of hops, which has no limit.
+pub spec data Hops { count: Int }
+
+pub spec fn has_true_reason(links: [Link], at: Int, fate: Fate) -> Bool {
+  match fate {
+    :arrives(_, _) => true
+    :left_out(:two_destinations) => links.get(at) is some(:conflicting)
+    :left_out(:in_loop) => reaches(links, at, at)
+    :left_out(:leads_to_two_destinations) => any other in 0..links.size {
+      reaches(links, at, other) and links[other] is :conflicting
+    }
+    :left_out(:leads_to_loop) => not reaches(links, at, at)
+      and any other in 0..links.size { reaches(links, at, other) and reaches(links, other, other) }
+  }
 }
