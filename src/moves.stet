@@ -1,6 +1,8 @@
 // Reads the list of moves. Each line has an old path and a new one, with spaces or tabs between.
 must not panic
 
+part proofs/moves
+
 // An old path, and where it's sent.
 pub data Move { path: [u8], destination: [u8] }
 
@@ -28,27 +30,107 @@ const not_in_paths = ascii_set_where(c => c <= ' ' or c == 0x7f)
 
 // One bad line fails the whole list, since skipping it could change where other chains end.
 pub fn parse(input: [u8]) -> List<Listing> fails BadLine {
+  spec lines = (input.strip_prefix([0xef, 0xbb, 0xbf]) else input).line_list()
+
+  // A list is refused just if it has a bad line, and the first of those is named.
+  claim succeeds == every line in lines { is_skipped(line) or is_move(line) }
+  claim if fails bad {
+    0 < bad.line <= lines.size
+      and not (is_skipped(lines[bad.line - 1]) or is_move(lines[bad.line - 1]))
+      and every at in 0..bad.line - 1 { is_skipped(lines[at]) or is_move(lines[at]) }
+  }
+
+  claim if succeeds { are_read_from(result, lines, lines.size) }
+
   var listings = List<Listing>()
   for index, raw in (input.strip_prefix(byte_order_mark) else input).lines() {
+    invariant every at in 0..index { is_skipped(lines[at]) or is_move(lines[at]) }
+    invariant are_read_from(listings, lines, index)
+
     line = index + 1
-    text = raw.trim_chars(blanks)
-    if text.is_empty() or text[0] == '#' { continue }
-
-    (path, rest) = first_word(text) else fail BadLine { line, fault: :control_character }
-    (destination, extra) = first_word(rest) else fail BadLine { line, fault: :control_character }
-    if destination.is_empty() or not extra.is_empty() {
-      fail BadLine { line, fault: :not_two_paths }
-    }
-
+    (path, destination) = parse_line(raw, line) else continue
     listings.push(Listing { path, destination, line })
   }
 
   listings
 }
 
+// Returns the line's two paths, or none if it's blank or a comment.
+fn parse_line(raw: [u8], line: Size) -> ([u8], [u8])? fails BadLine {
+  claim succeeds == (is_skipped(raw) or is_move(raw))
+  claim if fails bad { bad.line == line }
+  claim if succeeds { (result is none) == is_skipped(raw) }
+  claim if succeeds and result is some((path, destination)) { words(raw) == [path, destination] }
+
+  text = raw.trim_chars(blanks)
+  proof trimming_keeps_words(raw)
+  if text.is_empty() or text[0] == '#' { return none }
+
+  (path, rest) = first_word(text) else fail BadLine { line, fault: :control_character }
+  (destination, extra) = first_word(rest) else fail BadLine { line, fault: :control_character }
+  if destination.is_empty() or not extra.is_empty() { fail BadLine { line, fault: :not_two_paths } }
+
+  (path, destination)
+}
+
 // Returns the first word and what follows its blanks, or none if it ends at a control character.
 fn first_word(text: [u8]) -> ([u8], [u8])? {
+  proved require text.is_empty() or not is_blank(text[0])
+  claim if result is some((word, rest)) {
+    (rest.is_empty() or not is_blank(rest[0]))
+      and if text.is_empty() {
+        word.is_empty() and rest.is_empty()
+      } else {
+        is_path(word) and words(text) == [word] + words(rest)
+      }
+  } else {
+    words(text).size > 0 and not is_path(words(text)[0])
+  }
+
   end = text.find_in_or_end(not_in_paths)
   if end < text.size and not blanks.has(text[end]) { return none }
+  proof leading_blanks(text, end, text.skip(end, blanks))
   (text[..end], text[text.skip(end, blanks)..])
+}
+
+spec fn is_blank(byte: u8) -> Bool { byte == ' ' or byte == '\t' }
+
+// The runs of bytes between blanks.
+spec fn words(text: [u8]) -> List<List<u8>> {
+  decreases text.size
+
+  if text.is_empty() { return [] }
+  if is_blank(text[0]) { return words(text[1..]) }
+  end = text.find_where(byte => is_blank(byte)) else text.size
+  [text[..end]] + words(text[end..])
+}
+
+pub spec fn is_path(word: [u8]) -> Bool {
+  word.size > 0 and every byte in word { byte > ' ' and byte != 0x7f }
+}
+
+spec fn is_skipped(line: [u8]) -> Bool { words(line).is_empty() or words(line)[0].first() == '#' }
+
+spec fn is_move(line: [u8]) -> Bool {
+  words(line) is [path, destination] and is_path(path) and is_path(destination)
+}
+
+// Of the first `count` lines, each that isn't skipped has one listing, in order, with its two
+// paths.
+spec fn are_read_from(listings: [Listing], lines: [List<u8>], count: Int) -> Bool {
+  require 0 <= count <= lines.size
+
+  none_is_made_up = every each in listings {
+    0 < each.line <= count
+      and not is_skipped(lines[each.line - 1])
+      and words(lines[each.line - 1]) == [each.path, each.destination]
+  }
+
+  none_is_lost = every at in 0..count {
+    is_skipped(lines[at]) or any each in listings { each.line == at + 1 }
+  }
+
+  none_is_made_up
+    and none_is_lost
+    and every at in 1..listings.size { listings[at - 1].line < listings[at].line }
 }
