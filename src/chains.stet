@@ -103,7 +103,7 @@ fn one_hop_before(fate: Fate) -> Fate {
 }
 
 // A path that moves to another shares that one's fate, with one more hop.
-spec fn agrees_with_link(links: [Link], fates: [Fate], at: Int) -> Bool {
+pub spec fn agrees_with_link(links: [Link], fates: [Fate], at: Int) -> Bool {
   match links[at] {
     :final => fates[at] is :arrives(last, hops) and last == at and hops == 0
     :conflicting => fates[at] is :left_out(:two_destinations)
@@ -117,7 +117,7 @@ spec fn agrees_with_link(links: [Link], fates: [Fate], at: Int) -> Bool {
 
 // What a visitor finds who follows the list by hand: the last old path of the chain, if they reach
 // it within this many hops, and without meeting a path that has two destinations.
-spec fn followed_by_hand(links: [Link], at: Int, max_hops: Int) -> Int? {
+pub spec fn followed_by_hand(links: [Link], at: Int, max_hops: Int) -> Int? {
   if max_hops < 0 or not 0 <= at < links.size { return none }
   match links[at] {
     :final => at

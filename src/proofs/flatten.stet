@@ -1,0 +1,198 @@
+// Ties the numbered links that `chains` follows to the paths in the list.
+part of flatten
+
+spec fn are_sorted_groups(groups: [List<Listing>]) -> Bool {
+  (every group in groups { group.size > 0 }) and every later in 0..groups.size {
+    every earlier in 0..later { groups[earlier][0].path < groups[later][0].path }
+  }
+}
+
+// Each group has the list's lines for one path, and each line is in a group.
+spec fn are_groups(list: [Listing], groups: [List<Listing>]) -> Bool {
+  if not are_sorted_groups(groups) { return false }
+  none_is_made_up = every group in groups {
+    every line in group { line.path == group[0].path and list.has(line) }
+  }
+
+  none_is_made_up and every line in list {
+    any group in groups { group.has(line) }
+  }
+}
+
+spec fn is_link(groups: [List<Listing>], group: [Listing], link: Link) -> Bool {
+  require are_sorted_groups(groups)
+
+  if group.is_empty() { return false }
+  destination = group[0].destination
+  lines_agree = every line in group { line.destination == destination }
+  match link {
+    :conflicting => not lines_agree
+    :to(next) => lines_agree and next < groups.size and groups[next][0].path == destination
+    :final => lines_agree and every other in groups { other[0].path != destination }
+  }
+}
+
+spec fn are_links(groups: [List<Listing>], links: [Link]) -> Bool {
+  are_sorted_groups(groups)
+    and links.size == groups.size
+    and every at in 0..links.size { is_link(groups, groups[at], links[at]) }
+}
+
+proof fn sorted_runs_are_groups(list: [Listing]) {
+  require list.sorted((a, b) => a.path < b.path)
+  decreases list.size
+  claim are_groups(list, list.chunks_by(listing => listing.path))
+
+  if list.size > 0 {
+    groups = list.chunks_by(listing => listing.path)
+    size = groups[0].size
+    prove identical(groups, [list[..size]] + list[size..].chunks_by(listing => listing.path))
+    prove every at in 0..size { list[at].path == list[0].path }
+    prove every at in size..list.size { list[0].path < list[at].path }
+    sorted_runs_are_groups(list[size..])
+    one_more_group(list, size, list[size..].chunks_by(listing => listing.path))
+  }
+}
+
+proof fn one_more_group(list: [Listing], size: Int, later: [List<Listing>]) {
+  require 0 < size <= list.size, are_groups(list[size..], later)
+  require every at in 0..size { list[at].path == list[0].path }
+  require every at in size..list.size { list[0].path < list[at].path }
+  claim are_groups(list, [list[..size]] + later)
+
+  prove every group in later { list[size..].has(group[0]) and list[0].path < group[0].path }
+  prove every line in list { list[..size].has(line) or list[size..].has(line) }
+}
+
+proof fn order_is_ignored(sorted: [Listing], list: [Listing], groups: [List<Listing>]) {
+  require is_permutation(sorted, list), are_groups(sorted, groups)
+  claim are_groups(list, groups)
+
+  permutation_has_same_items(sorted, list)
+}
+
+// A link says what the list does.
+proof fn one_hop(list: [Listing], groups: [List<Listing>], links: [Link], at: Int) {
+  require are_groups(list, groups), are_links(groups, links), 0 <= at < links.size
+
+  spec line = groups[at][0]
+  claim list.has(line) and by_hand.is_listed(list, line.path)
+  claim by_hand.has_two_destinations(list, line.path) == (links[at] is :conflicting)
+  claim match links[at] {
+    :conflicting => by_hand.next_path(list, line.path) is none
+    :to(next) => next < groups.size and by_hand.next_path(list, line.path) == groups[next][0].path
+    :final => by_hand.next_path(list, line.path) == line.destination
+      and not by_hand.is_listed(list, line.destination)
+  }
+
+  prove every other in list {
+    if other.path == line.path { groups[at].has(other) }
+  }
+
+  prove is_link(groups, groups[at], links[at])
+  prove by_hand.has_two_destinations(list, line.path) == (links[at] is :conflicting)
+  unfold by_hand.next_path(list, line.path)
+}
+
+proof fn same_hops(
+  list: [Listing],
+  groups: [List<Listing>],
+  links: [Link],
+  at: Int,
+  end: Int,
+  hops: Int,
+) {
+  require are_groups(list, groups), are_links(groups, links)
+  require 0 <= at < links.size, 0 <= end < links.size
+  claim (chains.after_hops(links, at, hops) == end)
+    == (by_hand.after_hops(list, groups[at][0].path, hops) == groups[end][0].path)
+
+  one_hop(list, groups, links, at)
+  one_hop(list, groups, links, end)
+  if hops > 0 and links[at] is :to(next) { same_hops(list, groups, links, next, end, hops - 1) }
+}
+
+proof fn arrival_is_final(
+  list: [Listing],
+  groups: [List<Listing>],
+  links: [Link],
+  at: Int,
+  last: Int,
+  hops: Int,
+) {
+  require are_groups(list, groups), are_links(groups, links), 0 <= at < links.size
+  require chains.followed_by_hand(links, at, hops) == last
+  decreases hops
+  claim 0 <= last < groups.size
+    and by_hand.is_final_destination(list, groups[at][0].path, groups[last][0].destination)
+
+  one_hop(list, groups, links, at)
+  if links[at] is :to(next) { arrival_is_final(list, groups, links, next, last, hops - 1) }
+  by_hand.reaches_by_next(list, groups[at][0].path, groups[last][0].destination)
+}
+
+proof fn reason_is_true(
+  list: [Listing],
+  groups: [List<Listing>],
+  links: [Link],
+  at: Int,
+  reason: Reason,
+) {
+  require are_groups(list, groups), are_links(groups, links), 0 <= at < links.size
+  require chains.has_true_reason(links, at, :left_out(reason))
+  claim by_hand.is_true_reason(list, groups[at][0].path, reason)
+
+  one_hop(list, groups, links, at)
+  same_reach(list, groups, links, at, at)
+  prove every other in 0..links.size {
+    if chains.reaches(links, at, other) {
+      list.has(groups[other][0])
+        and by_hand.reaches(list, groups[at][0].path, groups[other][0].path)
+        and (if links[other] is :conflicting {
+          by_hand.has_two_destinations(list, groups[other][0].path)
+        })
+        and if chains.reaches(links, other, other) {
+          by_hand.reaches(list, groups[other][0].path, groups[other][0].path)
+        }
+    }
+  } by {
+    one_hop(list, groups, links, other)
+    same_reach(list, groups, links, at, other)
+    same_reach(list, groups, links, other, other)
+  }
+}
+
+proof fn same_reach(list: [Listing], groups: [List<Listing>], links: [Link], at: Int, end: Int) {
+  require are_groups(list, groups), are_links(groups, links)
+  require 0 <= at < links.size, 0 <= end < links.size
+  claim chains.reaches(links, at, end)
+    == by_hand.reaches(list, groups[at][0].path, groups[end][0].path)
+
+  prove every hops: Hops {
+    (chains.after_hops(links, at, hops.count) == end)
+      == (by_hand.after_hops(list, groups[at][0].path, hops.count) == groups[end][0].path)
+  } by {
+    same_hops(list, groups, links, at, end, hops.count)
+  }
+}
+
+proof fn left_out_never_arrives(
+  list: [Listing],
+  groups: [List<Listing>],
+  links: [Link],
+  fates: [Fate],
+  at: Int,
+  hops: Int,
+) {
+  require are_groups(list, groups), are_links(groups, links), 0 <= at < links.size
+  require fates.size == links.size, fates[at] is :left_out(_)
+  require every path in 0..links.size { chains.agrees_with_link(links, fates, path) }
+  claim if by_hand.after_hops(list, groups[at][0].path, hops) is some(reached) {
+    by_hand.is_listed(list, reached)
+  }
+
+  one_hop(list, groups, links, at)
+  if hops > 0 and links[at] is :to(next) {
+    left_out_never_arrives(list, groups, links, fates, next, hops - 1)
+  }
+}
