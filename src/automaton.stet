@@ -13,6 +13,8 @@
 //            before the automaton's end, which is shorter for the endings that most paths share
 must not panic
 
+part proofs/automaton
+
 import leb128
 
 pub const first_plain_byte = 0x20
@@ -27,8 +29,16 @@ data State { rewrite: Size?, edge_bytes: [u8], targets_at: Size }
 
 // Returns the number of the path's rewrite, or none if the path isn't in the automaton.
 pub fn look_up(states: [u8], path: [u8]) -> Size? fails Damaged {
+  claim match search(states, 0, path, 0) {
+    :found(rewrite) => succeeds and result == rewrite
+    :absent => succeeds and result is none
+    :damaged => fails
+  }
+
   var at: Size = 0
-  for byte in path {
+  for depth, byte in path {
+    invariant search(states, at, path, depth) == search(states, 0, path, 0)
+
     head = states.get(at) else fail Damaged {}
     if head >= first_plain_byte {
       if head != byte { return none }
@@ -89,6 +99,13 @@ inline fn Walk.follow_next_edge(edit self) -> Size? fails Damaged {
 }
 
 inline fn read_state(states: [u8], start: Size) -> State fails Damaged {
+  claim succeeds == (layout_at(states, start) is not none)
+  claim if succeeds and layout_at(states, start) is some(layout) {
+    result.rewrite == layout.rewrite
+      and result.edge_bytes == layout.edge_bytes
+      and result.targets_at == layout.targets_at
+  }
+
   head = states.get(start) else fail Damaged {}
   var at: Size = start + 1, edge_count = Int(head & many_edges)
   if edge_count == many_edges {
@@ -104,8 +121,13 @@ inline fn read_state(states: [u8], start: Size) -> State fails Damaged {
 inline fn read_target(states: [u8], edit at: Size) -> Size fails Damaged {
   // Even in a damaged automaton, no walk can go around in a circle.
   claim if succeeds { old at < result < states.size }
+  claim succeeds == (target_at(states, old at) is not none)
+  claim if succeeds {
+    target_at(states, old at) == result and after_varints(states, old at, 1) == at
+  }
 
   code = read_number(states, edit at)
+  proof number_is_one_varint(states, old at)
   target = if code % 2 == 0 { at + code / 2 } else { states.size - code / 2 }
   if not at <= target < states.size { fail Damaged {} }
   target
@@ -114,6 +136,8 @@ inline fn read_target(states: [u8], edit at: Size) -> Size fails Damaged {
 // Reads a varint, and moves `at` past it.
 pub inline fn read_number(bytes: [u8], edit at: Size) -> Size fails Damaged {
   claim if succeeds { old at < at <= bytes.size }
+  claim succeeds == (number_at(bytes, old at) is not none)
+  claim if succeeds { number_at(bytes, old at) == (result, at) }
 
   var end: Int = at
   number = leb128.read(bytes, edit end) else fail Damaged {}
@@ -122,12 +146,84 @@ pub inline fn read_number(bytes: [u8], edit at: Size) -> Size fails Damaged {
 }
 
 fn skip_varints(bytes: [u8], start: Size, count: Size) -> Size fails Damaged {
+  claim succeeds == (after_varints(bytes, start, count) is not none)
+  claim if succeeds { after_varints(bytes, start, count) == result }
+
   var at = start, left = count
   while left > 0 {
+    invariant after_varints(bytes, at, left) == after_varints(bytes, start, count)
+
     byte = bytes.get(at) else fail Damaged {}
     left -= Int(byte < 0x80)
     at += 1
   }
 
   at
+}
+
+pub spec type Answer = found(rewrite: Int) | absent | damaged
+
+// What the format says of a path whose first `depth` bytes lead to the state at `at`.
+pub spec fn search(states: [u8], at: Int, path: [u8], depth: Int) -> Answer {
+  decreases path.size - depth
+
+  head = states.get(at) else return :damaged
+  if head >= 0x20 {
+    return if path.get(depth) == head { search(states, at + 1, path, depth + 1) } else { :absent }
+  }
+
+  layout = layout_at(states, at) else return :damaged
+  byte = path.get(depth) else return if layout.rewrite is some(n) { :found(n) } else { :absent }
+  edge = layout.edge_bytes.find(byte) else return :absent
+  target = nth_target(states, layout.targets_at, edge) else return :damaged
+  search(states, target, path, depth + 1)
+}
+
+spec data Layout { rewrite: Int?, edge_bytes: List<u8>, targets_at: Int }
+
+spec fn layout_at(states: [u8], start: Int) -> Layout? {
+  head = try states.get(start)
+  (edge_count, after_count) = if head % 16 == 15 {
+    (15 + Int(try states.get(start + 1)), start + 2)
+  } else {
+    (Int(head % 16), start + 1)
+  }
+
+  var rewrite: Int? = none, at = after_count
+  if (head & 0x10) != 0 {
+    (number, end) = try number_at(states, at)
+    (rewrite, at) = (number, end)
+  }
+
+  if at + edge_count > states.size { return none }
+  Layout { rewrite, edge_bytes: states[at..at + edge_count], targets_at: at + edge_count }
+}
+
+spec fn nth_target(states: [u8], targets_at: Int, edge: Int) -> Int? {
+  target_at(states, try after_varints(states, targets_at, edge))
+}
+
+spec fn target_at(states: [u8], at: Int) -> Int? {
+  (code, end) = try number_at(states, at)
+  target = if code % 2 == 0 { end + code / 2 } else { states.size - code / 2 }
+  if end <= target < states.size { target } else { none }
+}
+
+// The varint at `at`, and where it ends.
+pub spec fn number_at(bytes: [u8], at: Int) -> (Int, Int)? {
+  opaque
+
+  claim if result is some((number, end)) { 0 <= number <= 1 << 56 and 0 <= at < end <= bytes.size }
+
+  if not 0 <= at <= bytes.size { return none }
+  (number, size) = (Int(leb128.first(bytes[at..])), leb128.end(bytes[at..], 0))
+  if size > 0 and number <= 1 << 56 { (number, at + size) } else { none }
+}
+
+spec fn after_varints(bytes: [u8], at: Int, count: Int) -> Int? {
+  decreases bytes.size - at
+
+  if count <= 0 { return at }
+  byte = try bytes.get(at)
+  after_varints(bytes, at + 1, if byte < 0x80 { count - 1 } else { count })
 }
