@@ -66,35 +66,99 @@ pub type Walk {
   branches: List<Branch> = [],
   has_started: Bool = false,
 }
+  claim are_along(@branches, @path.size)
+  claim @has_started or @path.is_empty()
 
-pub fn Walk.new(take states: [u8]) -> Walk { Walk { states } }
+pub fn Walk.new(take states: [u8]) -> Walk {
+  claim every path: List<u8> {
+    result.has_yet_to_visit(path) or search(states, 0, path, 0) is :absent
+  }
+
+  Walk { states }
+}
 
 // Moves `path` on to the next one, and returns the number of its rewrite, or none at the end.
 pub fn Walk.advance(edit self) -> Size? fails Damaged {
+  // It passes over no path, and doesn't end while one is left.
+  claim every path: List<u8> {
+    if succeeds and (old self).has_yet_to_visit(path) {
+      result is not none and (path == @path or @has_yet_to_visit(path))
+    }
+  }
+
   loop {
+    invariant every path: List<u8> {
+      if (old self).has_yet_to_visit(path) { @has_yet_to_visit(path) }
+    }
+
     at = if @has_started { try @follow_next_edge() } else { 0 }
     @has_started = true
 
     rest = @states.slice(at, @states.size) else fail Damaged {}
     plain_size = rest.find_where(head => head < first_plain_byte) else fail Damaged {}
+    spec before = self
     @path.extend(rest[..plain_size])
 
     State { rewrite, edge_bytes, targets_at } = read_state(@states, at + plain_size)
-    @branches.push(Branch { depth: @path.size, edge_bytes, targets_at })
+    branch = Branch { depth: @path.size, edge_bytes, targets_at }
+    @branches.push(branch)
+    prove every path: List<u8> {
+      if passes_through(@states, at, before.path, path) {
+        (path == @path and rewrite is not none) or takes_branch(@states, branch, @path, path)
+      }
+    } by {
+      through_plain_states(@states, at, plain_size, before.path, path)
+    }
+
+    prove every path: List<u8> {
+      if before.has_yet_to_visit(path) { @has_yet_to_visit(path) }
+    }
+
     if rewrite is not none { return rewrite }
   }
 }
 
 // Returns where the deepest edge that's left leads.
 inline fn Walk.follow_next_edge(edit self) -> Size? fails Damaged {
-  var branch = try @branches.pop()
-  while branch.edge_bytes.is_empty() { branch = try @branches.pop() }
+  proved require @has_started
+  claim @has_started and @states == old @states
+  claim every path: List<u8> {
+    if succeeds and (old self).has_yet_to_visit(path) {
+      result is some(at) and (passes_through(@states, at, @path, path) or @has_yet_to_visit(path))
+    }
+  }
 
+  var branch = try @branches.pop()
+  while branch.edge_bytes.is_empty() {
+    invariant are_along(@branches, branch.depth) and branch.depth <= @path.size
+    invariant every path: List<u8> {
+      if (old self).has_yet_to_visit(path) {
+        takes_branch(@states, branch, @path, path) or @has_yet_to_visit(path)
+      }
+    }
+
+    branch = try @branches.pop()
+  }
+
+  spec before = self
+  spec whole = branch
   @path.truncate(branch.depth)
   @path.push(branch.edge_bytes[0])
   branch.edge_bytes = branch.edge_bytes[1..]
   target = read_target(@states, edit branch.targets_at)
   @branches.push(branch)
+  prove every path: List<u8> {
+    if takes_branch(@states, whole, before.path, path) {
+      passes_through(@states, target, @path, path) or takes_branch(@states, branch, @path, path)
+    }
+  } by {
+    first_edge_or_later(@states, whole, branch, path[whole.depth])
+  }
+
+  prove every path: List<u8> {
+    if before.has_yet_to_visit(path) { @has_yet_to_visit(path) }
+  }
+
   target
 }
 
