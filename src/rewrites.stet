@@ -10,8 +10,10 @@
 //             segments from f to l and what's between them, where f and l are in zigzag form
 must not panic
 
+part rewrite_meaning, proofs/rewrites
+
 import leb128
-import ./automaton { Damaged, read_number }
+import ./automaton { Damaged, number_at, read_number }
 
 pub const separators = ascii_set("/?&=")
 pub const max_swaps = 4
@@ -48,6 +50,9 @@ pub fn put_segments(edit code: List<u8>, first: i32, last: i32) {
 }
 
 pub inline fn decode(code: [u8]) -> Rewrite fails Damaged {
+  claim succeeds == (meaning_of(code) is not none)
+  claim if succeeds { meaning_of(code) == result.meaning() }
+
   head = code.first() else fail Damaged {}
   swap_count = Int(head / 2)
   if swap_count > max_swaps { fail Damaged {} }
@@ -55,6 +60,9 @@ pub inline fn decode(code: [u8]) -> Rewrite fails Damaged {
   var swaps = [Swap { find: code[..0], put: code[..0] }; max_swaps]
   var at: Size = 1
   for index in 0..swap_count {
+    invariant swaps_in(code, index) == (pairs_of(swaps[..index]), at)
+
+    proof fewer_swaps(code, index + 1, swap_count)
     find = read_sized(code, edit at)
     if find.is_empty() { fail Damaged {} }
     swaps[index] = Swap { find, put: read_sized(code, edit at) }
@@ -66,7 +74,14 @@ pub inline fn decode(code: [u8]) -> Rewrite fails Damaged {
 
 // Appends the destination to `out`. Returns false if the path lacks a segment that's needed.
 pub fn Rewrite.apply(self, path: [u8], edit out: List<u8>) -> Bool fails Damaged {
-  @run(path, part => {
+  spec made = @meaning().destination(path)
+  claim (succeeds and result) == (made is not none)
+  claim if made is some(destination) { out == old out + destination }
+
+  var sent: Sent = proof_only([])
+  @run(path, edit sent, part => {
+    invariant out == old out + sent
+
     out.extend(part)
     true
   })
@@ -74,8 +89,12 @@ pub fn Rewrite.apply(self, path: [u8], edit out: List<u8>) -> Bool fails Damaged
 
 // Whether the rewrite turns this path into this destination. It stops at the first difference.
 pub fn Rewrite.explains(self, path: [u8], destination: [u8]) -> Bool fails Damaged {
-  var rest = destination
-  matches = @run(path, part => {
+  claim (succeeds and result) == (@meaning().destination(path) == destination)
+
+  var rest = destination, sent: Sent = proof_only([])
+  matches = @run(path, edit sent, part => {
+    invariant destination == sent + rest
+
     rest = rest.strip_prefix(part) else return false
     true
   })
@@ -104,14 +123,21 @@ pub fn Rewrite.describe(self) -> List<u8> fails Damaged {
   text
 }
 
+// All the parts that have been passed on so far.
+type Sent = ProofOnly<List<u8>>
+
 // Passes the destination to `emit` in parts, for as long as that returns true.
-inline fn Rewrite.run(self, path: [u8], emit: fn([u8]) -> Bool) -> Bool fails Damaged {
+inline fn Rewrite.run(self, path: [u8], edit sent: Sent, emit: fn([u8]) -> Bool) -> Bool
+    fails Damaged {
   var at: Size = 0
   while at < @pieces.size {
+    invariant joined(sent, @meaning().made_from(at, path))
+      == joined(old sent, @meaning().destination(path))
+
     goes_on = match read_piece(@pieces, edit at) {
-      :text(fixed) => emit(fixed)
+      :text(fixed) => send(fixed, edit sent, emit)
       :segments(first, last) =>
-        segments_of(path, first, last) is some(copied) and @respell(copied, emit)
+        segments_of(path, first, last) is some(copied) and @respell(copied, edit sent, emit)
     }
 
     if not goes_on { return false }
@@ -120,13 +146,21 @@ inline fn Rewrite.run(self, path: [u8], emit: fn([u8]) -> Bool) -> Bool fails Da
   true
 }
 
-inline fn Rewrite.respell(self, text: [u8], emit: fn([u8]) -> Bool) -> Bool {
+inline fn Rewrite.respell(self, text: [u8], edit sent: Sent, emit: fn([u8]) -> Bool) -> Bool {
   var rest = text
   loop {
+    invariant sent + @meaning().spelling.of(rest) == old sent + @meaning().spelling.of(text)
+
     (kept, next) = @next_swap(rest)
-    if not (if @is_lowercased { emit_lowercased(kept, emit) } else { emit(kept) }) { return false }
+    goes_on = if @is_lowercased {
+      send_lowercased(kept, edit sent, emit)
+    } else {
+      send(kept, edit sent, emit)
+    }
+
+    if not goes_on { return false }
     (put, after) = next else return true
-    if not emit(put) { return false }
+    if not send(put, edit sent, emit) { return false }
     rest = after
   }
 }
@@ -134,29 +168,69 @@ inline fn Rewrite.respell(self, text: [u8], emit: fn([u8]) -> Bool) -> Bool {
 // Returns the text before the first swap. If there is one, it also returns what that puts in, and
 // the text after it.
 inline fn Rewrite.next_swap(self, text: [u8]) -> ([u8], ([u8], [u8])?) {
-  if @swap_count == 0 { return (text, none) }
+  spec spelling = @meaning().spelling
+  claim spelling.of(text)
+    == spelling.cased(result.0)
+      + if result.1 is some((put, after)) { put + spelling.of(after) } else { [] }
+
+  if @swap_count == 0 {
+    proof no_swap_before(spelling, text, text.size)
+    return (text, none)
+  }
+
   for at, byte in text {
-    for swap in @swaps[..@swap_count] {
+    invariant every earlier in 0..at { spelling.swap_at(text[earlier..]) is none }
+
+    for index, swap in @swaps[..@swap_count] {
+      invariant every earlier in 0..index { not fits(spelling.swaps[earlier].0, text[at..]) }
+
       if swap.find.first() == byte and text[at..].strip_prefix(swap.find) is some(after) {
+        prove spelling.swap_at(text[at..]) == index
+        proof no_swap_before(spelling, text, at)
         return (text[..at], (swap.put, after))
       }
     }
   }
 
+  proof no_swap_before(spelling, text, text.size)
   (text, none)
 }
 
-inline fn emit_lowercased(text: [u8], emit: fn([u8]) -> Bool) -> Bool {
-  var lowered = [u8(0); 64]
-  for chunk in text.chunks(64) {
-    for at, byte in chunk { lowered[at] = byte.lower_ascii() }
-    if not emit(lowered[..chunk.size]) { return false }
+inline fn send_lowercased(text: [u8], edit sent: Sent, emit: fn([u8]) -> Bool) -> Bool {
+  var lowered = [u8(0); 64], rest = text
+  while not rest.is_empty() {
+    invariant sent + lowercased(rest) == old sent + lowercased(text)
+
+    chunk = rest.first_items(64)
+    for at, byte in chunk {
+      invariant every done in 0..at { lowered[done] == lowercased(chunk)[done] }
+
+      lowered[at] = byte.lower_ascii()
+    }
+
+    prove lowercased(rest) == lowered[..chunk.size] + lowercased(rest[chunk.size..])
+    if not send(lowered[..chunk.size], edit sent, emit) { return false }
+    rest = rest[chunk.size..]
   }
 
   true
 }
 
+inline fn send(part: [u8], edit sent: Sent, emit: fn([u8]) -> Bool) -> Bool {
+  goes_on = emit(part)
+  sent = proof_only(sent + part)
+  goes_on
+}
+
 inline fn read_piece(pieces: [u8], edit at: Size) -> Piece fails Damaged {
+  claim succeeds == (piece_at(pieces, old at) is not none)
+  claim if succeeds and piece_at(pieces, old at) is some((piece, end)) {
+    at == end and match result {
+      :text(fixed) => piece == :text(fixed)
+      :segments(first, last) => piece == :segments(first, last)
+    }
+  }
+
   head = read_number(pieces, edit at)
   if head % 2 == 0 { return :text(read_bytes(pieces, edit at, head / 2)) }
   :segments(
@@ -167,6 +241,9 @@ inline fn read_piece(pieces: [u8], edit at: Size) -> Piece fails Damaged {
 
 // Reads a varint, and then that many bytes.
 pub inline fn read_sized(bytes: [u8], edit at: Size) -> [u8] fails Damaged {
+  claim succeeds == (sized_at(bytes, old at) is not none)
+  claim if succeeds { sized_at(bytes, old at) == (result, at) }
+
   size = read_number(bytes, edit at)
   read_bytes(bytes, edit at, size)
 }
@@ -178,7 +255,10 @@ inline fn read_bytes(bytes: [u8], edit at: Size, size: Size) -> [u8] fails Damag
 }
 
 fn segments_of(path: [u8], first: Int, last: Int) -> [u8]? {
+  claim result == segments_between(path, first, last)
+
   start = try segment_start(path, first)
+  proof segment_has_no_separator(path, path.size, starts(path).size - 1)
   if last == -1 { return path[start..] }
   last_start = try segment_start(path, last)
   if last_start < start { return none }
@@ -187,11 +267,15 @@ fn segments_of(path: [u8], first: Int, last: Int) -> [u8]? {
 
 fn segment_start(path: [u8], number: Int) -> Size? {
   claim if result is some(start) { start <= path.size }
+  claim result == start_of(path, number)
 
   if number == 0 { return 0 }
   var passed = 0
   if number > 0 {
     for at, byte in path {
+      invariant passed < number and passed + 1 == starts_within(path, at).size
+
+      proof starts_only_grow(path, at + 1, path.size)
       passed += Int(separators.has(byte))
       if passed == number { return at + 1 }
     }
@@ -200,6 +284,9 @@ fn segment_start(path: [u8], number: Int) -> Size? {
   }
 
   for at, byte in reverse path {
+    invariant passed > number and passed == starts_within(path, at).size - starts(path).size
+
+    proof starts_only_grow(path, at + 1, path.size)
     passed -= Int(separators.has(byte))
     if passed == number { return at + 1 }
   }
