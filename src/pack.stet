@@ -7,7 +7,7 @@
 //   the rest  the automaton (automaton.stet)
 import crc
 import leb128
-import ./automaton { Damaged, Walk, read_number }
+import ./automaton { Damaged, Walk, read_number, search }
 import ./rewrites { Rewrite }
 
 pub const signature: [u8; 4] = ['O', 'L', 'F', 1]
@@ -57,10 +57,36 @@ pub fn Pack.rewrite(self, number: Size) -> Rewrite fails Damaged {
 pub fn Pack.resolve(self, path: [u8], edit out: List<u8>) -> Bool fails Damaged {
   claim never panics
   claim terminates
+  claim (succeeds and result) == (@destination(path) is not none)
+  claim (succeeds and not result) == @lacks(path)
+  claim if succeeds { out == old out + (@destination(path) else []) }
 
   number = automaton.look_up(@states, path) else return false
+  proof if number < @codes.size { unfold rewrites.destination_by(@codes[number], path) }
   if not @rewrite(number).apply(path, edit out) { fail Damaged {} }
   true
+}
+
+pub fn Pack.path_count(self) -> Int fails Damaged {
+  // Outside the paths that were counted, `resolve` finds nothing, and meets no damage.
+  claim if succeeds {
+    any counted: Paths { counted.all.size == result and @has_only(counted) }
+  }
+
+  var walk = Walk(@states), count = 0
+  spec var visited = Paths { all: [] }
+  while walk.advance() is not none {
+    invariant visited.all.size == count
+    invariant every path: List<u8> {
+      @lacks(path) or visited.all.has(path) or walk.has_yet_to_visit(path)
+    }
+
+    count += 1
+    spec visited = Paths { all: visited.all + [walk.path] }
+  }
+
+  prove @has_only(visited)
+  count
 }
 
 // Calls `visit` with each path and its rewrite's number, in the order of the paths.
@@ -81,4 +107,18 @@ pub fn Pack.each_move<E>(self, visit: fn([u8], [u8], Size) fails E) fails E | Da
     if not @rewrite(number).apply(path, edit destination) { fail Damaged {} }
     visit(path, destination, number)
   })
+}
+
+// Where the pack sends a path. That's none if it lacks the path, or is damaged on the way.
+pub spec fn Pack.destination(self, path: [u8]) -> [u8]? {
+  :found(number) = search(@states, 0, path, 0) else return none
+  rewrites.destination_by(try @codes.get(number), path)
+}
+
+pub spec fn Pack.lacks(self, path: [u8]) -> Bool { search(@states, 0, path, 0) is :absent }
+
+pub spec data Paths { all: List<List<u8>> }
+
+pub spec fn Pack.has_only(self, paths: Paths) -> Bool {
+  every path: List<u8> { paths.all.has(path) or @lacks(path) }
 }

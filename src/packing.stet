@@ -1,9 +1,11 @@
 // Makes the pack for a flattened list, and reads it back before anyone may save it.
+part proofs/packing
+
 import parallel
 import ./builder { Builder }
 import ./learning
 import ./moves { Move, prefetch_after }
-import ./pack { Pack }
+import ./pack { Pack, Paths }
 
 const batch_size = 1 << 14
 
@@ -14,6 +16,7 @@ pub fn pack_moves(moves: [Move]) -> Packed {
   require every at in 0..moves.size { not moves[at].path.is_empty() }
   require every at in 1..moves.size { moves[at - 1].path < moves[at].path }
   claim holds_exactly(result.bytes, moves)
+  claim answers_exactly(pack.open(result.bytes), moves)
 
   learned = learning.learn(moves)
   var builder = Builder()
@@ -36,22 +39,47 @@ pub fn pack_moves(moves: [Move]) -> Packed {
 
 // Whether the pack sends each of these paths to its destination, and has no other path.
 pub fn holds_exactly(bytes: [u8], moves: [Move]) -> Bool {
+  claim if result and are_sorted(moves) { answers_exactly(pack.open(bytes), moves) }
+
   {
     opened = pack.open(bytes)
-    var count = 0
-    opened.each_path((_, _) => count += 1)
-    count == moves.size
-      and parallel
-        .map(moves.chunks(batch_size).list(), batch => resolves_all(opened, batch))
-        .all(is_right => is_right)
+    if opened.path_count() != moves.size or not resolves_all(opened, moves) { return false }
+    proof if are_sorted(moves) { no_room_for_others(opened, moves) }
+    true
   } catch _ {
     false
   }
 }
 
 fn resolves_all(opened: Pack, moves: [Move]) -> Bool {
+  claim if succeeds and result { sends_all(opened, moves) }
+
+  verdicts = parallel.filled_by(moves.size.ceil_div(batch_size), batch => {
+    resolves_batch(opened, moves.chunk_up_to(batch, batch_size))
+  })
+
+  prove every batch, is_right in verdicts {
+    is_right
+      == sends_all(opened, moves[batch * batch_size..min((batch + 1) * batch_size, moves.size)])
+  }
+
+  if verdicts.has(false) { return false }
+  prove every at, move in moves { opened.destination(move.path) == move.destination } by {
+    prove verdicts[at / batch_size]
+    spec start = at / batch_size * batch_size
+    prove moves[start..min(start + batch_size, moves.size)][at - start] == move
+  }
+
+  true
+}
+
+fn resolves_batch(opened: Pack, moves: [Move]) -> Bool {
+  claim (succeeds and result) == sends_all(opened, moves)
+
   var destination = List<u8>()
   for at, move in moves {
+    invariant sends_all(opened, moves[..at])
+
     prefetch_after(moves, at)
     destination.clear()
     if not opened.resolve(move.path, edit destination) or destination != move.destination {
@@ -60,4 +88,18 @@ fn resolves_all(opened: Pack, moves: [Move]) -> Bool {
   }
 
   true
+}
+
+pub spec fn answers_exactly(opened: Pack, moves: [Move]) -> Bool {
+  sends_all(opened, moves) and every path: List<u8> {
+    opened.lacks(path) or any move in moves { move.path == path }
+  }
+}
+
+spec fn sends_all(opened: Pack, moves: [Move]) -> Bool {
+  every move in moves { opened.destination(move.path) == move.destination }
+}
+
+spec fn are_sorted(moves: [Move]) -> Bool {
+  every at in 1..moves.size { moves[at - 1].path < moves[at].path }
 }
