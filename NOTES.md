@@ -23,6 +23,8 @@
 - Blank lines and lines that start with `#` are skipped. CR LF and a byte-order mark are accepted.
 - Any other line that isn't two paths stops `pack`, and nothing is saved.
 - A repeated line is harmless. A path that moves to itself is a loop.
+- `pack` prints its report before it saves. If the report can't be written, as to a full disk or a
+  closed pipe, it says so and saves nothing.
 - `pack` only replaces an empty file or another pack.
 - The same moves give the same pack, in whatever order they're listed.
 - A path that isn't UTF-8 can only be looked up through standard input.

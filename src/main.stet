@@ -3,7 +3,7 @@ import cli
 import io
 import system
 import ./automaton { Damaged }
-import ./flatten { Flattened }
+import ./flatten { Flattened, LeftOut }
 import ./moves { BadLine }
 import ./oddities
 import ./pack { NotAPack, Pack }
@@ -66,11 +66,17 @@ fn pack_list(list: Path?, out: Path) -> Outcome {
   input = io.reader_or_stdin(list).read_all()
   flat = flatten.flatten(moves.parse(input))
   packed = packing.pack_moves(flat.moves)
+
+  // The report comes first, so that a pack is never saved whose report was lost.
+  print_report(flat.left_out)
   io.save(out, packed.bytes)
 
-  io.with_stdout(add => for each in flat.left_out { add(concat([each.describe(), "\n"])) })
   io.print_error(summary(flat, packed, input.size))
   if flat.left_out.is_empty() { :complete } else { :incomplete }
+}
+
+fn print_report(left_out: [LeftOut]) {
+  io.write_stdout(left_out.flat_map(each => concat([each.describe(), "\n"])))
 }
 
 // Going by the contents protects the list however it's named, even as standard input.

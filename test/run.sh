@@ -28,3 +28,11 @@ ln -s list link
 expect_exit 2 "$PROGRAM" pack list -o link
 expect_exit 2 "$PROGRAM" pack - -o list < list
 cmp list original
+
+# If the report can't be written, the pack isn't replaced.
+if [ -w /dev/full ]; then
+  cp pack earlier
+  echo '/a /a' | expect_exit 2 sh -c '"$PROGRAM" pack - -o pack > /dev/full'
+  cmp pack earlier
+  echo '/a /b' | expect_exit 0 sh -c '"$PROGRAM" pack - -o pack > /dev/full'
+fi
