@@ -78,3 +78,31 @@ proof fn reaches_in(list: [Listing], start: [u8], end: [u8], hops: Hops) {
   require hops.count > 0, after_hops(list, start, hops.count) == end
   claim reaches(list, start, end)
 }
+
+pub proof fn one_final_destination(list: [Listing], path: [u8], one: [u8], other: [u8]) {
+  require is_final_destination(list, path, one), is_final_destination(list, path, other)
+  claim one == other
+
+  prove every first: Hops {
+    every second: Hops {
+      if first.count > 0
+          and after_hops(list, path, first.count) == one
+          and second.count > 0
+          and after_hops(list, path, second.count) == other {
+        one == other
+      }
+    }
+  } by {
+    chains_end_once(list, path, first.count, second.count)
+  }
+}
+
+proof fn chains_end_once(list: [Listing], path: [u8], first: Int, second: Int) {
+  require first >= 0, after_hops(list, path, first) is some(end) and not is_listed(list, end)
+  require second >= 0, after_hops(list, path, second) is some(end) and not is_listed(list, end)
+  claim first == second
+
+  if first > 0 and second > 0 and next_path(list, path) is some(next) {
+    chains_end_once(list, next, first - 1, second - 1)
+  }
+}

@@ -9,6 +9,18 @@ import ./oddities
 import ./pack { NotAPack, Pack }
 import ./packing { Packed }
 
+// What's saved is the pack of the list that was read, and each listed path that it lacks has been
+// reported by then.
+claim before io.save(_, bytes, _) {
+  last io.Reader.read_all returned input and any print_report(left_out) returned _ {
+    packing.is_pack_of(moves.parse(input), pack.open(bytes), left_out)
+  }
+}
+
+// No file is written but one that was found to be missing, empty or a pack.
+claim before io.save(out, _, _) { last may_replace(out) returned true }
+claim never uses files except [files.read, io.save]
+
 // Packs a list of moved web addresses into a small file, and looks them up in it.
 data Options { command: Command }
 
@@ -66,6 +78,7 @@ fn pack_list(list: Path?, out: Path) -> Outcome {
   input = io.reader_or_stdin(list).read_all()
   flat = flatten.flatten(moves.parse(input))
   packed = packing.pack_moves(flat.moves)
+  proof packing.flattened_and_packed(moves.parse(input), flat, pack.open(packed.bytes))
 
   // The report comes first, so that a pack is never saved whose report was lost.
   print_report(flat.left_out)
@@ -76,11 +89,20 @@ fn pack_list(list: Path?, out: Path) -> Outcome {
 }
 
 fn print_report(left_out: [LeftOut]) {
+  claim if succeeds {
+    io.printed() == left_out.flat_map(each => concat([each.describe(), "\n"]))
+  }
+
   io.write_stdout(left_out.flat_map(each => concat([each.describe(), "\n"])))
 }
 
 // Going by the contents protects the list however it's named, even as standard input.
 fn may_replace(out: Path) -> Bool {
+  claim if succeeds and result {
+    (any io.stat(path) returned stat { path == out and (stat?.size else 0) == 0 })
+      or any io.File.read_exact(_, at, _) returned start { at == 0 and start == pack.signature[..] }
+  }
+
   stat = io.stat(out) else return true
   stat.size == 0 or io.open(out).read_exact(0, pack.signature.size) == pack.signature.list()
 }
@@ -99,13 +121,21 @@ fn summary(flat: Flattened, packed: Packed, list_size: Size) -> Text {
 fn resolve(opened: Pack, paths: [Text]) -> Outcome {
   var outcome = Outcome.complete, line = List<u8>()
   io.with_stdout(add => each_query(paths, path => {
-    line.clear()
-    if not opened.resolve(path, edit line) { outcome = :incomplete }
-    line.push('\n')
+    if not set_answer(opened, path, edit line) { outcome = :incomplete }
     add(line)
   }))
 
   outcome
+}
+
+fn set_answer(opened: Pack, path: [u8], edit line: List<u8>) -> Bool {
+  claim if opened.destination(path) is some(end) { succeeds and result and line == end + ['\n'] }
+  claim if opened.lacks(path) { succeeds and not result and line == ['\n'] }
+
+  line.clear()
+  is_found = opened.resolve(path, edit line)
+  line.push('\n')
+  is_found
 }
 
 fn each_query<E>(paths: [Text], answer: fn([u8]) fails E) {

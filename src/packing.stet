@@ -3,8 +3,10 @@ part proofs/packing
 
 import parallel
 import ./builder { Builder }
+import ./by_hand
+import ./flatten { Flattened, LeftOut }
 import ./learning
-import ./moves { Move, prefetch_after }
+import ./moves { Listing, Move, prefetch_after }
 import ./pack { Pack, Paths }
 
 const batch_size = 1 << 14
@@ -88,6 +90,22 @@ fn resolves_batch(opened: Pack, moves: [Move]) -> Bool {
   }
 
   true
+}
+
+// The spec's rules, for a list, its pack and its report.
+pub spec fn is_pack_of(list: [Listing], opened: Pack, left_out: [LeftOut]) -> Bool {
+  // Every listed path leads in one step to exactly its final destination.
+  (every path: List<u8> {
+    every end: List<u8> {
+      (opened.destination(path) == end) == by_hand.is_final_destination(list, path, end)
+    }
+  })
+    // The pack lacks just the paths that weren't listed, and those that are reported.
+    and (every path: List<u8> {
+      opened.lacks(path)
+        == (not by_hand.is_listed(list, path) or flatten.is_reported(left_out, path))
+    })
+    and every report in left_out { flatten.is_true_report(list, report) }
 }
 
 pub spec fn answers_exactly(opened: Pack, moves: [Move]) -> Bool {

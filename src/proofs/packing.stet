@@ -19,3 +19,27 @@ proof fn no_room_for_others(opened: Pack, moves: [Move]) {
     pigeonhole(moves, move => move.path, counted.all)
   }
 }
+
+// Together, the claims on `flatten` and `pack_moves` give the spec's rules.
+pub proof fn flattened_and_packed(list: [Listing], flat: Flattened, opened: Pack) {
+  require every move in flat.moves {
+    by_hand.is_final_destination(list, move.path, move.destination)
+  }
+
+  require every report in flat.left_out { flatten.is_true_report(list, report) }
+  require every line in list { flat.accounts_for(line.path) }
+  require answers_exactly(opened, flat.moves)
+  claim is_pack_of(list, opened, flat.left_out)
+
+  prove every move in flat.moves {
+    by_hand.is_listed(list, move.path) and not flatten.is_reported(flat.left_out, move.path)
+  }
+
+  prove every move in flat.moves {
+    every end: List<u8> {
+      if by_hand.is_final_destination(list, move.path, end) { end == move.destination }
+    }
+  } by {
+    by_hand.one_final_destination(list, move.path, end, move.destination)
+  }
+}
