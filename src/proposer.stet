@@ -1,7 +1,11 @@
 // Describes one move as a rewrite, in the way that's likeliest to fit other moves too.
+part proofs/proposer
+
 import ./moves { Move }
 import ./respelling { Spelling }
-import ./rewrites { separators }
+import ./rewrites {
+  destination_by, plain_destination, segments_between, separators, starts, starts_within,
+}
 
 // Matching segments takes quadratic time, so a move with more than this is just spelled out.
 const max_segments = 64
@@ -20,7 +24,7 @@ pub fn Proposer.new() -> Proposer { Proposer {} }
 // Sets `code` to a rewrite that copies the segments that haven't changed. If it `may_respell`, it
 // also copies those whose spelling has changed in a way that a few swaps explain.
 pub fn Proposer.propose(edit self, move: Move, may_respell: Bool, edit code: List<u8>) {
-  tested claim explains(code, move)
+  claim gives(code, move)
 
   split(move.path, edit @old_segments)
   split(move.destination, edit @new_segments)
@@ -35,21 +39,38 @@ pub fn Proposer.propose(edit self, move: Move, may_respell: Bool, edit code: Lis
 
   code.clear()
   spelling.put(edit code)
+  proof rewrites.plain_code(code, move.path)
   @put_pieces(move, edit code)
+  proof rewrites.plain_code(code, move.path)
   if is_guess and not explains(code, move) { @propose(move, false, edit code) }
+}
+
+// Whether the rewrite gives the move's destination.
+pub spec fn gives(code: [u8], move: Move) -> Bool {
+  destination_by(code, move.path) == move.destination
 }
 
 // For code that this program has just made, which can't be damaged.
 pub fn explains(code: [u8], move: Move) -> Bool {
+  claim result == gives(code, move)
+
+  proof unfold destination_by(code, move.path)
   rewrites.decode(code).explains(move.path, move.destination) catch _ {
     panic("a rewrite was proposed that can't be read")
   }
 }
 
 fn split(path: [u8], edit segments: List<Span>) {
+  claim is_split(path, segments)
+
   segments.clear()
   var start = 0
   for at, byte in path {
+    invariant starts_within(path, at) == segments.map(span => span.start) + [start]
+    invariant every number, span in segments {
+      span.start <= span.end and span.end + 1 == starts_within(path, at)[number + 1]
+    }
+
     if separators.has(byte) {
       segments.push(Span { start, end: at })
       start = at + 1
@@ -63,7 +84,12 @@ fn Span.of(self, path: [u8]) -> [u8] { path[@start..@end] }
 
 // Where a segment appears twice, as in /2019/05/05, the one that carries on a copy is preferred.
 fn Proposer.match_equal_segments(edit self, move: Move) {
+  proved require @copies_exactly(move)
+  claim @copies_exactly(move)
+
   for index, span in @new_segments {
+    invariant @copies_exactly(move)
+
     segment = span.of(move.destination)
     if index > 0
         and @sources[index - 1] is some(before)
@@ -78,11 +104,17 @@ fn Proposer.match_equal_segments(edit self, move: Move) {
 
 // Returns whether it matched any. It shrinks each new segment's span to the part that's copied.
 fn Proposer.match_respelled_segments(edit self, take move: Move, edit spelling: Spelling) -> Bool {
+  claim result or (identical(self, old self) and identical(spelling, old spelling))
+
   var has_matched = false
   for index in reverse 0..@new_segments.size {
+    invariant has_matched or (identical(self, old self) and identical(spelling, old spelling))
+
     if @sources[index] is not none { continue }
     span = @new_segments[index]
     for source in reverse 0..@old_segments.size {
+      invariant has_matched or (identical(self, old self) and identical(spelling, old spelling))
+
       if @sources.has(source) { continue }
       added = spelling.compare(@old_segments[source].of(move.path), span.of(move.destination))
         else continue
@@ -97,8 +129,17 @@ fn Proposer.match_respelled_segments(edit self, take move: Move, edit spelling: 
 }
 
 fn Proposer.put_pieces(self, move: Move, edit code: List<u8>) {
+  spec is_exact = @copies_exactly(move) and plain_destination(old code, move.path) is some([])
+  claim if is_exact { plain_destination(code, move.path) == move.destination }
+
   var written = 0, index = 0
   while index < @new_segments.size {
+    invariant 0 <= index <= @new_segments.size
+    invariant if is_exact { 0 <= written <= move.destination.size }
+    invariant if is_exact {
+      plain_destination(code, move.path) == move.destination[..written]
+    }
+
     first = @sources[index] else {
       index += 1
       continue
@@ -106,7 +147,16 @@ fn Proposer.put_pieces(self, move: Move, edit code: List<u8>) {
 
     rewrites.put_text(edit code, move.destination[written..@new_segments[index].start])
     var last = first
-    while @joins_next(move, index, last) { (index, last) = (index + 1, last + 1) }
+    spec start = @new_segments[index].start
+    while @joins_next(move, index, last) {
+      invariant 0 <= index < @new_segments.size
+      invariant if is_exact { @is_copy(move, first, last, start, index) }
+
+      proof if is_exact { copy_grows(self, move, first, last, start, index) }
+      (index, last) = (index + 1, last + 1)
+    }
+
+    proof if is_exact { spans_are_segments(move.path, @old_segments, first, last) }
     @put_segments(first, last, edit code)
     written = @new_segments[index].end
     index += 1
@@ -126,6 +176,15 @@ fn Proposer.joins_next(self, move: Move, index: Int, source: Int) -> Bool {
 // Counts from the path's end where that's likely to suit deeper paths too: for its last segment
 // alone, and for the end of a copy of several, if nothing after them is used.
 fn Proposer.put_segments(self, first: Int, last: Int, edit code: List<u8>) {
+  claim every path: List<u8> {
+    if starts(path).size == @old_segments.size
+        and 0 <= first <= last < @old_segments.size
+        and plain_destination(old code, path) is some(made)
+        and segments_between(path, first, last) is some(copied) {
+      plain_destination(code, path) == made + copied
+    }
+  }
+
   from_end = last - @old_segments.size
   is_last_used = @sources.all(source => (source else 0) <= last)
   if first == last {

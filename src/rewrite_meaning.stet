@@ -9,6 +9,17 @@ pub spec fn destination_by(code: [u8], path: [u8]) -> [u8]? {
   (try meaning_of(code)).destination(path)
 }
 
+// The same, but only for code that respells nothing.
+pub spec fn plain_destination(code: [u8], path: [u8]) -> [u8]? {
+  opaque
+
+  if code.first() == 0 { plain(code[1..]).destination(path) } else { none }
+}
+
+spec fn plain(pieces: [u8]) -> Meaning {
+  Meaning { spelling: Spelling { is_lowercased: false, swaps: [] }, pieces }
+}
+
 pub spec data Meaning { spelling: Spelling, pieces: List<u8> }
 pub spec data Spelling { is_lowercased: Bool, swaps: List<(List<u8>, List<u8>)> }
 

@@ -10,7 +10,7 @@
 //             segments from f to l and what's between them, where f and l are in zigzag form
 must not panic
 
-part rewrite_meaning, proofs/rewrites
+part rewrite_meaning, proofs/rewrites, proofs/written_pieces
 
 import leb128
 import ./automaton { Damaged, number_at, read_number }
@@ -28,6 +28,7 @@ pub type Rewrite { is_lowercased: Bool, swaps: [Swap; max_swaps], swap_count: Si
 
 pub fn put_spelling(edit code: List<u8>, is_lowercased: Bool, swaps: [Swap]) {
   require swaps.size <= max_swaps
+  claim if swaps.is_empty() and not is_lowercased { code == old code + [0] }
 
   code.push(u8(2 * swaps.size + Int(is_lowercased)))
   for swap in swaps {
@@ -39,14 +40,37 @@ pub fn put_spelling(edit code: List<u8>, is_lowercased: Bool, swaps: [Swap]) {
 }
 
 pub fn put_text(edit code: List<u8>, text: [u8]) {
+  claim every path: List<u8> {
+    if plain_destination(old code, path) is some(made) {
+      plain_destination(code, path) == made + text
+    }
+  } by {
+    text_reads_back(old code, code, text, path)
+  }
+
   if text.is_empty() { return }
   leb128.put(edit code, u64(2 * text.size))
   code.extend(text)
 }
 
 pub fn put_segments(edit code: List<u8>, first: i32, last: i32) {
-  leb128.put(edit code, u64(if first >= 0 { 4 * Int(first) + 1 } else { -4 * Int(first) - 1 }))
+  claim every path: List<u8> {
+    if plain_destination(old code, path) is some(made)
+        and segments_between(path, first, last) is some(copied) {
+      plain_destination(code, path) == made + copied
+    }
+  } by {
+    segments_read_back(old code, code, segments_head(first), leb128.zigzag(last), path)
+  }
+
+  leb128.put(edit code, segments_head(first))
   leb128.put_zigzag(edit code, last)
+  prove signed(segments_head(first) / 2) == first
+  prove signed(leb128.zigzag(last)) == last
+}
+
+fn segments_head(first: i32) -> u64 {
+  u64(if first >= 0 { 4 * Int(first) + 1 } else { -4 * Int(first) - 1 })
 }
 
 pub inline fn decode(code: [u8]) -> Rewrite fails Damaged {
