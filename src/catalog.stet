@@ -10,15 +10,30 @@ pub type Catalog {
   bounds: List<Size> = [0],                      // String n runs from bounds[n] to bounds[n + 1].
   slots: List<Slot> = List.filled(16, Slot {}),  // A power of two of them, at most half in use.
 }
+  claim @bounds.last() == @bytes.size
 
 pub fn Catalog.new() -> Catalog { Catalog {} }
 
 pub fn Catalog.count(self) -> Int { @bounds.size - 1 }
 
-pub fn Catalog.get(self, number: Int) -> [u8] { @bytes[@bounds[number]..@bounds[number + 1]] }
+pub fn Catalog.get(self, number: Int) -> [u8] {
+  claim @string(number) == result
+
+  @bytes[@bounds[number]..@bounds[number + 1]]
+}
+
+pub spec fn Catalog.string(self, number: Int) -> [u8]? {
+  (start, end) = (try @bounds.get(number), try @bounds.get(number + 1))
+  if start <= end <= @bytes.size { @bytes[start..end] } else { none }
+}
 
 // Returns the string's number, which is the old `count()` if it's new.
 pub fn Catalog.add(edit self, string: [u8]) -> Size {
+  claim @string(result) == string
+  claim every number: Size {
+    if (old self).string(number) is some(kept) { @string(number) == kept }
+  }
+
   hash = hash_of(string)
   at = @probe(string, hash)
   if @slots[at].number != 0 { return Int(@slots[at].number) - 1 }

@@ -6,7 +6,7 @@
 import parallel
 import ./catalog { Catalog }
 import ./moves { Move, prefetch_after }
-import ./proposer { Proposer, explains }
+import ./proposer { Proposer, explains, gives }
 
 // A rewrite that fewer moves than this need isn't offered to others. Otherwise one misspelled
 // destination could become part of the usual rewrite, as a swap that no other path happens to meet.
@@ -28,8 +28,9 @@ pub data Learned {
 }
 
 pub fn learn(moves: [Move]) -> Learned {
-  tested claim result.choices.size == moves.size
-  tested claim every at, move in moves { explains(result.rewrites.get(result.choices[at]), move) }
+  // Each move gets a rewrite that gives its destination.
+  claim result.choices.size == moves.size
+  claim every at, move in moves { suits(result.rewrites, result.choices[at], move) }
 
   var proposed = Catalog()
   var choices = propose_all(moves, true, edit proposed)
@@ -39,6 +40,8 @@ pub fn learn(moves: [Move]) -> Learned {
   scores = score(moves, choices, proposed, votes)
   homes = home_folders(moves, choices, votes)
   choices.parallel_chunks(batch_size, (first, edit batch) => {
+    invariant all_suit(proposed, choices, moves)
+
     trade_up(moves[first..first + batch.size], edit batch, proposed, scores, homes)
   })
 
@@ -47,29 +50,69 @@ pub fn learn(moves: [Move]) -> Learned {
 
 // Adds each move's proposal to the catalog, and returns their numbers.
 fn propose_all(moves: [Move], may_respell: Bool, edit proposed: Catalog) -> List<Size> {
-  batches = parallel.map(moves.chunks(batch_size).list(), batch => {
-    var proposer = Proposer(), code = List<u8>(), codes = Catalog()
-    choices = List.filled_by(batch.size, at => {
-      prefetch_after(batch, at)
-      proposer.propose(batch[at], may_respell, edit code)
-      codes.add(code)
-    })
+  claim all_suit(proposed, result, moves)
+  claim extends(proposed, old proposed)
 
-    Learned { rewrites: codes, choices }
+  batches = parallel.filled_by(moves.size.ceil_div(batch_size), batch => {
+    propose_batch(moves.chunk_up_to(batch, batch_size), may_respell)
   })
 
   var choices = List<Size>()
-  for batch in batches {
-    numbers = List.filled_by(batch.rewrites.count(), n => proposed.add(batch.rewrites.get(n)))
-    for choice in batch.choices { choices.push(numbers[choice]) }
+  for index, batch in batches {
+    invariant choices.size == min(index * batch_size, moves.size)
+    invariant all_suit(proposed, choices, moves[..choices.size])
+    invariant extends(proposed, old proposed)
+
+    spec part = moves[choices.size..min(choices.size + batch_size, moves.size)]
+    prove all_suit(batch.rewrites, batch.choices, part)
+    merged = merge(batch, edit proposed)
+    prove all_suit(proposed, merged, part)
+    prove all_suit(proposed, choices, moves[..choices.size])
+    choices.extend(merged)
   }
 
   choices
 }
 
+fn propose_batch(moves: [Move], may_respell: Bool) -> Learned {
+  claim all_suit(result.rewrites, result.choices, moves)
+
+  var proposer = Proposer(), code = List<u8>(), codes = Catalog(), choices = List<Size>()
+  for at, move in moves {
+    invariant all_suit(codes, choices, moves[..at])
+
+    prefetch_after(moves, at)
+    proposer.propose(move, may_respell, edit code)
+    choices.push(codes.add(code))
+  }
+
+  Learned { rewrites: codes, choices }
+}
+
+// Adds a batch's rewrites to the catalog, and returns its choices as they're numbered there.
+fn merge(batch: Learned, edit proposed: Catalog) -> List<Size> {
+  claim extends(proposed, old proposed)
+  claim are_renumbered(proposed, result, batch.rewrites, batch.choices)
+
+  var numbers = List<Size>()
+  for number in 0..batch.rewrites.count() {
+    invariant extends(proposed, old proposed) and numbers.size == number
+    invariant every done in 0..number {
+      batch.rewrites.string(done) is some(code) and proposed.string(numbers[done]) == code
+    }
+
+    numbers.push(proposed.add(batch.rewrites.get(number)))
+  }
+
+  batch.choices.map(choice => numbers[choice])
+}
+
 // When many pages move to /gone.html, each looks like a respelling of its own, since they share a
 // word. So a move whose proposal is rare makes a plainer one too, and keeps the better of them.
 fn reconsider_rare(moves: [Move], edit choices: [Size], edit proposed: Catalog) {
+  proved require all_suit(proposed, choices, moves)
+  claim all_suit(proposed, choices, moves)
+
   votes = count_uses(choices, proposed)
   var rare = List<Size>()
   for at, choice in choices {
@@ -81,6 +124,8 @@ fn reconsider_rare(moves: [Move], edit choices: [Size], edit proposed: Catalog) 
   for index, plain in plain_choices { all_votes[plain] += Int(plain != choices[rare[index]]) }
 
   for index, plain in plain_choices {
+    invariant all_suit(proposed, choices, moves)
+
     edit choice = choices[rare[index]]
     if (all_votes[plain], -proposed.get(plain).size)
         > (all_votes[choice], -proposed.get(choice).size) {
@@ -90,8 +135,16 @@ fn reconsider_rare(moves: [Move], edit choices: [Size], edit proposed: Catalog) 
 }
 
 fn count_uses(choices: [Size], codes: Catalog) -> List<Int> {
+  claim every choice in choices { choice < result.size and result[choice] > 0 }
+
   var uses = List.filled(codes.count(), 0)
-  for choice in choices { uses[choice] += 1 }
+  for at, choice in choices {
+    invariant every count in uses { count >= 0 }
+    invariant every done in choices[..at] { done < uses.size and uses[done] > 0 }
+
+    uses[choice] += 1
+  }
+
   uses
 }
 
@@ -170,14 +223,21 @@ fn home_folders(moves: [Move], choices: [Size], votes: [Int]) -> List<[u8]> {
 // One that's at home in the move's folder comes first. Otherwise a larger section's rewrite could
 // take most of a folder, and leave the moves that need the folder's own looking odd.
 fn trade_up(moves: [Move], edit choices: [Size], proposed: Catalog, scores: [Int], homes: [[u8]]) {
+  proved require all_suit(proposed, choices, moves)
+  claim all_suit(proposed, choices, moves)
+
   proposals = choices.list()
   var recent = Recent {}
   for step in 0..2 * moves.size {
+    invariant all_suit(proposed, choices, moves)
+
     at = if step < moves.size { step } else { 2 * moves.size - 1 - step }
     own = proposals[at]
     path = moves[at].path
     var best = choices[at]
     for entry in recent.entries {
+      invariant suits(proposed, best, moves[at])
+
       other = entry.rewrite
       if other == best or (entry.score, other) <= (scores[own], own) { continue }
       is_better = best == own
@@ -197,15 +257,36 @@ fn trade_up(moves: [Move], edit choices: [Size], proposed: Catalog, scores: [Int
 
 // Drops the rewrites that no move uses, and gives the shortest numbers to the most used.
 fn renumber(take choices: List<Size>, proposed: Catalog) -> Learned {
-  uses = count_uses(choices, proposed)
-  var ranking = List.filled_by(uses.size, number => number)
-  ranking.retain(number => uses[number] > 0)
-  ranking.sort_by_int(number => -uses[number])
+  claim are_renumbered(result.rewrites, result.choices, proposed, old choices)
 
-  var rewrites = Catalog(), numbers = List.filled(uses.size, 0)
-  for number in ranking { numbers[number] = rewrites.add(proposed.get(number)) }
+  uses = count_uses(choices, proposed)
+  ranking = most_used_first(uses)
+  var rewrites = Catalog(), numbers = List<Size>.filled(uses.size, 0)
+  prove every choice in choices { ranking.has(choice) }
+  for rank, number in ranking {
+    invariant numbers.size == uses.size
+    invariant every done in ranking[..rank] {
+      0 <= done < numbers.size
+        and proposed.string(done) is some(code)
+        and rewrites.string(numbers[done]) == code
+    }
+
+    numbers[number] = rewrites.add(proposed.get(number))
+  }
+
   for edit choice in choices { choice = numbers[choice] }
   Learned { rewrites, choices }
+}
+
+fn most_used_first(uses: [Int]) -> List<Int> {
+  claim every number, count in uses { count <= 0 or result.has(number) }
+
+  var ranking = List.filled_by(uses.size, number => number)
+  prove every number in 0..uses.size { ranking[number] == number and ranking.has(number) }
+  ranking.retain(number => uses[number] > 0)
+  prove every number, count in uses { count <= 0 or ranking.has(number) }
+  ranking.sort_by_int(number => -uses[number])
+  ranking
 }
 
 data Entry { rewrite: Size, used_at: Int, score: Int }
@@ -222,4 +303,25 @@ fn Recent.add(edit self, entry: Entry) -> Entry? {
 
   oldest = try @entries.find_min_by(each => each.used_at)
   replace(edit @entries[oldest], entry)
+}
+
+spec fn suits(codes: Catalog, choice: Int, move: Move) -> Bool {
+  codes.string(choice) is some(code) and gives(code, move)
+}
+
+spec fn all_suit(codes: Catalog, choices: [Size], moves: [Move]) -> Bool {
+  choices.size == moves.size and every at, move in moves { suits(codes, choices[at], move) }
+}
+
+// Each number names the same rewrite as it did before.
+spec fn extends(now: Catalog, before: Catalog) -> Bool {
+  every number: Size {
+    if before.string(number) is some(code) { now.string(number) == code }
+  }
+}
+
+// Each choice names the same rewrite as it did before, though in another catalog.
+spec fn are_renumbered(now: Catalog, choices: [Size], before: Catalog, earlier: [Size]) -> Bool {
+  choices.size == earlier.size
+    and every at, choice in choices { now.string(choice) == before.string(earlier[at]) }
 }
