@@ -1,8 +1,10 @@
 // These tests run the real main on a simulated machine.
+import random
 import server/scenarios {
   CommandResult, becomes_true, check_all_or_nothing, check_concurrent, read_file, read_file_bytes,
   run_command, start_command, write_file,
 }
+import ./plain_model { Line }
 
 const list = "/p/1 /acme/1\n/p/2 /acme/2\n/acme/1 /zenith/1\n"
 
@@ -105,6 +107,148 @@ test "matches a plain model of the spec" (lines: List<(Page, Page)>) with scenar
     _ = run_command("pack - -o reversed", input: input.lines().reversed().join("\n"))
     expect read_file_bytes("reversed") == read_file_bytes("pack")
   })
+}
+
+// Writes the moves out in the various ways that NOTES.md allows.
+fn written_out(listed: [(Text, Text)], edit rng: random.Rng) -> (Text, List<Line>) {
+  var text: Text = one_of(["", "\u{feff}"], edit rng), lines = List<Line>(), number = 0
+  for (path, destination) in listed {
+    if rng.chance(0.1) {
+      text.add(one_of(["\n", " \t\r\n", "#{path} /commented-out\n", " # a note\n"], edit rng))
+      number += 1
+    }
+
+    text.add(one_of([" ", "\t"], edit rng).repeat(rng.below(2)))
+    text.add("{path}{one_of([" ", "\t", " \t "], edit rng)}{destination}")
+    text.add(one_of(["\n", "\r\n", " \n"], edit rng))
+    number += 1
+    lines.push(Line { number, path, destination })
+  }
+
+  (text, lines)
+}
+
+fn one_of(choices: [Text], edit rng: random.Rng) -> Text { choices[rng.below(choices.size)] }
+
+// Each path that the moves name, and others that nearly are one, or that begin as one does and end
+// as another does. Those are what an automaton that shared too much would accept.
+fn queries_near(listed: [(Text, Text)], edit rng: random.Rng) -> List<Text> {
+  var queries: List<Text> = ["/"]
+  for (path, destination) in listed {
+    other = listed[rng.below(listed.size)].0
+    queries.append([
+      path,
+      destination,
+      "{path}/",
+      path.lower_ascii(),
+      "{path.first_bytes(path.size - 1)}",
+      "{path.cut_last('/').0}/{other.cut_last('/').1 else ""}",
+      "{path.first_bytes(rng.below(path.size))}{other.last_bytes(rng.below(other.size))}",
+    ])
+  }
+
+  queries
+}
+
+// Compares the report, the counts, `list` and `resolve` with the model, byte for byte.
+fn expect_as_modeled(listed: [(Text, Text)], edit rng: random.Rng) {
+  (input, lines) = written_out(listed, edit rng)
+  var report = "", kept = List<Text>(), chain_count = 0
+  for path in Set.of(lines.map(line => line.path)) {
+    match plain_model.follow(lines, path) {
+      :arrives(destination, hops) => {
+        kept.push("{path}\t{destination}\n")
+        chain_count += Int(hops > 1)
+      }
+      :reported(line) => report.add("{line}\n")
+      :not_listed => panic("the model lost a path")
+    }
+  }
+
+  queries = queries_near(listed, edit rng)
+  answers = queries.map(query => {
+    if plain_model.follow(lines, query) is :arrives(destination, _) {
+      "{destination}\n"
+    } else {
+      "\n"
+    }
+  })
+
+  with_tool(() => {
+    packed = run_command("pack - -o pack", input: input)
+    expect packed.stdout == report
+    expect packed.exit_code == if report.is_empty() { 0 } else { 1 }
+    expect packed.stderr.lines()[0] == "moves:    {kept.size} ({chain_count} shortened from chains)"
+    expect packed.stderr.lines()[1] == "left out: {report.lines().size}"
+    expect run_command("list pack") == CommandResult { stdout: kept.sorted().join("") }
+    expect run_command("resolve pack", input: queries.join("\n") + "\n") == CommandResult {
+      exit_code: if answers.has("\n") { 1 } else { 0 },
+      stdout: answers.join(""),
+    }
+  })
+}
+
+const folders: List<Text> = [
+  "/", "/acme/", "/acme/Tools/", "/zenith/", "/p?id=", "/p?a=1&b=", "https://é.example/", "//", "x",
+]
+
+const name_parts: List<Text> = [
+  "acme", "Acme", "Saw", "7", "70", "é", "_", "-", "/", "%2F", "#", ".html",
+]
+
+// Whole folders move and are respelled, often into each other. Then some stray moves add chains,
+// loops, repeats and second destinations.
+fn made_up_moves(edit rng: random.Rng) -> List<(Text, Text)> {
+  names = List.filled_by(rng.between(1, 40), _ => {
+    List.filled_by(rng.below(5), _ => one_of(name_parts, edit rng)).join("")
+  })
+
+  var listed = List<(Text, Text)>()
+  for _ in 0..rng.between(1, 5) {
+    (from, to, respelling) = (one_of(folders, edit rng), one_of(folders, edit rng), rng.below(4))
+    for name in names {
+      new_name: Text = match respelling {
+        0 => name
+        1 => name.replace("acme", "zenith")
+        2 => name.replace("_", "-").replace(".html", "").lower_ascii()
+        else => "page-{name}.php"
+      }
+
+      if rng.chance(0.7) { listed.push(("{from}{name}", "{to}{new_name}")) }
+    }
+  }
+
+  named = listed.map(move => move.0) + listed.map(move => move.1)
+  for _ in 0..listed.size / 4 {
+    (path, destination) = listed[rng.below(listed.size)]
+    listed.push(match rng.below(4) {
+      0 => (path, destination)
+      1 => (destination, path)
+      else => (one_of(named, edit rng), one_of(named, edit rng))
+    })
+  }
+
+  rng.shuffle(edit listed)
+  listed
+}
+
+test "matches the model on made-up sites" (seed: u64) with scenarios {
+  var rng = random.new(seed)
+  expect_as_modeled(made_up_moves(edit rng), edit rng)
+}
+
+test "matches the model whatever the paths hold" (
+  names: List<Text>,
+  links: List<(u8, u8)>,
+  seed: u64,
+) with scenarios {
+  var rng = random.new(seed), paths: List<Text> = ["/"]
+  for name in names {
+    paths.push("/{name.bytes.filter(byte => byte > ' ' and byte != 0x7f).utf8_lossy()}")
+  }
+
+  listed = links.map(((from, to)) => (paths[Int(from) % paths.size], paths[Int(to) % paths.size]))
+  expect_as_modeled(listed, edit rng)
 }
 
 test "what's left out is reported, and the rest is packed" with scenarios {

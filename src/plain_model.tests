@@ -1,0 +1,47 @@
+// A slow model of `pack` and `resolve`, written from SPEC.md and NOTES.md. It shares no code with
+// them.
+pub data Line { number: Int, path: Text, destination: Text }
+
+pub type Ending = not_listed | arrives(destination: Text, hops: Int) | reported(Text)
+
+// The first line that gives each of the path's destinations.
+fn lines_for(lines: [Line], path: Str) -> List<Line> {
+  var found = List<Line>()
+  for line in lines {
+    if line.path == path and not found.any(seen => seen.destination == line.destination) {
+      found.push(line)
+    }
+  }
+
+  found
+}
+
+pub fn follow(lines: [Line], path: Str) -> Ending {
+  own = lines_for(lines, path)
+  first = own.first() else return :not_listed
+  (start, next) = ("line {first.number}: {path}", first.destination)
+  if own.size > 1 {
+    others = own[1..].map(line => ", {line.destination} (line {line.number})").join("")
+    return :reported("{start} has {own.size} destinations: {next}{others}")
+  }
+
+  var visited: List<Text> = [path], at = next
+  loop {
+    if at == path {
+      return :reported("{start} is in a loop, and moves to {next}")
+    }
+
+    if visited.has(at) {
+      return :reported("{start} leads to a loop, by way of {next}")
+    }
+
+    onward = lines_for(lines, at)
+    if onward.is_empty() { return :arrives(at, visited.size) }
+    if onward.size > 1 {
+      return :reported("{start} leads to a path with several destinations, by way of {next}")
+    }
+
+    visited.push(at)
+    at = onward[0].destination
+  }
+}
