@@ -88,3 +88,14 @@ test "states with many edges, and targets that are far away" {
   for byte in 0..each(14, 15, 16, 256) { by_path[concat([[u8(byte)], "{byte.pow(5)}"])] = byte }
   expect_exact_and_minimal(by_path)
 }
+
+test "exact and minimal, when targets take three bytes" {
+  var rng = random.new(1), by_path = Map<List<u8>, Int>()
+  endings = List.filled_by(500, _ => "-{rng.below(1 << 30)}.html")
+  for _ in 0..4000 {
+    by_path[concat(["/{rng.below(1 << 20)}{endings[rng.below(500)]}"])] = rng.below(2)
+  }
+
+  expect build(by_path.keys().sorted().map(path => (path, by_path[path]))).states.size > 1 << 15
+  expect_exact_and_minimal(by_path)
+}
