@@ -50,3 +50,13 @@ test "a folder keeps its own rewrite, though a larger section's fits most of it"
   expect learned_from(catalog + products)
     == [`300 /shop/{-1} with ".html" as ""`, `200 /shop/{-1} with "acme" as "zenith"`]
 }
+
+test "each section keeps one rewrite, when there are more than a move can try" {
+  sections = List.filled_by(3 * recent_count, n => n + 10)
+  lines = sections.flat_map(section => List.filled_by(20, n => {
+    (before, after) = if n % 5 == 2 { ("-acme", "-zenith") } else { ("", "") }
+    "/p{section}/{n}{before} /q{section}/{n}{after}"
+  }))
+
+  expect learned_from(lines) == sections.map(n => "20 /q{n}/\{-1} with \"acme\" as \"zenith\"")
+}

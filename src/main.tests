@@ -273,6 +273,19 @@ test "a failure changes neither the list nor the pack" with scenarios {
   })
 }
 
+test "an empty file is replaced, but not one that's too short to be a pack" with scenarios {
+  with_tool(() => {
+    write_file("empty", "")
+    expect run_command("pack list -o empty").exit_code == 0
+    expect read_file_bytes("empty") == read_file_bytes("pack")
+
+    write_file("short", "a b")
+    expect run_command("pack short -o short")
+      == failure("--out names a file that isn't a pack, so it won't be replaced")
+    expect read_file("short") == "a b"
+  })
+}
+
 test "only a whole pack is used" with scenarios {
   with_tool(() => {
     expect run_command("resolve list /p/1") == failure("that file isn't a pack")

@@ -34,6 +34,7 @@ test "a path that wasn't listed isn't redirected, though a rewrite fits it" {
 test "the last check notices a wrong destination, a missing path and an extra one" {
   bytes = pack_moves(moves_in("/a /x\n/b /y")).bytes
   expect holds_exactly(bytes, moves_in("/a /x\n/b /y"))
+  expect not holds_exactly(bytes[..bytes.size - 1], moves_in("/a /x\n/b /y"))
   other = each("/a /x\n/b /z", "/a /x\n/c /y", "/a /x\n/b /y\n/c /z", "/a /x")
   expect not holds_exactly(bytes, moves_in(other))
 }
