@@ -32,6 +32,9 @@ pub fn encode(codes: [[u8]], states: [u8]) -> List<u8> {
 pub fn open(bytes: [u8]) -> Pack fails NotAPack | Damaged {
   claim never panics
   claim terminates
+  claim if succeeds {
+    bytes.size >= 8 and bytes.le32(4) == crc.crc32c(0, bytes[8..])
+  }
 
   if not bytes.starts_with(signature) { fail NotAPack {} }
   body = bytes.slice(header_size, bytes.size) else fail Damaged {}
