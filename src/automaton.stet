@@ -110,10 +110,6 @@ pub fn Walk.advance(edit self) -> Size? fails Damaged {
       through_plain_states(@states, at, plain_size, before.path, path)
     }
 
-    prove every path: List<u8> {
-      if before.has_yet_to_visit(path) { @has_yet_to_visit(path) }
-    }
-
     if rewrite is not none { return rewrite }
   }
 }
@@ -153,10 +149,6 @@ inline fn Walk.follow_next_edge(edit self) -> Size? fails Damaged {
     }
   } by {
     first_edge_or_later(@states, whole, branch, path[whole.depth])
-  }
-
-  prove every path: List<u8> {
-    if before.has_yet_to_visit(path) { @has_yet_to_visit(path) }
   }
 
   target
@@ -215,8 +207,6 @@ fn skip_varints(bytes: [u8], start: Size, count: Size) -> Size fails Damaged {
 
   var at = start, left = count
   while left > 0 {
-    invariant after_varints(bytes, at, left) == after_varints(bytes, start, count)
-
     byte = bytes.get(at) else fail Damaged {}
     left -= Int(byte < 0x80)
     at += 1

@@ -39,17 +39,17 @@ pub fn follow(links: [Link]) -> List<Fate> {
   var trail = List<Size>()
   for start in 0..links.size {
     invariant fates.size == links.size and is_visited.size == links.size and trail.size == 0
-    invariant every path in 0..start { is_visited[path] }
-    invariant is_sound(links, fates, is_visited, trail)
-    invariant has_true_reasons(links, fates, is_visited, trail)
+
+    // Each path before `start` has been visited, and each that has been visited has its true fate.
+    invariant (every path in 0..start { is_visited[path] })
+      and is_sound(links, fates, is_visited, trail)
+      and has_true_reasons(links, fates, is_visited, trail)
 
     // Walk forward to the chain's end, or to a path that has been seen before.
     var at = start
     while not is_visited[at] {
-      invariant fates.size == links.size and is_visited.size == links.size and 0 <= at < links.size
       invariant (every path in 0..start { is_visited[path] }) and (at == start or is_visited[start])
       invariant is_sound(links, fates, is_visited, trail)
-      invariant has_true_reasons(links, fates, is_visited, trail)
       invariant leads_to(links, is_visited, trail, at)
 
       is_visited[at] = true
@@ -73,11 +73,9 @@ pub fn follow(links: [Link]) -> List<Fate> {
     }
 
     while trail.pop() is some(before) {
-      invariant fates.size == links.size and 0 <= at < links.size
       invariant is_visited[at] and not trail.has(at)
       invariant is_sound(links, fates, is_visited, trail)
       invariant has_true_reasons(links, fates, is_visited, trail)
-      invariant leads_to(links, is_visited, trail, at)
 
       // The paths that have their fates lead only to each other, so none leads back to this one.
       prove every hops: Hops { after_hops(links, at, hops.count) != before } by {

@@ -61,13 +61,8 @@ fn propose_all(moves: [Move], may_respell: Bool, edit proposed: Catalog) -> List
   for index, batch in batches {
     invariant choices.size == min(index * batch_size, moves.size)
     invariant all_suit(proposed, choices, moves[..choices.size])
-    invariant extends(proposed, old proposed)
 
-    spec part = moves[choices.size..min(choices.size + batch_size, moves.size)]
-    prove all_suit(batch.rewrites, batch.choices, part)
     merged = merge(batch, edit proposed)
-    prove all_suit(proposed, merged, part)
-    prove all_suit(proposed, choices, moves[..choices.size])
     choices.extend(merged)
   }
 
@@ -79,8 +74,6 @@ fn propose_batch(moves: [Move], may_respell: Bool) -> Learned {
 
   var proposer = Proposer(), code = List<u8>(), codes = Catalog(), choices = List<Size>()
   for at, move in moves {
-    invariant all_suit(codes, choices, moves[..at])
-
     prefetch_after(moves, at)
     proposer.propose(move, may_respell, edit code)
     choices.push(codes.add(code))
@@ -124,8 +117,6 @@ fn reconsider_rare(moves: [Move], edit choices: [Size], edit proposed: Catalog) 
   for index, plain in plain_choices { all_votes[plain] += Int(plain != choices[rare[index]]) }
 
   for index, plain in plain_choices {
-    invariant all_suit(proposed, choices, moves)
-
     edit choice = choices[rare[index]]
     if (all_votes[plain], -proposed.get(plain).size)
         > (all_votes[choice], -proposed.get(choice).size) {
@@ -138,13 +129,7 @@ fn count_uses(choices: [Size], codes: Catalog) -> List<Int> {
   claim every choice in choices { choice < result.size and result[choice] > 0 }
 
   var uses = List.filled(codes.count(), 0)
-  for at, choice in choices {
-    invariant every count in uses { count >= 0 }
-    invariant every done in choices[..at] { done < uses.size and uses[done] > 0 }
-
-    uses[choice] += 1
-  }
-
+  for choice in choices { uses[choice] += 1 }
   uses
 }
 
@@ -236,8 +221,6 @@ fn trade_up(moves: [Move], edit choices: [Size], proposed: Catalog, scores: [Int
     path = moves[at].path
     var best = choices[at]
     for entry in recent.entries {
-      invariant suits(proposed, best, moves[at])
-
       other = entry.rewrite
       if other == best or (entry.score, other) <= (scores[own], own) { continue }
       is_better = best == own
@@ -262,9 +245,7 @@ fn renumber(take choices: List<Size>, proposed: Catalog) -> Learned {
   uses = count_uses(choices, proposed)
   ranking = most_used_first(uses)
   var rewrites = Catalog(), numbers = List<Size>.filled(uses.size, 0)
-  prove every choice in choices { ranking.has(choice) }
   for rank, number in ranking {
-    invariant numbers.size == uses.size
     invariant every done in ranking[..rank] {
       0 <= done < numbers.size
         and proposed.string(done) is some(code)
@@ -282,9 +263,7 @@ fn most_used_first(uses: [Int]) -> List<Int> {
   claim every number, count in uses { count <= 0 or result.has(number) }
 
   var ranking = List.filled_by(uses.size, number => number)
-  prove every number in 0..uses.size { ranking[number] == number and ranking.has(number) }
   ranking.retain(number => uses[number] > 0)
-  prove every number, count in uses { count <= 0 or ranking.has(number) }
   ranking.sort_by_int(number => -uses[number])
   ranking
 }

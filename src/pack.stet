@@ -65,7 +65,6 @@ pub fn Pack.resolve(self, path: [u8], edit out: List<u8>) -> Bool fails Damaged 
   claim if succeeds { out == old out + (@destination(path) else []) }
 
   number = automaton.look_up(@states, path) else return false
-  proof if number < @codes.size { unfold rewrites.destination_by(@codes[number], path) }
   if not @rewrite(number).apply(path, edit out) { fail Damaged {} }
   true
 }
@@ -79,7 +78,6 @@ pub fn Pack.path_count(self) -> Int fails Damaged {
   var walk = Walk(@states), count = 0
   spec var visited = Paths { all: [] }
   while walk.advance() is not none {
-    invariant visited.all.size == count
     invariant every path: List<u8> {
       @lacks(path) or visited.all.has(path) or walk.has_yet_to_visit(path)
     }
@@ -88,7 +86,8 @@ pub fn Pack.path_count(self) -> Int fails Damaged {
     spec visited = Paths { all: visited.all + [walk.path] }
   }
 
-  prove @has_only(visited)
+  // The visited paths are the ones that the claim says exist.
+  prove visited.all.size == count and @has_only(visited)
   count
 }
 

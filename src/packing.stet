@@ -68,8 +68,6 @@ fn resolves_all(opened: Pack, moves: [Move]) -> Bool {
   if verdicts.has(false) { return false }
   prove every at, move in moves { opened.destination(move.path) == move.destination } by {
     prove verdicts[at / batch_size]
-    spec start = at / batch_size * batch_size
-    prove moves[start..min(start + batch_size, moves.size)][at - start] == move
   }
 
   true
@@ -80,8 +78,6 @@ fn resolves_batch(opened: Pack, moves: [Move]) -> Bool {
 
   var destination = List<u8>()
   for at, move in moves {
-    invariant sends_all(opened, moves[..at])
-
     prefetch_after(moves, at)
     destination.clear()
     if not opened.resolve(move.path, edit destination) or destination != move.destination {

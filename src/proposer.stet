@@ -39,7 +39,6 @@ pub fn Proposer.propose(edit self, move: Move, may_respell: Bool, edit code: Lis
 
   code.clear()
   spelling.put(edit code)
-  proof rewrites.plain_code(code, move.path)
   @put_pieces(move, edit code)
   proof rewrites.plain_code(code, move.path)
   if is_guess and not explains(code, move) { @propose(move, false, edit code) }
@@ -54,7 +53,6 @@ pub spec fn gives(code: [u8], move: Move) -> Bool {
 pub fn explains(code: [u8], move: Move) -> Bool {
   claim result == gives(code, move)
 
-  proof unfold destination_by(code, move.path)
   rewrites.decode(code).explains(move.path, move.destination) catch _ {
     panic("a rewrite was proposed that can't be read")
   }
@@ -88,8 +86,6 @@ fn Proposer.match_equal_segments(edit self, move: Move) {
   claim @copies_exactly(move)
 
   for index, span in @new_segments {
-    invariant @copies_exactly(move)
-
     segment = span.of(move.destination)
     if index > 0
         and @sources[index - 1] is some(before)
@@ -113,8 +109,6 @@ fn Proposer.match_respelled_segments(edit self, take move: Move, edit spelling: 
     if @sources[index] is not none { continue }
     span = @new_segments[index]
     for source in reverse 0..@old_segments.size {
-      invariant has_matched or (identical(self, old self) and identical(spelling, old spelling))
-
       if @sources.has(source) { continue }
       added = spelling.compare(@old_segments[source].of(move.path), span.of(move.destination))
         else continue
@@ -134,8 +128,6 @@ fn Proposer.put_pieces(self, move: Move, edit code: List<u8>) {
 
   var written = 0, index = 0
   while index < @new_segments.size {
-    invariant 0 <= index <= @new_segments.size
-    invariant if is_exact { 0 <= written <= move.destination.size }
     invariant if is_exact {
       plain_destination(code, move.path) == move.destination[..written]
     }
@@ -149,10 +141,8 @@ fn Proposer.put_pieces(self, move: Move, edit code: List<u8>) {
     var last = first
     spec start = @new_segments[index].start
     while @joins_next(move, index, last) {
-      invariant 0 <= index < @new_segments.size
       invariant if is_exact { @is_copy(move, first, last, start, index) }
 
-      proof if is_exact { copy_grows(self, move, first, last, start, index) }
       (index, last) = (index + 1, last + 1)
     }
 

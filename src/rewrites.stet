@@ -65,7 +65,6 @@ pub fn put_segments(edit code: List<u8>, first: i32, last: i32) {
 
   leb128.put(edit code, segments_head(first))
   leb128.put_zigzag(edit code, last)
-  prove signed(segments_head(first) / 2) == first
   prove signed(leb128.zigzag(last)) == last
 }
 
@@ -216,7 +215,6 @@ inline fn Rewrite.next_swap(self, text: [u8]) -> ([u8], ([u8], [u8])?) {
     }
   }
 
-  proof no_swap_before(spelling, text, text.size)
   (text, none)
 }
 
@@ -226,11 +224,7 @@ inline fn send_lowercased(text: [u8], edit sent: Sent, emit: fn([u8]) -> Bool) -
     invariant sent + lowercased(rest) == old sent + lowercased(text)
 
     chunk = rest.first_items(64)
-    for at, byte in chunk {
-      invariant every done in 0..at { lowered[done] == lowercased(chunk)[done] }
-
-      lowered[at] = byte.lower_ascii()
-    }
+    for at, byte in chunk { lowered[at] = byte.lower_ascii() }
 
     prove lowercased(rest) == lowered[..chunk.size] + lowercased(rest[chunk.size..])
     if not send(lowered[..chunk.size], edit sent, emit) { return false }
@@ -310,7 +304,6 @@ fn segment_start(path: [u8], number: Int) -> Size? {
   for at, byte in reverse path {
     invariant passed > number and passed == starts_within(path, at).size - starts(path).size
 
-    proof starts_only_grow(path, at + 1, path.size)
     passed -= Int(separators.has(byte))
     if passed == number { return at + 1 }
   }

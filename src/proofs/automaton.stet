@@ -5,7 +5,6 @@ part of automaton
 proof fn number_is_one_varint(bytes: [u8], at: Int) {
   claim if number_at(bytes, at) is some((_, end)) { after_varints(bytes, at, 1) == end }
 
-  unfold number_at(bytes, at)
   if 0 <= at <= bytes.size { rest_of_varint(bytes, at, 0) }
 }
 

@@ -81,6 +81,8 @@ proof fn around_loop(links: [Link], is_visited: [Bool], trail: [Size], loop_star
     1 + step - loop_start,
   )
   along_trail(links, is_visited, trail, trail[loop_start], loop_start, step, 0)
+
+  // Those two stretches make one lap.
   reaches_in(links, trail[step], trail[step], Hops { count: trail.size - loop_start })
 }
 

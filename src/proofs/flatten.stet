@@ -46,9 +46,7 @@ proof fn sorted_runs_are_groups(list: [Listing]) {
   if list.size > 0 {
     groups = list.chunks_by(listing => listing.path)
     size = groups[0].size
-    prove identical(groups, [list[..size]] + list[size..].chunks_by(listing => listing.path))
     prove every at in 0..size { list[at].path == list[0].path }
-    prove every at in size..list.size { list[0].path < list[at].path }
     sorted_runs_are_groups(list[size..])
     one_more_group(list, size, list[size..].chunks_by(listing => listing.path))
   }
@@ -59,16 +57,11 @@ proof fn one_more_group(list: [Listing], size: Int, later: [List<Listing>]) {
   require every at in 0..size { list[at].path == list[0].path }
   require every at in size..list.size { list[0].path < list[at].path }
   claim are_groups(list, [list[..size]] + later)
-
-  prove every group in later { list[size..].has(group[0]) and list[0].path < group[0].path }
-  prove every line in list { list[..size].has(line) or list[size..].has(line) }
 }
 
 proof fn order_is_ignored(sorted: [Listing], list: [Listing], groups: [List<Listing>]) {
   require is_permutation(sorted, list), are_groups(sorted, groups)
   claim are_groups(list, groups)
-
-  permutation_has_same_items(sorted, list)
 }
 
 // A link says what the list does.
@@ -84,14 +77,6 @@ proof fn one_hop(list: [Listing], groups: [List<Listing>], links: [Link], at: In
     :final => by_hand.next_path(list, line.path) == line.destination
       and not by_hand.is_listed(list, line.destination)
   }
-
-  prove every other in list {
-    if other.path == line.path { groups[at].has(other) }
-  }
-
-  prove is_link(groups, groups[at], links[at])
-  prove by_hand.has_two_destinations(list, line.path) == (links[at] is :conflicting)
-  unfold by_hand.next_path(list, line.path)
 }
 
 proof fn same_hops(
@@ -108,7 +93,6 @@ proof fn same_hops(
     == (by_hand.after_hops(list, groups[at][0].path, hops) == groups[end][0].path)
 
   one_hop(list, groups, links, at)
-  one_hop(list, groups, links, end)
   if hops > 0 and links[at] is :to(next) { same_hops(list, groups, links, next, end, hops - 1) }
 }
 
@@ -126,7 +110,6 @@ proof fn arrival_is_final(
   claim 0 <= last < groups.size
     and by_hand.is_final_destination(list, groups[at][0].path, groups[last][0].destination)
 
-  one_hop(list, groups, links, at)
   if links[at] is :to(next) { arrival_is_final(list, groups, links, next, last, hops - 1) }
   by_hand.reaches_by_next(list, groups[at][0].path, groups[last][0].destination)
 }
@@ -142,7 +125,6 @@ proof fn reason_is_true(
   require chains.has_true_reason(links, at, :left_out(reason))
   claim by_hand.is_true_reason(list, groups[at][0].path, reason)
 
-  one_hop(list, groups, links, at)
   same_reach(list, groups, links, at, at)
   prove every other in 0..links.size {
     if chains.reaches(links, at, other) {
@@ -157,8 +139,6 @@ proof fn reason_is_true(
     }
   } by {
     one_hop(list, groups, links, other)
-    same_reach(list, groups, links, at, other)
-    same_reach(list, groups, links, other, other)
   }
 }
 
@@ -191,7 +171,6 @@ proof fn left_out_never_arrives(
     by_hand.is_listed(list, reached)
   }
 
-  one_hop(list, groups, links, at)
   if hops > 0 and links[at] is :to(next) {
     left_out_never_arrives(list, groups, links, fates, next, hops - 1)
   }

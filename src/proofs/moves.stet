@@ -6,7 +6,6 @@ proof fn trimming_keeps_words(text: [u8]) {
 
   kept = text.trim_end_chars(blanks)
   trailing_blanks(text, kept.size)
-  leading_blanks(kept, 0, kept.skip(0, blanks))
 }
 
 proof fn leading_blanks(text: [u8], start: Int, end: Int) {
@@ -23,12 +22,12 @@ proof fn trailing_blanks(text: [u8], size: Int) {
   claim words(text[..size]) == words(text)
 
   if size == 0 {
+    // A text that's all blanks has no words.
     leading_blanks(text, 0, text.size)
   } else if is_blank(text[0]) {
     trailing_blanks(text[1..], size - 1)
   } else {
     end = text.find_where(byte => is_blank(byte)) else text.size
-    prove end == (text[..size].find_where(byte => is_blank(byte)) else size)
     trailing_blanks(text[end..], size - end)
   }
 }

@@ -7,10 +7,6 @@ proof fn no_room_for_others(opened: Pack, moves: [Move]) {
   require any counted: Paths { counted.all.size == moves.size and opened.has_only(counted) }
   claim answers_exactly(opened, moves)
 
-  prove every later in 0..moves.size {
-    every earlier in 0..later { moves[earlier].path < moves[later].path }
-  }
-
   prove every counted: Paths {
     if counted.all.size == moves.size and opened.has_only(counted) {
       answers_exactly(opened, moves)
@@ -30,10 +26,6 @@ pub proof fn flattened_and_packed(list: [Listing], flat: Flattened, opened: Pack
   require every line in list { flat.accounts_for(line.path) }
   require answers_exactly(opened, flat.moves)
   claim is_pack_of(list, opened, flat.left_out)
-
-  prove every move in flat.moves {
-    by_hand.is_listed(list, move.path) and not flatten.is_reported(flat.left_out, move.path)
-  }
 
   prove every move in flat.moves {
     every end: List<u8> {

@@ -39,23 +39,6 @@ spec fn Proposer.is_copy(self, move: Move, first: Int, last: Int, start: Int, in
       == move.destination[start..@new_segments[index].end]
 }
 
-proof fn copy_grows(proposer: Proposer, move: Move, first: Int, last: Int, start: Int, index: Int) {
-  require proposer.copies_exactly(move), proposer.is_copy(move, first, last, start, index)
-  require index + 1 < proposer.sources.size, proposer.sources[index + 1] == last + 1
-  require move.path.get(proposer.old_segments[last].end)
-    == move.destination.get(proposer.new_segments[index].end)
-  claim proposer.is_copy(move, first, last + 1, start, index + 1)
-
-  (from, to) = (proposer.old_segments[last + 1], proposer.new_segments[index + 1])
-  around_byte(move.path, proposer.old_segments[first].start, from.start - 1, from.end)
-  around_byte(move.destination, start, to.start - 1, to.end)
-}
-
-proof fn around_byte(text: [u8], start: Int, at: Int, end: Int) {
-  require 0 <= start <= at < end <= text.size
-  claim text[start..end] == text[start..at] + [text[at]] + text[at + 1..end]
-}
-
 proof fn spans_are_segments(path: [u8], spans: [Span], first: Int, last: Int) {
   require is_split(path, spans),
     0 <= first <= last < spans.size,
@@ -63,5 +46,4 @@ proof fn spans_are_segments(path: [u8], spans: [Span], first: Int, last: Int) {
   claim segments_between(path, first, last) == path[spans[first].start..spans[last].end]
 
   rewrites.segment_has_no_separator(path, path.size, last)
-  prove path[spans[last].start..].find_in_or_end(separators) == spans[last].end - spans[last].start
 }

@@ -40,9 +40,5 @@ proof fn no_swap_before(spelling: Spelling, text: [u8], end: Int) {
   decreases end
   claim spelling.of(text) == spelling.cased(text[..end]) + spelling.of(text[end..])
 
-  if end > 0 {
-    no_swap_before(spelling, text, end - 1)
-    prove spelling.cased(text[..end])
-      == spelling.cased(text[..end - 1]) + spelling.cased(text[end - 1..][..1])
-  }
+  if end > 0 { no_swap_before(spelling, text, end - 1) }
 }

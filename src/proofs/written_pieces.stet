@@ -4,9 +4,6 @@ part of rewrites
 pub proof fn plain_code(code: [u8], path: [u8]) {
   claim if plain_destination(code, path) is some(made) { destination_by(code, path) == made }
   claim if code == [0] { plain_destination(code, path) is some([]) }
-
-  unfold plain_destination(code, path)
-  unfold destination_by(code, path)
 }
 
 proof fn text_reads_back(before: [u8], code: [u8], text: [u8], path: [u8]) {
@@ -17,12 +14,8 @@ proof fn text_reads_back(before: [u8], code: [u8], text: [u8], path: [u8]) {
     plain_destination(code, path) == made + text
   }
 
-  unfold plain_destination(before, path)
-  unfold plain_destination(code, path)
   if before.size > 0 and text.size > 0 {
     pieces = code[1..]
-    number_reads_back(pieces, before.size - 1, 2 * text.size)
-    prove piece_at(pieces, before.size - 1) == (:text(text), pieces.size)
     earlier_pieces_stay(before[1..], pieces, 0, path)
   }
 }
@@ -35,14 +28,10 @@ proof fn segments_read_back(before: [u8], code: [u8], head: Int, last: Int, path
     plain_destination(code, path) == made + copied
   }
 
-  unfold plain_destination(before, path)
   unfold plain_destination(code, path)
   if before.size > 0 and segments_between(path, signed(head / 2), signed(last)) is some(copied) {
     pieces = code[1..]
-    number_reads_back(pieces, before.size - 1, head)
     number_reads_back(pieces, before.size - 1 + leb128.encoding(head).size, last)
-    prove piece_at(pieces, before.size - 1)
-      == (:segments(signed(head / 2), signed(last)), pieces.size)
     no_swap_before(plain(pieces).spelling, copied, copied.size)
     earlier_pieces_stay(before[1..], pieces, 0, path)
   }
@@ -51,9 +40,6 @@ proof fn segments_read_back(before: [u8], code: [u8], head: Int, last: Int, path
 proof fn number_reads_back(bytes: [u8], at: Int, number: Int) {
   require 0 <= number <= 1 << 56, appears_at(bytes, leb128.encoding(number), at)
   claim number_at(bytes, at) == (number, at + leb128.encoding(number).size)
-
-  leb128.reads_back(bytes[at..], u64(number))
-  unfold number_at(bytes, at)
 }
 
 proof fn earlier_pieces_stay(pieces: [u8], longer: [u8], at: Int, path: [u8]) {
@@ -65,7 +51,6 @@ proof fn earlier_pieces_stay(pieces: [u8], longer: [u8], at: Int, path: [u8]) {
 
   if piece_at(pieces, at) is some((_, end)) {
     number_stays(pieces, longer, at)
-    if number_at(pieces, at) is some((_, next)) { number_stays(pieces, longer, next) }
     prove piece_at(longer, at) == piece_at(pieces, at)
     earlier_pieces_stay(pieces, longer, end, path)
   }
@@ -75,8 +60,6 @@ proof fn number_stays(bytes: [u8], longer: [u8], at: Int) {
   require bytes.is_prefix_of(longer)
   claim number_at(bytes, at) is none or number_at(longer, at) == number_at(bytes, at)
 
-  unfold number_at(bytes, at)
-  unfold number_at(longer, at)
   if 0 <= at <= bytes.size {
     end_stays(bytes[at..], longer[at..], 0)
     value_stays(bytes[at..], longer[at..], leb128.end(bytes[at..], 0))
