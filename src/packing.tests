@@ -1,6 +1,7 @@
 import crc
 import ./automaton { Damaged }
 import ./flatten
+import ./oddities
 
 const sample = """
   /about /company
@@ -51,6 +52,11 @@ test "a pack with any bit flipped, or cut short anywhere, is refused" {
   }
 }
 
+fn describe_rewrites(bytes: [u8]) {
+  opened = pack.open(bytes)
+  for number, _ in opened.rewrite_uses() { _ = opened.rewrite(number).describe() }
+}
+
 test "damage under a matching checksum can't crash or hang a reader" (changes: List<(u8, u8)>) {
   var bytes = pack_moves(moves_in(sample)).bytes
   for (at, byte) in changes { bytes[8 + Int(at) % (bytes.size - 8)] = byte }
@@ -60,4 +66,6 @@ test "damage under a matching checksum can't crash or hang a reader" (changes: L
   }
 
   pack.open(bytes).each_move((_, _, _) => {}) catch Damaged(_) {}
+  oddities.each_odd_move(pack.open(bytes), _ => {}) catch Damaged(_) {}
+  describe_rewrites(bytes) catch Damaged(_) {}
 }
