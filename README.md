@@ -56,21 +56,37 @@ These were measured on four cores, with the million moves that test/made_up_site
 A million moves from `/p/N` to `/q/N` pack into 153 bytes. A million random ones don't shrink at all.
 
 ## How sure it is
+The claims at the top of src/main.stet cover all that the command saves. They're stated in terms of
+src/by_hand.stet, which says what it means to follow a list by hand.
+
 **Proved**
-- Given which old path moves to which, each chain ends just where following it by hand would. A path
-  is left out only if that would never end, or would meet a path with two destinations. Finding
-  those links in the list, and the report, are only tested.
+- The moves that are read are exactly those on the list's lines. A list is refused just if it has a
+  bad line, and the first of those is named.
+- Once chains are followed, every listed path has either exactly its final destination or a report.
+  A reported path has no final destination, and the reason is true: it has two destinations, is in a
+  loop, or only leads to one of those. The report is printed before the pack is saved. Its wording
+  and order, and that no path is in it twice, are only tested.
+- The rewrite that's learned for a move gives that move's destination.
 - No file can crash or hang the opening of a pack or the lookup of a path, and no list can crash the
-  parser. `list`, `odd` and `rewrites` aren't covered: a pack that was forged, checksum and all,
-  could keep them busy without limit.
+  parser. A pack only opens if its checksum matches. `list`, `odd` and `rewrites` aren't covered: a
+  pack that was forged, checksum and all, could keep them busy without limit.
+- Nothing is saved but a pack, and only where `pack` found no file, an empty one, or one that starts
+  as a pack does. It looks when it starts, so it won't notice a file that's put there as it runs.
 
 **Checked on every run of `pack`,** before anything is saved
-- The pack is read back. Each move has to resolve to exactly its destination, and the automaton has
-  to hold no other path.
+- Building the automaton and writing it out aren't proved, so the pack's bytes are read back, and
+  `pack` stops if they're wrong. The check itself is proved. In a pack that passes it, the lookup
+  that `resolve` uses sends each listed path to exactly its final destination, and finds nothing for
+  any path that was reported or wasn't listed.
 
 **Only tested**
-- The whole command agrees with a plain model of the spec, on generated lists and on a million moves.
-- The automaton has the fewest states possible, and a lookup finds only the paths that it holds.
-- The rewrites are few, and the right moves are called odd.
+- `pack` gets to its end, without crashing or failing that check. The proofs say that what it saves
+  is right, and not that it saves anything.
+- How `resolve` reads its paths and prints its answers, what `list` and `rewrites` print, the counts
+  and the exit codes. `pack`, `resolve` and `list` agree with plain models of the spec, on generated
+  paths and sites, on near misses of those paths, and on a million moves.
+- `odd` agrees with a plain model of the rules in NOTES.md.
+- The automaton has the fewest states possible, the rewrites are few, and the order of the lines
+  doesn't change the pack.
 - A pack with a flipped bit or a missing end is refused. A kill, a power loss or a failing disk
   leaves the old pack or the new one.

@@ -103,6 +103,8 @@ fn may_replace(out: Path) -> Bool {
       or any io.File.read_exact(_, at, _) returned start { at == 0 and start == pack.signature[..] }
   }
 
+  claim before io.open(path) { path == out }
+
   stat = io.stat(out) else return true
   stat.size == 0 or io.open(out).read_exact(0, pack.signature.size) == pack.signature.list()
 }
