@@ -286,6 +286,18 @@ test "an empty file is replaced, but not one that's too short to be a pack" with
   })
 }
 
+test "a list that's written to --out while pack reads it isn't replaced" with scenarios {
+  with_tool(() => {
+    process = start_command("pack - -o copy")
+    expect process.wait_for_exit(1s) is none
+    write_file("copy", list)
+    process.type_text(list)
+    process.close_input()
+    expect process.wait_for_exit(1s) == 2
+    expect read_file("copy") == list
+  })
+}
+
 test "only a whole pack is used" with scenarios {
   with_tool(() => {
     expect run_command("resolve list /p/1") == failure("that file isn't a pack")

@@ -29,6 +29,10 @@ expect_exit 2 "$PROGRAM" pack list -o link
 expect_exit 2 "$PROGRAM" pack - -o list < list
 cmp list original
 
+# The pack doesn't replace its own report.
+echo '/a /a' | expect_exit 2 "$PROGRAM" pack - -o out
+echo 'line 1: /a is in a loop, and moves to /a' | diff - out
+
 # If the report can't be written, the pack isn't replaced.
 if [ -w /dev/full ]; then
   cp pack earlier
