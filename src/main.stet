@@ -17,8 +17,14 @@ claim before io.save(_, bytes, _) {
   }
 }
 
-// No file is written but one that was found to be missing, empty or a pack.
-claim before io.save(out, _, _) { last may_replace(out) returned true }
+// No file is written but one that was found to be missing, empty or a pack, once the list had been
+// read and the report printed.
+claim before io.save(out, _, _) {
+  last may_replace(out) returned true
+    and (after io.Reader.read_all returned _ { may_replace(out) returned true })
+    and after print_report returned _ { may_replace(out) returned true }
+}
+
 claim never uses files except [files.read, io.save]
 
 // Packs a list of moved web addresses into a small file, and looks them up in it.
