@@ -71,7 +71,8 @@ src/by_hand.stet, which says what it means to follow a list by hand.
   parser. A pack only opens if its checksum matches. `list`, `odd` and `rewrites` aren't covered: a
   pack that was forged, checksum and all, could keep them busy without limit.
 - Nothing is saved but a pack, and only where `pack` found no file, an empty one, or one that starts
-  as a pack does. It looks when it starts, so it won't notice a file that's put there as it runs.
+  as a pack does. It looks again just before saving, but won't notice a file that's put there during
+  the save itself.
 
 **Checked on every run of `pack`,** before anything is saved
 - Building the automaton and writing it out aren't proved, so the pack's bytes are read back, and

@@ -88,6 +88,9 @@ fn pack_list(list: Path?, out: Path) -> Outcome {
 
   // The report comes first, so that a pack is never saved whose report was lost.
   print_report(flat.left_out)
+
+  // A file that was empty at the start may hold the list by now, as after `tee`, or the report.
+  if not may_replace(out) { fail WouldReplaceOtherFile {} }
   io.save(out, packed.bytes)
 
   io.print_error(summary(flat, packed, input.size))
