@@ -12,6 +12,16 @@ test "a list that a spreadsheet saved" {
     == ["1: /a /b", "2: /café https://new.example/"]
 }
 
+test "two such lists, one after the other" {
+  expect shown("\u{feff}/a /b\r\n\u{feff}/b /c\r\n") == ["1: /a /b", "2: /b /c"]
+  expect shown("/a /b\n\u{feff}# blog\n") == ["1: /a /b"]
+}
+
+test "a byte-order mark doesn't become the start of a path" {
+  line = each("/a\t\u{feff}/b", " \u{feff}/a /b", "\u{feff}\u{feff}/a /b")
+  expect shown("/x /y\n{line}\n") fails BadLine { line: 2, .. }
+}
+
 test "a path doesn't have to be UTF-8" {
   expect parse(['/', 0xe9, ' ', '/', 0xff])[0].path == ['/', 0xe9]
 }
