@@ -30,7 +30,8 @@ const not_in_paths = ascii_set_where(c => c <= ' ' or c == 0x7f)
 
 // One bad line fails the whole list, since skipping it could change where other chains end.
 pub fn parse(input: [u8]) -> List<Listing> fails BadLine {
-  spec lines = (input.strip_prefix([0xef, 0xbb, 0xbf]) else input).line_list()
+  // A line means the same wherever it is, so lists can be joined.
+  spec lines = input.line_list().map(line => without_mark(line))
 
   // A list is refused just if it has a bad line, and the first of those is named.
   claim succeeds == every line in lines { is_skipped(line) or is_move(line) }
@@ -105,8 +106,12 @@ spec fn words(text: [u8]) -> List<List<u8>> {
   [text[..end]] + words(text[end..])
 }
 
+spec fn without_mark(text: [u8]) -> List<u8> { text.strip_prefix([0xef, 0xbb, 0xbf]) else text }
+
 pub spec fn is_path(word: [u8]) -> Bool {
-  word.size > 0 and every byte in word { byte > ' ' and byte != 0x7f }
+  word.size > 0
+    and not word.starts_with([0xef, 0xbb, 0xbf])
+    and every byte in word { byte > ' ' and byte != 0x7f }
 }
 
 spec fn is_skipped(line: [u8]) -> Bool { words(line).is_empty() or words(line)[0].first() == '#' }
