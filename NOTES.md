@@ -20,7 +20,9 @@
 - A path is any run of bytes with no space or control character, so a whole URL will do. Paths are
   compared byte for byte: case, a final slash, a query, a fragment, a host and percent escapes all
   count, both in chains and in lookups.
-- Blank lines and lines that start with `#` are skipped. CR LF and a byte-order mark are accepted.
+- Blank lines and lines that start with `#` are skipped. CR LF is accepted.
+- A byte-order mark is dropped from the start of any line, so lists can be joined. A path can't
+  start with one.
 - Any other line that isn't two paths stops `pack`, and nothing is saved.
 - A repeated line is harmless. A path that moves to itself is a loop.
 - `pack` prints its report before it saves. If the report can't be written, as to a full disk or a

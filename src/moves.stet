@@ -20,6 +20,7 @@ pub data Listing { path: [u8], destination: [u8], line: Size }
 pub table Fault     | message: Str {
   not_two_paths     | "expected an old path and a new one, with spaces or tabs between them"
   control_character | "a path can't contain a control character"
+  byte_order_mark   | "a path can't start with a byte-order mark"
 }
 
 pub data BadLine { line: Size, fault: Fault }
@@ -44,12 +45,12 @@ pub fn parse(input: [u8]) -> List<Listing> fails BadLine {
   claim if succeeds { are_read_from(result, lines, lines.size) }
 
   var listings = List<Listing>()
-  for index, raw in (input.strip_prefix(byte_order_mark) else input).lines() {
+  for index, raw in input.lines() {
     invariant every at in 0..index { is_skipped(lines[at]) or is_move(lines[at]) }
     invariant are_read_from(listings, lines, index)
 
     line = index + 1
-    (path, destination) = parse_line(raw, line) else continue
+    (path, destination) = parse_line(raw.strip_prefix(byte_order_mark) else raw, line) else continue
     listings.push(Listing { path, destination, line })
   }
 
@@ -67,29 +68,35 @@ fn parse_line(raw: [u8], line: Size) -> ([u8], [u8])? fails BadLine {
   proof trimming_keeps_words(raw)
   if text.is_empty() or text[0] == '#' { return none }
 
-  (path, rest) = first_word(text) else fail BadLine { line, fault: :control_character }
-  (destination, extra) = first_word(rest) else fail BadLine { line, fault: :control_character }
+  (path, rest) = first_word(text, line)
+  (destination, extra) = first_word(rest, line)
   if destination.is_empty() or not extra.is_empty() { fail BadLine { line, fault: :not_two_paths } }
 
   (path, destination)
 }
 
-// Returns the first word and what follows its blanks, or none if it ends at a control character.
-fn first_word(text: [u8]) -> ([u8], [u8])? {
+// Returns the first word and what follows its blanks. It fails if that word isn't a path.
+fn first_word(text: [u8], line: Size) -> ([u8], [u8]) fails BadLine {
   proved require text.is_empty() or not is_blank(text[0])
-  claim if result is some((word, rest)) {
+  claim if succeeds and result is (word, rest) {
     (rest.is_empty() or not is_blank(rest[0]))
       and if text.is_empty() {
         word.is_empty() and rest.is_empty()
       } else {
         is_path(word) and words(text) == [word] + words(rest)
       }
-  } else {
-    words(text).size > 0 and not is_path(words(text)[0])
+  }
+
+  claim if fails bad {
+    bad.line == line and words(text).size > 0 and not is_path(words(text)[0])
   }
 
   end = text.find_in_or_end(not_in_paths)
-  if end < text.size and not blanks.has(text[end]) { return none }
+  if end < text.size and not blanks.has(text[end]) {
+    fail BadLine { line, fault: :control_character }
+  }
+
+  if text[..end].starts_with(byte_order_mark) { fail BadLine { line, fault: :byte_order_mark } }
   proof leading_blanks(text, end, text.skip(end, blanks))
   (text[..end], text[text.skip(end, blanks)..])
 }

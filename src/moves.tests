@@ -19,7 +19,7 @@ test "two such lists, one after the other" {
 
 test "a byte-order mark doesn't become the start of a path" {
   line = each("/a\t\u{feff}/b", " \u{feff}/a /b", "\u{feff}\u{feff}/a /b")
-  expect shown("/x /y\n{line}\n") fails BadLine { line: 2, .. }
+  expect shown("/x /y\n{line}\n") fails BadLine { line: 2, fault: :byte_order_mark }
 }
 
 test "a path doesn't have to be UTF-8" {
