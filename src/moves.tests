@@ -35,3 +35,7 @@ test "control characters are refused" {
   line = each("/a\u{0} /b", "/a /b\rSet-Cookie:x", "/a \u{1b}[2J", "/a\u{7f} /b")
   expect shown(line) fails BadLine { line: 1, fault: :control_character }
 }
+
+test "a comment doesn't hide the moves of a list whose lines end in CR alone" {
+  expect shown("# old new\r/a /b\r/c /d\r") fails BadLine { line: 1, .. }
+}
