@@ -121,10 +121,16 @@ pub spec fn is_path(word: [u8]) -> Bool {
     and every byte in word { byte > ' ' and byte != 0x7f }
 }
 
-spec fn is_skipped(line: [u8]) -> Bool { words(line).is_empty() or words(line)[0].first() == '#' }
+// An editor would show what follows a CR as another line, so a comment can't hide that.
+spec fn is_skipped(line: [u8]) -> Bool {
+  words(line).is_empty() or (words(line)[0].first() == '#' and not line.has('\r'))
+}
 
 spec fn is_move(line: [u8]) -> Bool {
-  words(line) is [path, destination] and is_path(path) and is_path(destination)
+  words(line) is [path, destination]
+    and path.first() != '#'
+    and is_path(path)
+    and is_path(destination)
 }
 
 // Of the first `count` lines, each that isn't skipped has one listing, in order, with its two

@@ -39,3 +39,25 @@ test "control characters are refused" {
 test "a comment doesn't hide the moves of a list whose lines end in CR alone" {
   expect shown("# old new\r/a /b\r/c /d\r") fails BadLine { line: 1, .. }
 }
+
+table LineEnd | text: Str {
+  lf          | "\n"
+  cr_lf       | "\r\n"
+  cr          | "\r"
+}
+
+table Sample | text: Str {
+  move       | "/a /b"
+  comment    | "# note"
+  blank      | ""
+}
+
+test "however its lines end, a list is refused or loses no move" (lines: List<(Sample, LineEnd)>) {
+  list = lines.map(((sample, end)) => "{sample.text}{end.text}").join("")
+  count = parse(list).size catch _ {
+    expect lines.any(((_, end)) => end is :cr)
+    return
+  }
+
+  expect count == lines.count(((sample, _)) => sample is :move)
+}
