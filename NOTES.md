@@ -20,7 +20,8 @@
 - A path is any run of bytes with no space or control character, so a whole URL will do. Paths are
   compared byte for byte: case, a final slash, a query, a fragment, a host and percent escapes all
   count, both in chains and in lookups.
-- Blank lines and lines that start with `#` are skipped. CR LF is accepted.
+- Blank lines and lines that start with `#` are skipped. A line ends with LF or CR LF. A CR
+  anywhere else is refused, even in a comment.
 - A byte-order mark is dropped from the start of any line, so lists can be joined. A path can't
   start with one.
 - Any other line that isn't two paths stops `pack`, and nothing is saved.

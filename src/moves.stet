@@ -21,6 +21,7 @@ pub table Fault     | message: Str {
   not_two_paths     | "expected an old path and a new one, with spaces or tabs between them"
   control_character | "a path can't contain a control character"
   byte_order_mark   | "a path can't start with a byte-order mark"
+  lone_cr           | "a line has to end with LF or CR LF, and not with CR alone"
 }
 
 pub data BadLine { line: Size, fault: Fault }
@@ -66,7 +67,11 @@ fn parse_line(raw: [u8], line: Size) -> ([u8], [u8])? fails BadLine {
 
   text = raw.trim_chars(blanks)
   proof trimming_keeps_words(raw)
-  if text.is_empty() or text[0] == '#' { return none }
+  if text.is_empty() { return none }
+  if text[0] == '#' {
+    if raw.has('\r') { fail BadLine { line, fault: :lone_cr } }
+    return none
+  }
 
   (path, rest) = first_word(text, line)
   (destination, extra) = first_word(rest, line)

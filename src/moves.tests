@@ -37,7 +37,7 @@ test "control characters are refused" {
 }
 
 test "a comment doesn't hide the moves of a list whose lines end in CR alone" {
-  expect shown("# old new\r/a /b\r/c /d\r") fails BadLine { line: 1, .. }
+  expect shown("# old new\r/a /b\r/c /d\r") fails BadLine { line: 1, fault: :lone_cr }
 }
 
 table LineEnd | text: Str {
