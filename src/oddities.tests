@@ -49,6 +49,12 @@ test "something that every folder has one of isn't odd" {
   expect odd_among(lines) == []
 }
 
+test "the page that kept the old name is odd, and not those that lost it" {
+  renamed = List.filled_by(10, n => "/p/wonka-{n} /shop/zenith-{n}")
+  expect odd_among(section("p", "shop", 1000) + renamed + ["/p/wonka-bar /shop/wonka-bar"])
+    == ["/p/wonka-bar /shop/zenith-bar"]
+}
+
 test "with several patterns and no main one, nothing is expected" {
   lines = section("a", "x", 5) + section("b", "y", 5) + section("c", "z", 5)
   expect odd_among(lines + ["/about /company"]) == ["/about ?"]
