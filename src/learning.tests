@@ -1,3 +1,4 @@
+import random
 import ./flatten
 import ./rewrites
 
@@ -59,4 +60,44 @@ test "each section keeps one rewrite, when there are more than a move can try" {
   }))
 
   expect learned_from(lines) == sections.map(n => "20 /q{n}/\{-1} with \"acme\" as \"zenith\"")
+}
+
+// Pages in sorted order, of which `count` in a row have the old name.
+fn pages_with_name(folder: Str, size: Size, first: Size, count: Size) -> List<Text> {
+  List.filled_by(size, n => {
+    (before, after) = if first <= n < first + count { ("-acme", "-zenith") } else { ("", "") }
+    "/{folder}/{n.zero_pad(6)}{before} /shop/{n.zero_pad(6)}{after}"
+  })
+}
+
+test "a folder has one rewrite, wherever the pages that need its swap are" (seed: u64) {
+  var rng = random.new(seed), lines = List<Text>(), total = 0
+  for folder in 0..rng.between(1, 3) {
+    (size, count) = (rng.between(20, 1000), rng.between(3, 10))
+    lines.append(pages_with_name("p{folder}", size, rng.below(size - count + 1), count))
+    total += size
+
+    // Other sections come between the folders.
+    for other in 0..rng.below(2 * recent_count) {
+      lines.append(List.filled_by(3, n => "/p{folder}x{other}/{n} /other{other}/{n}"))
+    }
+  }
+
+  expect learned_from(lines)[0] == "{total} /shop/\{-1} with \"acme\" as \"zenith\""
+}
+
+test "a folder has one rewrite, however many batches it fills" {
+  size = 2 * batch_size + 1
+  expect learned_from(pages_with_name("p", size, each(0, batch_size - 1, size - 3), 3))
+    == ["{size} /shop/\{-1} with \"acme\" as \"zenith\""]
+}
+
+test "a swap that many pages need isn't crowded out by those that few do" {
+  misspelled = List.filled_by(3 * 2 * recent_count, n => {
+    (page, word) = ((20 * n + 200).zero_pad(6), n / 3)
+    "/p/{page}-axe{word} /shop/{page}-axxe{word}"
+  })
+
+  expect learned_from(pages_with_name("p", 1100, each(0, 1080), 20) + misspelled)[0]
+    == `1100 /shop/{-1} with "acme" as "zenith"`
 }
