@@ -5,7 +5,7 @@
 // Sorted moves that are alike are near each other, so each only has to try what its neighbors use.
 import parallel
 import ./catalog { Catalog }
-import ./moves { Move, prefetch_after }
+import ./moves { Move, prefetch_after, prefetch_before }
 import ./proposer { Proposer, explains, gives }
 
 // A rewrite that fewer moves than this need isn't offered to others. Otherwise one misspelled
@@ -15,11 +15,7 @@ pub const min_pattern_size = 3
 // How many of its neighbors' rewrites each move tries.
 const recent_count = 6
 
-// How far back a newly proposed rewrite is tried, and how many moves in a row it may fail on.
-const max_look_back = 256
-const max_misses = 4
-
-// How many moves a thread takes at a time.
+// How many moves a thread proposes rewrites for at a time.
 const batch_size = 1 << 15
 
 pub data Learned {
@@ -39,11 +35,7 @@ pub fn learn(moves: [Move]) -> Learned {
   votes = count_uses(choices, proposed)
   scores = score(moves, choices, proposed, votes)
   homes = home_folders(moves, choices, votes)
-  choices.parallel_chunks(batch_size, (first, edit batch) => {
-    invariant all_suit(proposed, choices, moves)
-
-    trade_up(moves[first..first + batch.size], edit batch, proposed, scores, homes)
-  })
+  trade_up(moves, edit choices, proposed, scores, homes)
 
   renumber(choices, proposed)
 }
@@ -134,58 +126,53 @@ fn count_uses(choices: [Size], codes: Catalog) -> List<Int> {
 }
 
 // Returns roughly how many moves each rewrite explains, or 0 if it isn't to be offered to others.
+//
+// Each is tried on the moves that follow one that proposed it, for as long as it's among the
+// recent.
 fn score(moves: [Move], choices: [Size], proposed: Catalog, votes: [Int]) -> List<Int> {
-  batches = parallel.filled_by(moves.size.ceil_div(batch_size), batch => {
-    score_batch(
-      moves.chunk_up_to(batch, batch_size),
-      choices.chunk_up_to(batch, batch_size),
-      proposed,
-      votes,
-    )
-  })
-
-  var scores = List.filled(proposed.count(), 0)
-  for batch in batches {
-    for entry in batch { scores[entry.rewrite] += entry.score }
-  }
-
-  scores
-}
-
-// A rewrite may have several entries in the result, one for each time that it was among the recent.
-fn score_batch(moves: [Move], choices: [Size], proposed: Catalog, votes: [Int]) -> List<Entry> {
-  var recent = Recent {}, scored = List<Entry>()
+  var scores = List.filled(votes.size, 0), dropped_at = List<Size>.filled(votes.size, 0)
+  var recent = Recent {}, gaps = List<Gap>()
   for at, move in moves {
     prefetch_after(moves, at)
     own = choices[at]
     if votes[own] >= min_pattern_size and not recent.entries.any(entry => entry.rewrite == own) {
-      score = score_earlier(moves[..at], choices[..at], own, proposed.get(own))
-      if recent.add(Entry { rewrite: own, used_at: at, score }) is some(dropped) {
-        scored.push(dropped)
-      }
+      entry = Entry { rewrite: own, used_at: at, worth: votes[own] }
+      gaps.push(Gap { start: dropped_at[own], end: at, rewrite: own, votes: votes[own] })
+      if recent.add(entry) is some(dropped) { dropped_at[dropped.rewrite] = at }
     }
 
-    for edit entry in recent.entries {
-      if entry.rewrite == own or explains(proposed.get(entry.rewrite), move) {
-        entry.used_at = at
-        entry.score += 1
-      }
-    }
+    recent.try_each(move, own, at, proposed, edit scores)
   }
 
-  scored + recent.entries
+  score_gaps(moves, choices, proposed, gaps, edit scores)
+  scores
 }
 
-// Counts the moves that a rewrite explains just before the one that proposed it. Without these, it
-// could lose to a narrower rewrite that was only proposed sooner.
-fn score_earlier(moves: [Move], choices: [Size], rewrite: Size, code: [u8]) -> Int {
-  var score = 0, misses = 0
-  for at in reverse max(moves.size - max_look_back, 0)..moves.size {
-    if choices[at] == rewrite or misses == max_misses { break }
-    if explains(code, moves[at]) { (score, misses) = (score + 1, 0) } else { misses += 1 }
-  }
+// Moves that a rewrite hasn't been tried on. The move at `end` proposed it.
+data Gap { start: Size, end: Size, rewrite: Size, votes: Int }
 
-  score
+// Goes back through the moves, and tries each rewrite on its gaps. Without this, one could lose to
+// a narrower rewrite that was only proposed sooner.
+fn score_gaps(
+  moves: [Move],
+  choices: [Size],
+  proposed: Catalog,
+  take gaps: List<Gap>,
+  edit scores: [Int],
+) {
+  var recent = Recent {}, starts = List<Size>.filled(scores.size, 0)
+  for at, move in reverse moves {
+    prefetch_before(moves, at)
+    step = moves.size - at
+    if gaps.last() is some(gap) and gap.end == at + 1 {
+      starts[gap.rewrite] = gap.start
+      _ = recent.add(Entry { rewrite: gap.rewrite, used_at: step, worth: gap.votes })
+      _ = gaps.pop()
+    }
+
+    recent.entries.retain(entry => starts[entry.rewrite] <= at)
+    recent.try_each(move, choices[at], step, proposed, edit scores)
+  }
 }
 
 // Returns, for each rewrite, the smallest folder that has all the moves that proposed it.
@@ -217,14 +204,15 @@ fn trade_up(moves: [Move], edit choices: [Size], proposed: Catalog, scores: [Int
     invariant all_suit(proposed, choices, moves)
 
     at = if step < moves.size { step } else { 2 * moves.size - 1 - step }
+    if step < moves.size { prefetch_after(moves, at) } else { prefetch_before(moves, at) }
     own = proposals[at]
     path = moves[at].path
     var best = choices[at]
     for entry in recent.entries {
       other = entry.rewrite
-      if other == best or (entry.score, other) <= (scores[own], own) { continue }
+      if other == best or (entry.worth, other) <= (scores[own], own) { continue }
       is_better = best == own
-        or (path.starts_with(homes[other]), entry.score, other)
+        or (path.starts_with(homes[other]), entry.worth, other)
           > (path.starts_with(homes[best]), scores[best], best)
       if is_better and explains(proposed.get(other), moves[at]) { best = other }
     }
@@ -233,7 +221,7 @@ fn trade_up(moves: [Move], edit choices: [Size], proposed: Catalog, scores: [Int
     if edit recent.entries.first_where(entry => entry.rewrite == best) is some(entry) {
       entry.used_at = step
     } else if scores[best] > 0 {
-      _ = recent.add(Entry { rewrite: best, used_at: step, score: scores[best] })
+      _ = recent.add(Entry { rewrite: best, used_at: step, worth: scores[best] })
     }
   }
 }
@@ -268,20 +256,39 @@ fn most_used_first(uses: [Int]) -> List<Int> {
   ranking
 }
 
-data Entry { rewrite: Size, used_at: Int, score: Int }
+// A rewrite's `worth` is its score, or its votes while the scores are still being counted.
+data Entry { rewrite: Size, used_at: Int, worth: Int }
 
 // The last few rewrites that explained a move.
 type Recent { entries: List<Entry> = [] }
 
-// Returns the entry that had to make room, which is the one that has gone unused for longest.
+// Returns the entry that had to make room, which is the one that has gone unused for longest, or
+// among equals the one that's worth least.
 fn Recent.add(edit self, entry: Entry) -> Entry? {
   if @entries.size < recent_count {
     @entries.push(entry)
     return none
   }
 
-  oldest = try @entries.find_min_by(each => each.used_at)
+  oldest = try @entries.find_min_by(each => (each.used_at, each.worth))
   replace(edit @entries[oldest], entry)
+}
+
+// Adds one to the score of each rewrite that explains the move, as its `own` is known to.
+fn Recent.try_each(
+  edit self,
+  move: Move,
+  own: Size,
+  step: Int,
+  proposed: Catalog,
+  edit scores: [Int],
+) {
+  for edit entry in @entries {
+    if entry.rewrite == own or explains(proposed.get(entry.rewrite), move) {
+      entry.used_at = step
+      scores[entry.rewrite] += 1
+    }
+  }
 }
 
 spec fn suits(codes: Catalog, choice: Int, move: Move) -> Bool {

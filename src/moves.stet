@@ -7,8 +7,11 @@ part proofs/moves
 pub data Move { path: [u8], destination: [u8] }
 
 // Sorted moves point all over the input, so a loop over them asks for each one a little early.
-pub inline fn prefetch_after(moves: [Move], at: Size) {
-  move = moves.get(at + 8) else return
+pub inline fn prefetch_after(moves: [Move], at: Size) { prefetch(moves, at + 8) }
+pub inline fn prefetch_before(moves: [Move], at: Size) { prefetch(moves, at - 8) }
+
+inline fn prefetch(moves: [Move], at: Int) {
+  move = moves.get(at) else return
   move.path.prefetch(0)
   move.destination.prefetch(0)
   move.destination.prefetch(move.destination.size - 1)
