@@ -55,6 +55,12 @@ test "the page that kept the old name is odd, and not those that lost it" {
     == ["/p/wonka-bar /shop/zenith-bar"]
 }
 
+test "a folder's renamed pages aren't odd because the sections around it share a rewrite" {
+  around = List.filled_by(600, n => "/{["a", "z"][n % 2]}/{n}.html /shop/{n}")
+  renamed = List.filled_by(3, n => "/p/{n}-acme /shop/{n}-zenith")
+  expect odd_among(around + section("p", "shop", 200) + renamed) == []
+}
+
 test "with several patterns and no main one, nothing is expected" {
   lines = section("a", "x", 5) + section("b", "y", 5) + section("c", "z", 5)
   expect odd_among(lines + ["/about /company"]) == ["/about ?"]
