@@ -101,3 +101,18 @@ test "a swap that many pages need isn't crowded out by those that few do" {
   expect learned_from(pages_with_name("p", 1100, each(0, 1080), 20) + misspelled)[0]
     == `1100 /shop/{-1} with "acme" as "zenith"`
 }
+
+test "a folder keeps its own rewrite, whichever sections are around it" (seed: u64) {
+  var rng = random.new(seed), lines = List<Text>(), total = 0
+  for folder in 0..rng.between(2, 6) {
+    (size, count) = (rng.between(20, 300), rng.between(3, 10))
+    if folder == 1 or rng.chance(0.3) {
+      lines.append(pages_with_name("p{folder}", size, rng.below(size - count + 1), count))
+      total += size
+    } else {
+      lines.append(List.filled_by(size, n => "/p{folder}/{n}.html /shop/{n}"))
+    }
+  }
+
+  expect learned_from(lines).has("{total} /shop/\{-1} with \"acme\" as \"zenith\"")
+}
