@@ -34,8 +34,7 @@ pub fn learn(moves: [Move]) -> Learned {
 
   votes = count_uses(choices, proposed)
   scores = score(moves, choices, proposed, votes)
-  homes = home_folders(moves, choices, votes)
-  trade_up(moves, edit choices, proposed, scores, homes)
+  trade_up(moves, edit choices, proposed, scores)
 
   renumber(choices, proposed)
 }
@@ -175,30 +174,17 @@ fn score_gaps(
   }
 }
 
-// Returns, for each rewrite, the smallest folder that has all the moves that proposed it.
-fn home_folders(moves: [Move], choices: [Size], votes: [Int]) -> List<[u8]> {
-  var homes = List.filled(votes.size, "".bytes), seen = List.filled(votes.size, 0)
-  for at, choice in choices {
-    seen[choice] += 1
-    if seen[choice] == 1 { homes[choice] = moves[at].path }
-    if seen[choice] == votes[choice] {
-      common = homes[choice].common_prefix(moves[at].path)
-      homes[choice] = common[..(common.find_last('/') else -1) + 1]
-    }
-  }
-
-  homes
-}
-
 // Gives each move the best rewrite that explains it, of those before it and then of those after it.
 //
-// One that's at home in the move's folder comes first. Otherwise a larger section's rewrite could
+// One that was proposed in a nearer folder comes first. Otherwise a larger section's rewrite could
 // take most of a folder, and leave the moves that need the folder's own looking odd.
-fn trade_up(moves: [Move], edit choices: [Size], proposed: Catalog, scores: [Int], homes: [[u8]]) {
+fn trade_up(moves: [Move], edit choices: [Size], proposed: Catalog, scores: [Int]) {
   proved require all_suit(proposed, choices, moves)
   claim all_suit(proposed, choices, moves)
 
   proposals = choices.list()
+  var last_proposer = List<Size>.filled(scores.size, 0)  // For each rewrite.
+  var nearness_of_choice = List.filled(moves.size, -1)   // For each move, or -1 until it trades.
   var recent = Recent {}
   for step in 0..2 * moves.size {
     invariant all_suit(proposed, choices, moves)
@@ -206,15 +192,17 @@ fn trade_up(moves: [Move], edit choices: [Size], proposed: Catalog, scores: [Int
     at = if step < moves.size { step } else { 2 * moves.size - 1 - step }
     if step < moves.size { prefetch_after(moves, at) } else { prefetch_before(moves, at) }
     own = proposals[at]
-    path = moves[at].path
+    last_proposer[own] = at
     var best = choices[at]
     for entry in recent.entries {
       other = entry.rewrite
-      if other == best or (entry.worth, other) <= (scores[own], own) { continue }
-      is_better = best == own
-        or (path.starts_with(homes[other]), entry.worth, other)
-          > (path.starts_with(homes[best]), scores[best], best)
-      if is_better and explains(proposed.get(other), moves[at]) { best = other }
+      if (entry.worth, other) <= (scores[own], own) { continue }
+      nearness = shared_folder_size(moves[at].path, moves[last_proposer[other]].path)
+      is_better = (nearness, entry.worth, other) > (nearness_of_choice[at], scores[best], best)
+      if is_better and explains(proposed.get(other), moves[at]) {
+        best = other
+        nearness_of_choice[at] = nearness
+      }
     }
 
     choices[at] = best
@@ -224,6 +212,11 @@ fn trade_up(moves: [Move], edit choices: [Size], proposed: Catalog, scores: [Int
       _ = recent.add(Entry { rewrite: best, used_at: step, worth: scores[best] })
     }
   }
+}
+
+// Returns the length of the name of the smallest folder that has both paths.
+fn shared_folder_size(one: [u8], other: [u8]) -> Size {
+  (one.common_prefix(other).find_last('/') else -1) + 1
 }
 
 // Drops the rewrites that no move uses, and gives the shortest numbers to the most used.
