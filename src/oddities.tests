@@ -70,6 +70,12 @@ test "a large section's rewrite isn't expected of a page outside it" {
   expect odd_among(section("p", "shop", 20) + ["/about /company"]) == ["/about ?"]
 }
 
+test "a page outside a large section isn't odd if it moves the same way" {
+  blog = List.filled_by(500, n => "/acme/blog/{n} /zenith/blog/{n}")
+  others = List.filled_by(10, n => section("acme/m{n}", "z{n}", 5)).flatten()
+  expect odd_among(blog + others + ["/acme/terms /zenith/terms"]) == []
+}
+
 test "where there's no pattern, no move breaks it" {
   expect odd_among(List.filled_by(each(0, 1, 20), n => "/p/{n} /page/{n * 7919 + 100}")) == []
 }
