@@ -37,6 +37,7 @@
   if its rewrite is a pattern there. It's odd if most moves there follow patterns, and its rewrite
   is either outnumbered 50 to 1 there or used by fewer than 3 moves in the pack.
 - `odd` gives an expected destination only if one rewrite has over half of that folder's moves, and
-  more than any one subfolder holds, and it fits the path. A move that goes where it's expected
-  isn't reported.
+  more than any one subfolder holds, and it fits the path.
+- A move isn't reported if that folder's commonest rewrite gives its destination too. In a tie, the
+  commonest is the one that `rewrites` prints first.
 - An odd move is still packed, and goes where the list says.

@@ -145,7 +145,10 @@ fn modeled_odd(site: Site) -> List<Text> {
     folder = folder_that_finds_it_odd(path, site[path], uses_by_folder) else continue
     destination = site[path].destination(path) else panic("a move's own rewrite fits it")
     expected = expected_in(folder, path, uses_by_folder) else "?"
-    if expected != destination { found.push("{path} {destination} {expected}") }
+    commonest = uses_by_folder[folder].find_max_by(count => count) else panic("there are rules")
+    if Rule.all[commonest].destination(path) != destination {
+      found.push("{path} {destination} {expected}")
+    }
   }
 
   found
