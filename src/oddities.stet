@@ -19,13 +19,16 @@ pub fn each_odd_move<E>(opened: Pack, visit: fn(OddMove) fails E) {
     if suspects.get(next) is some(suspect) and suspect.index == index {
       next += 1
       expected.clear()
-      fits = suspect.main_rewrite is some(main) and opened.rewrite(main).apply(path, edit expected)
+      fits = opened.rewrite(suspect.commonest).apply(path, edit expected)
 
       // Two rewrites can agree on a path, and then nothing is odd about its move.
-      if not fits {
-        visit(OddMove { path, destination, expected: none })
-      } else if expected != destination {
-        visit(OddMove { path, destination, expected: expected[..] })
+      is_usual = fits and expected == destination
+      if not is_usual {
+        visit(OddMove {
+          path,
+          destination,
+          expected: if fits and suspect.is_main { expected[..] } else { none },
+        })
       }
     }
 
@@ -33,8 +36,9 @@ pub fn each_odd_move<E>(opened: Pack, visit: fn(OddMove) fails E) {
   })
 }
 
-// A move that's odd, by its position among the sorted moves.
-data Suspect { index: Size, main_rewrite: Size? }
+// A move that's odd, by its position among the sorted moves. `commonest` is the most used rewrite
+// of the folder that found it odd, and `is_main` says whether that's expected of the whole folder.
+data Suspect { index: Size, commonest: Size, is_main: Bool }
 
 // A folder's moves are together in sorted order, and start at `first_move`.
 data Folder { name_size: Size, first_move: Size, largest_subfolder: Size = 0 }
@@ -88,7 +92,9 @@ fn Survey.settle(edit self, folder: Folder) {
   var commonest = choices[0]
   for choice in choices {
     @uses_in_folder[choice] += 1
-    if @uses_in_folder[choice] > @uses_in_folder[commonest] { commonest = choice }
+    if (@uses_in_folder[choice], -choice) > (@uses_in_folder[commonest], -commonest) {
+      commonest = choice
+    }
   }
 
   most_uses = @uses_in_folder[commonest]
@@ -97,7 +103,6 @@ fn Survey.settle(edit self, folder: Folder) {
 
   // The shop's rewrite may be the site's commonest, but it says nothing of where /about belongs.
   is_main = 2 * most_uses > choices.size and most_uses > folder.largest_subfolder
-  main_rewrite: Size? = if is_main { commonest } else { none }
 
   for index in @unsettled.split_off(first_unsettled) {
     choice = @choices[index]
@@ -106,7 +111,7 @@ fn Survey.settle(edit self, folder: Folder) {
 
     // A small folder's one PDF isn't odd if all the other folders' PDFs move the same way.
     if is_regular and (@uses_in_pack[choice] < min_pattern_size or is_rare(uses, most_uses)) {
-      @suspects.push(Suspect { index, main_rewrite })
+      @suspects.push(Suspect { index, commonest, is_main })
     } else {
       @unsettled.push(index)
     }
