@@ -6,6 +6,22 @@
   either of its lines mends it.
 - **What about a path whose chain runs into a loop, or into a path with two destinations?** It has
   no one final destination, so it's reported and left out too.
+- **Should an empty list, or one with no final newline, be refused?** Both are packed. So if an
+  export fails and prints nothing, an empty pack replaces the old one, and if it's cut short in a
+  line, half a destination is packed. `pack` exits with 0 both times.
+- **Is a word that's changed on only a few pages a renaming or a mistake?** If at least 3 pages
+  change it, it can become part of the usual rewrite. `odd` then passes over those pages, even if
+  they share a misspelling, and reports any that keep the word, even in the next folder. Where many
+  sections share rewrites it can go the other way, and a renaming on under 1 page in 50 is reported.
+- **Should more kinds of respelling be learned?** `%20` to `-` isn't. Such moves resolve correctly,
+  but most get a rewrite of their own, so the pack is larger and `odd` finds no pattern in them.
+- **Will packs come from people you don't trust?** They're taken to be your own. A forged one with a
+  right checksum can send a path anywhere. One of 316 bytes keeps `list`, `odd` or `rewrites` busy
+  without end, and one of 60 KB gives an answer of 400 MB. Stopping those two needs a limit on the
+  number of moves and on a destination's length.
+- **Should `--out` refuse devices and pipes?** One under /dev counts as an empty file. That makes
+  `-o /dev/null` a dry run, but `-o /dev/stdout` puts the report in front of the pack, which spoils
+  it, and `pack` has no check of its own against naming a disk.
 
 ## Rules that must always hold
 1. Every listed path leads in one step to exactly its final destination.

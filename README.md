@@ -40,8 +40,8 @@ It exits with 1 if `pack` left a path out or `resolve` didn't find one, and with
 
 In a rewrite, `{3}` is the old path's third segment, `{-1}` is its last, and `{3..-1}` is those two
 and all between. A segment ends at `/`, `?`, `&` or `=`. A move that no pattern explains gets a
-rewrite of its own, which costs only space. [NOTES.md](NOTES.md) has the finer rules, and the top of
-src/pack.stet has the file's format.
+rewrite of its own, and still resolves correctly. [NOTES.md](NOTES.md) has the finer rules, and the
+top of src/pack.stet has the file's format.
 
 ## Size and speed
 These were measured on four cores, with the million moves that test/made_up_site.py makes up.
@@ -50,7 +50,7 @@ These were measured on four cores, with the million moves that test/made_up_site
 |-|-|
 | The list | 72 MB, or 12.6 MB sorted and gzipped |
 | The pack | 11.5 MB, mostly the pages' random names. Six rewrites explain all but 104 misspelled moves. |
-| Packing | 1.8 s, in 190 MB of memory |
+| Packing | 3 s, in 190 MB of memory |
 | Resolving | 7 ms to start, and then over a million paths a second |
 
 A million moves from `/p/N` to `/q/N` pack into 153 bytes. A million random ones don't shrink at all.
@@ -68,11 +68,12 @@ src/by_hand.stet, which says what it means to follow a list by hand.
   and order, and that no path is in it twice, are only tested.
 - The rewrite that's learned for a move gives that move's destination.
 - No file can crash or hang the opening of a pack or the lookup of a path, and no list can crash the
-  parser. A pack only opens if its checksum matches. `list`, `odd` and `rewrites` aren't covered: a
-  pack that was forged, checksum and all, could keep them busy without limit.
+  parser, as long as memory lasts. A pack only opens if its checksum matches. But one that was
+  forged, checksum and all, could give an answer too long for memory, or keep `list`, `odd` and
+  `rewrites` busy without limit.
 - Nothing is saved but a pack, and only where `pack` found no file, an empty one, or one that starts
   as a pack does. It looks again just before saving, but won't notice a file that's put there during
-  the save itself.
+  the save itself. A device counts as empty.
 
 **Checked on every run of `pack`,** before anything is saved
 - Building the automaton and writing it out aren't proved, so the pack's bytes are read back, and
@@ -83,10 +84,12 @@ src/by_hand.stet, which says what it means to follow a list by hand.
 **Only tested**
 - `pack` gets to its end, without crashing or failing that check. The proofs say that what it saves
   is right, and not that it saves anything.
+- That each command reads the file that you name.
 - How `resolve` reads its paths and prints its answers, what `list` and `rewrites` print, the counts
   and the exit codes. `pack`, `resolve` and `list` agree with plain models of the spec, on generated
   paths and sites, on near misses of those paths, and on a million moves.
-- `odd` agrees with a plain model of the rules in NOTES.md.
+- `odd` agrees with a plain model of the rules in NOTES.md. Those rules count learned rewrites,
+  which are a best guess, so it can report a right move or miss a wrong one.
 - The automaton has the fewest states possible, the rewrites are few, and the order of the lines
   doesn't change the pack.
 - A pack with a flipped bit or a missing end is refused. A kill, a power loss or a failing disk
