@@ -20,6 +20,8 @@ fn failure(message: Str) -> CommandResult {
   CommandResult { exit_code: 2, stderr: "forwarder: {message}\n" }
 }
 
+const no_moves = "the list has no moves"
+
 test "packs a list, and resolves paths from the pack" with scenarios {
   with_tool(() => {
     summary = """
@@ -55,9 +57,27 @@ test "reports a move that breaks the pattern, and still follows it" with scenari
   })
 }
 
-test "an empty list makes a pack that redirects nothing" with scenarios {
+// Tries the list as a file and as standard input, with an old pack and without one.
+fn expect_refused(input: [u8], message: Str) {
+  before = read_file_bytes("pack")
+  write_file("refused", input)
+  for out in ["pack", "new"] {
+    expect run_command("pack refused -o {out}") == failure(message)
+    expect run_command("pack - -o {out}", input: input) == failure(message)
+  }
+
+  expect read_file_bytes("pack") == before and read_file_bytes("new") is none
+}
+
+test "a list with no moves is refused" with scenarios {
+  input = each("", "\n", "# /a /b\n", "\u{feff}# old new\r\n\r\n  \n")
+  with_tool(() => expect_refused(input, no_moves))
+}
+
+test "a list whose moves are all left out makes a pack that redirects nothing" with scenarios {
   with_tool(() => {
-    expect run_command("pack - -o pack").exit_code == 0
+    packing = run_command("pack - -o pack", input: "/x /x\r\n")
+    expect packing.exit_code == 1 and packing.stdout == "line 1: /x is in a loop, and moves to /x\n"
     expect run_command(each("list pack", "rewrites pack", "odd pack")) == CommandResult {}
     expect run_command("resolve pack / ''") == CommandResult { exit_code: 1, stdout: "\n\n" }
   })
