@@ -17,6 +17,11 @@ claim before io.save(_, bytes, _) {
   }
 }
 
+// An export that printed no moves can't wipe out the redirects.
+claim before io.save(_, _, _) {
+  last io.Reader.read_all returned input and moves.parse(input).size > 0
+}
+
 // No file is written but one that was found to be missing, empty or a pack, once the list had been
 // read and the report printed.
 claim before io.save(out, _, _) {
@@ -80,6 +85,9 @@ fn run(command: Command) -> Outcome {
 }
 
 fn pack_list(list: Path?, out: Path) -> Outcome {
+  // Every refusal comes before the save, and so leaves --out as it was.
+  claim if fails { io.save never returned _ }
+
   if not may_replace(out) { fail WouldReplaceOtherFile {} }
   input = io.reader_or_stdin(list).read_all()
   flat = flatten.flatten(moves.parse(input))
