@@ -4,7 +4,7 @@ import io
 import system
 import ./automaton { Damaged }
 import ./flatten { Flattened, LeftOut }
-import ./moves { BadLine }
+import ./moves { BadLine, NoMoves }
 import ./oddities
 import ./pack { NotAPack, Pack }
 import ./packing { Packed }
@@ -63,6 +63,7 @@ fn main() -> u8 {
     message: Text = match e {
       io.Error(failure) => "{failure}"
       BadLine(bad) => "line {bad.line}: {bad.fault.message}"
+      NoMoves(_) => "the list has no moves"
       WouldReplaceOtherFile(_) => "--out names a file that isn't a pack, so it won't be replaced"
       NotAPack(_) => "that file isn't a pack"
       Damaged(_) => "the pack is damaged"
@@ -90,7 +91,7 @@ fn pack_list(list: Path?, out: Path) -> Outcome {
 
   if not may_replace(out) { fail WouldReplaceOtherFile {} }
   input = io.reader_or_stdin(list).read_all()
-  flat = flatten.flatten(moves.parse(input))
+  flat = flatten.flatten(moves.parse_whole(input))
   packed = packing.pack_moves(flat.moves)
   proof packing.flattened_and_packed(moves.parse(input), flat, pack.open(packed.bytes))
 

@@ -117,6 +117,7 @@ test "matches a plain model of the spec" (lines: List<(Page, Page)>) with scenar
 
   input = lines.map(line => "{pages[line.0]} {pages[line.1]}\n").join("")
   with_tool(() => {
+    if lines.is_empty() { return expect_refused(input, no_moves) }
     packing = run_command("pack - -o pack", input: input)
     expect packing.exit_code == if left_out.is_empty() { 0 } else { 1 }
     reported = packing.stdout.lines().map(line => "{line.words().get(2) else ""}")
@@ -195,6 +196,7 @@ fn expect_as_modeled(listed: [(Text, Text)], edit rng: random.Rng) {
   })
 
   with_tool(() => {
+    if listed.is_empty() { return expect_refused(input, no_moves) }
     packed = run_command("pack - -o pack", input: input)
     expect packed.stdout == report
     expect packed.exit_code == if report.is_empty() { 0 } else { 1 }

@@ -28,10 +28,22 @@ pub table Fault     | message: Str {
 }
 
 pub data BadLine { line: Size, fault: Fault }
+pub data NoMoves {}
 
 const byte_order_mark: [u8; 3] = [0xef, 0xbb, 0xbf]
 const blanks = ascii_set(" \t")
 const not_in_paths = ascii_set_where(c => c <= ' ' or c == 0x7f)
+
+// Like `parse`, but also refuses what a failed export leaves behind.
+pub fn parse_whole(input: [u8]) -> List<Listing> fails BadLine | NoMoves {
+  spec lines = input.line_list().map(line => without_mark(line))
+  spec are_lines_good = every line in lines { is_skipped(line) or is_move(line) }
+  claim succeeds == (are_lines_good and any line in lines { is_move(line) })
+
+  listings = parse(input)
+  if listings.is_empty() { fail NoMoves {} }
+  listings
+}
 
 // One bad line fails the whole list, since skipping it could change where other chains end.
 pub fn parse(input: [u8]) -> List<Listing> fails BadLine {
