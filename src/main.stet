@@ -17,9 +17,9 @@ claim before io.save(_, bytes, _) {
   }
 }
 
-// An export that printed no moves can't wipe out the redirects.
+// Nothing is saved from an export that printed no moves, or that stopped partway through a line.
 claim before io.save(_, _, _) {
-  last io.Reader.read_all returned input and moves.parse(input).size > 0
+  last io.Reader.read_all returned input and moves.parse(input).size > 0 and input.last() == '\n'
 }
 
 // No file is written but one that was found to be missing, empty or a pack, once the list had been

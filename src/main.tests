@@ -297,6 +297,24 @@ test "matches the model whatever the paths hold" (
   expect_as_modeled(listed, edit rng)
 }
 
+test "wherever a list is cut, its pack has only moves that the whole list gives" (seed: u64)
+    with scenarios {
+  var rng = random.new(seed)
+  listed: List<(Text, Text)> = [("/a", "/shop/anvil"), ("/b", "/café"), ("/c", "/d#top")]
+  (input, lines) = written_out(listed, edit rng)
+  cut = input.bytes[..rng.below(input.size + 1)]
+  whole_lines = lines.filter(line => line.number <= cut.count(byte => byte == '\n'))
+  with_tool(() => {
+    packing = run_command("pack - -o new", input: cut)
+    if whole_lines.is_empty() or cut.last() != '\n' {
+      expect packing.exit_code == 2 and packing.stdout == "" and read_file_bytes("new") is none
+    } else {
+      expect run_command("list new").stdout
+        == whole_lines.map(line => "{line.path}\t{line.destination}\n").join("")
+    }
+  })
+}
+
 test "what's left out is reported, and the rest is packed" with scenarios {
   with_tool(() => {
     packing = run_command("pack - -o pack", input: "/a /a\n/b /c\n/b /d\n/e /f\n")
