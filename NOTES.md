@@ -6,8 +6,6 @@
   either of its lines mends it.
 - **What about a path whose chain runs into a loop, or into a path with two destinations?** It has
   no one final destination, so it's reported and left out too.
-- **Should a list with no final newline be refused?** It's packed. So if an export is cut short in
-  a line, half a destination is packed, and `pack` exits with 0.
 - **Is a word that's changed on only a few pages a renaming or a mistake?** If at least 3 pages
   change it, it can become part of the usual rewrite. `odd` then passes over those pages, even if
   they share a misspelling, and reports any that keep the word, even in the next folder. Where many
@@ -30,7 +28,7 @@
 4. The automaton is minimal: no two of its states lead to the same endings with the same rewrites.
 5. A damaged pack is refused. It never crashes the command or sends a visitor to the wrong page.
 6. Packing never costs me my list of moves, or leaves me with half a pack.
-7. No pack is saved from a list that has no moves.
+7. No pack is saved from a list that has no moves, or whose last line has no line end.
 8. When `pack` refuses, whatever was at `--out` is left exactly as it was.
 
 ## Other rules
@@ -44,6 +42,8 @@
 - Any other line that isn't two paths stops `pack`, and nothing is saved.
 - A list with no moves is refused, even if it has blank lines or comments. One whose moves are all
   left out is reported and packed.
+- The last line needs a line end too, even if it holds only a comment, blanks or a byte-order mark.
+- If a list has several faults, the message is for its first bad line, or else the missing line end.
 - A repeated line is harmless. A path that moves to itself is a loop.
 - `pack` prints its report before it saves. If the report can't be written, as to a full disk or a
   closed pipe, it says so and saves nothing.

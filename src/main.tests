@@ -56,7 +56,7 @@ test "lists a pack's moves and its rewrites" with scenarios {
 
 test "reports a move that breaks the pattern, and still follows it" with scenarios {
   with_tool(() => {
-    _ = run_command("pack - -o pack", input: "/p/1 /q/1\n/p/2 /q/2\n/p/3 /g/3\n/p/4 /q/4")
+    _ = run_command("pack - -o pack", input: "/p/1 /q/1\n/p/2 /q/2\n/p/3 /g/3\n/p/4 /q/4\n")
     expect run_command("odd pack") == CommandResult { stdout: "/p/3\t/g/3\texpected /q/3\n" }
     expect run_command("resolve pack /p/3").stdout == "/g/3\n"
   })
@@ -149,7 +149,7 @@ test "matches a plain model of the spec" (lines: List<(Page, Page)>) with scenar
     expect run_command("resolve pack", input: pages.join("\n")).stdout == answers
     expect run_command("list pack").stdout == listed.sorted().join("")
 
-    _ = run_command("pack - -o reversed", input: input.lines().reversed().join("\n"))
+    _ = run_command("pack - -o reversed", input: input.lines().reversed().join("\n") + "\n")
     expect read_file_bytes("reversed") == read_file_bytes("pack")
   })
 }
@@ -220,6 +220,7 @@ fn expect_as_modeled(listed: [(Text, Text)], edit rng: random.Rng) {
   })
 
   with_tool(() => {
+    if input == "\u{feff}" { return expect_refused(input, no_line_end(1)) }
     if listed.is_empty() { return expect_refused(input, no_moves) }
     packed = run_command("pack - -o pack", input: input)
     expect packed.stdout == report

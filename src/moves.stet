@@ -25,6 +25,7 @@ pub table Fault     | message: Str {
   control_character | "a path can't contain a control character"
   byte_order_mark   | "a path can't start with a byte-order mark"
   lone_cr           | "a line has to end with LF or CR LF, and not with CR alone"
+  no_line_end       | "there's no line end, so the list may be cut short. If it's whole, add a newline at its end"
 }
 
 pub data BadLine { line: Size, fault: Fault }
@@ -38,9 +39,20 @@ const not_in_paths = ascii_set_where(c => c <= ' ' or c == 0x7f)
 pub fn parse_whole(input: [u8]) -> List<Listing> fails BadLine | NoMoves {
   spec lines = input.line_list().map(line => without_mark(line))
   spec are_lines_good = every line in lines { is_skipped(line) or is_move(line) }
-  claim succeeds == (are_lines_good and any line in lines { is_move(line) })
+  claim succeeds
+    == (are_lines_good and input.last() == '\n' and any line in lines { is_move(line) })
+
+  // A bad line is named first, and then a missing line end.
+  claim if not are_lines_good { fails BadLine(bad) and is_first_bad_line(lines, bad.line) }
+  claim if are_lines_good and input.size > 0 and input.last() != '\n' {
+    fails BadLine(bad) and bad.line == lines.size and bad.fault is :no_line_end
+  }
 
   listings = parse(input)
+  if not input.is_empty() and not input.ends_with("\n") {
+    fail BadLine { line: input.lines().size, fault: :no_line_end }
+  }
+
   if listings.is_empty() { fail NoMoves {} }
   listings
 }
@@ -52,12 +64,7 @@ pub fn parse(input: [u8]) -> List<Listing> fails BadLine {
 
   // A list is refused just if it has a bad line, and the first of those is named.
   claim succeeds == every line in lines { is_skipped(line) or is_move(line) }
-  claim if fails bad {
-    0 < bad.line <= lines.size
-      and not (is_skipped(lines[bad.line - 1]) or is_move(lines[bad.line - 1]))
-      and every at in 0..bad.line - 1 { is_skipped(lines[at]) or is_move(lines[at]) }
-  }
-
+  claim if fails bad { is_first_bad_line(lines, bad.line) }
   claim if succeeds { are_read_from(result, lines, lines.size) }
 
   var listings = List<Listing>()
@@ -151,6 +158,12 @@ spec fn is_move(line: [u8]) -> Bool {
     and path.first() != '#'
     and is_path(path)
     and is_path(destination)
+}
+
+spec fn is_first_bad_line(lines: [List<u8>], number: Int) -> Bool {
+  0 < number <= lines.size
+    and not (is_skipped(lines[number - 1]) or is_move(lines[number - 1]))
+    and every at in 0..number - 1 { is_skipped(lines[at]) or is_move(lines[at]) }
 }
 
 // Of the first `count` lines, each that isn't skipped has one listing, in order, with its two
