@@ -40,3 +40,46 @@ if [ -w /dev/full ]; then
   cmp pack earlier
   echo '/a /b' | expect_exit 0 sh -c '"$PROGRAM" pack - -o pack > /dev/full'
 fi
+
+# Runs a command that has to be refused for its --out, with no report.
+expect_device_refused() {
+  expect_exit 2 "$@"
+  grep '^forwarder: --out .*device' err > /dev/null || { echo "$*: $(cat err)"; exit 1; }
+  diff /dev/null out
+}
+
+# A device or a pipe gets nothing.
+echo '/a /b' > good
+{ "$PROGRAM" pack list -o /dev/stdout 2> err || echo "exit $?"; } | cat > piped
+echo 'exit 2' | diff - piped
+mkfifo pipe
+for target in pipe /dev/zero /dev/stdout /dev/stderr /dev/fd/1; do
+  ln -sf "$target" link
+  for name in "$target" link; do
+    expect_device_refused "$PROGRAM" pack list -o "$name"
+    expect_device_refused "$PROGRAM" pack good -o "$name"
+  done
+done
+
+# That's so even if a stream's device leads to a pack.
+cp pack earlier
+expect_device_refused sh -c '"$PROGRAM" pack good -o /dev/stdout >> pack'
+expect_device_refused sh -c '"$PROGRAM" pack good -o /dev/fd/3 3>> pack'
+cmp pack earlier
+
+# The null device is a dry run.
+ln -sf /dev/null link
+for name in /dev/null link; do
+  expect_exit 1 "$PROGRAM" pack list -o "$name"
+  echo 'line 4: /loop is in a loop, and moves to /loop' | diff - out
+done
+
+# A link to a missing file, an empty one or a pack is followed, and stays a link.
+expect_exit 0 "$PROGRAM" pack good -o expected
+: > empty
+for target in missing empty pack; do
+  ln -sf "$target" link
+  expect_exit 0 "$PROGRAM" pack good -o link
+  cmp "$target" expected
+  test -L link
+done
