@@ -30,6 +30,11 @@ claim before io.save(out, _, _) {
     and after print_report returned _ { may_replace(out) returned true }
 }
 
+// Nothing is written to what was found to be a device, a pipe or anything but an ordinary file.
+claim before io.save(out, _, _) {
+  last io.stat(out) returned stat and (stat is none or stat?.kind == :file)
+}
+
 claim never uses files except [files.read, io.save]
 
 // Packs a list of moved web addresses into a small file, and looks them up in it.

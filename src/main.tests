@@ -363,6 +363,24 @@ test "a list that's written to --out while pack reads it isn't replaced" with sc
   })
 }
 
+test "a device isn't written to, whatever it holds" with scenarios {
+  with_tool(() => {
+    held: List<u8> = each([], copy list.bytes, read_file_bytes("pack") else panic("no pack"))
+    write_file("/dev/disk", held)
+    expect run_command("pack list -o /dev/disk")
+      == failure("--out names a device or a pipe, and a pack can only be saved in an ordinary file")
+    expect read_file_bytes("/dev/disk") == held
+  })
+}
+
+test "the null device is a dry run" with scenarios {
+  input = each(list, "/a /a\n", "", "/a /b")
+  with_tool(() => {
+    expect run_command("pack - -o /dev/null", input: input)
+      == run_command("pack - -o pack", input: input)
+  })
+}
+
 test "only a whole pack is used" with scenarios {
   with_tool(() => {
     expect run_command("resolve list /p/1") == failure("that file isn't a pack")
