@@ -16,9 +16,6 @@
   right checksum can send a path anywhere. One of 316 bytes keeps `list`, `odd` or `rewrites` busy
   without end, and one of 60 KB gives an answer of 400 MB. Stopping those two needs a limit on the
   number of moves and on a destination's length.
-- **Should `--out` refuse devices and pipes?** One under /dev counts as an empty file. That makes
-  `-o /dev/null` a dry run, but `-o /dev/stdout` puts the report in front of the pack, which spoils
-  it, and `pack` has no check of its own against naming a disk.
 
 ## Rules that must always hold
 1. Every listed path leads in one step to exactly its final destination.
@@ -47,7 +44,12 @@
 - A repeated line is harmless. A path that moves to itself is a loop.
 - `pack` prints its report before it saves. If the report can't be written, as to a full disk or a
   closed pipe, it says so and saves nothing.
-- `pack` only replaces an empty file or another pack.
+- `pack` only replaces an empty ordinary file or another pack. It follows a link at `--out`, and
+  refuses a device, a pipe or a socket before it reads the list.
+- /dev/stdout, /dev/stderr, /dev/stdin and /dev/fd/N count as devices, even if the shell has sent
+  them to an ordinary file.
+- An `--out` that leads to /dev/null, by any name, is a dry run, with the usual report, counts and
+  exit code.
 - The same moves give the same pack, in whatever order they're listed.
 - A path that isn't UTF-8 can only be looked up through standard input.
 - A rewrite is a *pattern* in a folder if at least 3 moves there use it, and no other is used 50

@@ -1,5 +1,6 @@
 // The command line, and all of the program's input and output.
 import cli
+import file_details
 import io
 import system
 import ./automaton { Damaged }
@@ -25,9 +26,9 @@ claim before io.save(_, _, _) {
 // No file is written but one that was found to be missing, empty or a pack, once the list had been
 // read and the report printed.
 claim before io.save(out, _, _) {
-  last may_replace(out) returned true
-    and (after io.Reader.read_all returned _ { may_replace(out) returned true })
-    and after print_report returned _ { may_replace(out) returned true }
+  last check_replaceable(out) returned _
+    and (after io.Reader.read_all returned _ { check_replaceable(out) returned _ })
+    and after print_report returned _ { check_replaceable(out) returned _ }
 }
 
 // Nothing is written to what was found to be a device, a pipe or anything but an ordinary file.
@@ -60,7 +61,11 @@ table Outcome | exit_code: u8 {
   incomplete  | 1
 }
 
-data WouldReplaceOtherFile {}
+table BadOut     | message: Str {
+  other_file     | "names a file that isn't a pack, so it won't be replaced"
+  device_or_pipe | "names a device or a pipe, and a pack can only be saved in an ordinary file"
+  unsafe_link    | "is a link that isn't safe to follow, such as one to standard output's device"
+}
 
 fn main() -> u8 {
   options = cli.read<Options>("forwarder") catch e { return cli.report(e) }
@@ -69,7 +74,7 @@ fn main() -> u8 {
       io.Error(failure) => "{failure}"
       BadLine(bad) => "line {bad.line}: {bad.fault.message}"
       NoMoves(_) => "the list has no moves"
-      WouldReplaceOtherFile(_) => "--out names a file that isn't a pack, so it won't be replaced"
+      BadOut(bad) => "--out {bad.message}"
       NotAPack(_) => "that file isn't a pack"
       Damaged(_) => "the pack is damaged"
     }
@@ -94,7 +99,8 @@ fn pack_list(list: Path?, out: Path) -> Outcome {
   // Every refusal comes before the save, and so leaves --out as it was.
   claim if fails { io.save never returned _ }
 
-  if not may_replace(out) { fail WouldReplaceOtherFile {} }
+  is_dry_run = is_null_device(out)
+  if not is_dry_run { check_replaceable(out) }
   input = io.reader_or_stdin(list).read_all()
   flat = flatten.flatten(moves.parse_whole(input))
   packed = packing.pack_moves(flat.moves)
@@ -103,9 +109,11 @@ fn pack_list(list: Path?, out: Path) -> Outcome {
   // The report comes first, so that a pack is never saved whose report was lost.
   print_report(flat.left_out)
 
-  // A file that was empty at the start may hold the list by now, as after `tee`, or the report.
-  if not may_replace(out) { fail WouldReplaceOtherFile {} }
-  io.save(out, packed.bytes)
+  if not is_dry_run {
+    // A file that was empty at the start may hold the list by now, as after `tee`, or the report.
+    check_replaceable(out)
+    io.save(out, packed.bytes)
+  }
 
   io.print_error(summary(flat, packed, input.size))
   if flat.left_out.is_empty() { :complete } else { :incomplete }
@@ -119,17 +127,36 @@ fn print_report(left_out: [LeftOut]) {
   io.write_stdout(left_out.flat_map(each => concat([each.describe(), "\n"])))
 }
 
-// Going by the contents protects the list however it's named, even as standard input.
-fn may_replace(out: Path) -> Bool {
-  claim if succeeds and result {
+fn is_null_device(out: Path) -> Bool {
+  io.stat(out)?.kind == :char_device and io.real_path(out) == "/dev/null"
+}
+
+// Fails unless `out` is missing, an empty file or a pack. Going by the contents protects the list
+// however it's named, even as standard input.
+fn check_replaceable(out: Path) {
+  claim if succeeds {
     (any io.stat(path) returned stat { path == out and (stat?.size else 0) == 0 })
       or any io.File.read_exact(_, at, _) returned start { at == 0 and start == pack.signature[..] }
   }
 
   claim before io.open(path) { path == out }
 
-  stat = io.stat(out) else return true
-  stat.size == 0 or io.open(out).read_exact(0, pack.signature.size) == pack.signature.list()
+  stat = io.stat(out) else return
+  if stat.kind is :folder { fail io.error(out, :is_folder) }
+  if stat.kind is not :file or is_stream_device(out) { fail BadOut.device_or_pipe }
+  if stat.size != 0 and io.open(out).read_exact(0, pack.signature.size) != pack.signature.list() {
+    fail BadOut.other_file
+  }
+}
+
+// After `> file`, /dev/stdout looks like that file, but a save would write to the open stream.
+// Such a name is a link in /dev, which is the only kind that `resolve_link` stops at.
+fn is_stream_device(out: Path) -> Bool {
+  target = file_details.resolve_link(out) catch io.Error { reason: :denied, .. } {
+    fail BadOut.unsafe_link
+  }
+
+  file_details.metadata(target, follow: false)?.kind == :link
 }
 
 fn summary(flat: Flattened, packed: Packed, list_size: Size) -> Text {
