@@ -1,21 +1,7 @@
 # Notes
 
 ## Open questions
-- **Is a path with two destinations left out even if both end at one place?** Given `/a /b`, `/b /c`
-  and `/a /c`, the path `/a` is reported and left out, since the spec makes no exception. Deleting
-  either of its lines mends it.
-- **What about a path whose chain runs into a loop, or into a path with two destinations?** It has
-  no one final destination, so it's reported and left out too.
-- **Is a word that's changed on only a few pages a renaming or a mistake?** If at least 3 pages
-  change it, it can become part of the usual rewrite. `odd` then passes over those pages, even if
-  they share a misspelling, and reports any that keep the word, even in the next folder. Where many
-  sections share rewrites it can go the other way, and a renaming on under 1 page in 50 is reported.
-- **Should more kinds of respelling be learned?** `%20` to `-` isn't. Such moves resolve correctly,
-  but most get a rewrite of their own, so the pack is larger and `odd` finds no pattern in them.
-- **Will packs come from people you don't trust?** They're taken to be your own. A forged one with a
-  right checksum can send a path anywhere. One of 316 bytes keeps `list`, `odd` or `rewrites` busy
-  without end, and one of 60 KB gives an answer of 400 MB. Stopping those two needs a limit on the
-  number of moves and on a destination's length.
+None.
 
 ## Rules that must always hold
 1. Every listed path leads in one step to exactly its final destination.
@@ -42,6 +28,8 @@
 - The last line needs a line end too, even if it holds only a comment, blanks or a byte-order mark.
 - If a list has several faults, the message is for its first bad line, or else the missing line end.
 - A repeated line is harmless. A path that moves to itself is a loop.
+- A path with two destinations is left out even if both end at one place. So is a path that leads
+  into a loop, or to a path with two destinations.
 - `pack` prints its report before it saves. If the report can't be written, as to a full disk or a
   closed pipe, it says so and saves nothing.
 - `pack` only replaces an empty ordinary file or another pack. It follows a link at `--out`, and
@@ -52,6 +40,11 @@
   exit code.
 - The same moves give the same pack, in whatever order they're listed.
 - A path that isn't UTF-8 can only be looked up through standard input.
+- A word that's changed on at least 3 pages may count as a renaming, and become part of the usual
+  rewrite.
+- `%20` to `-` isn't learned. Such moves resolve correctly, but most get a rewrite of their own, so
+  the pack is larger and `odd` finds no pattern in them.
+- Packs are taken to be the owner's own, so there are no limits against forged ones.
 - A rewrite is a *pattern* in a folder if at least 3 moves there use it, and no other is used 50
   times as often. A folder includes its subfolders, and the site's top is a folder too.
 - A move is judged in its own folder, and then in each one above, until one settles it. It's usual

@@ -43,6 +43,9 @@ and all between. A segment ends at `/`, `?`, `&` or `=`. A move that no pattern 
 rewrite of its own, and still resolves correctly. [NOTES.md](NOTES.md) has the finer rules, and the
 top of src/pack.stet has the file's format.
 
+`odd` is a guess. It can miss a misspelling that 3 or more pages share, since that may be learned as
+a renaming, and it can report a rare renaming that's right.
+
 ## Size and speed
 These were measured on four cores, with the million moves that test/made_up_site.py makes up.
 
