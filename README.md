@@ -38,6 +38,12 @@ Build it with `stet build -o forwarder`. A list has an old path and a new one on
 
 It exits with 1 if `pack` left a path out or `resolve` didn't find one, and with 2 on an error.
 
+So that a failed export doesn't spoil the pack, `pack` refuses a list that has no moves, or whose
+last line has no line end. A cut that falls just between two lines can't be seen, and the lines
+before it are packed, so check that the export succeeded too.
+
+`--out` can't be a device or a pipe, except that `-o /dev/null` is a dry run.
+
 In a rewrite, `{3}` is the old path's third segment, `{-1}` is its last, and `{3..-1}` is those two
 and all between. A segment ends at `/`, `?`, `&` or `=`. A move that no pattern explains gets a
 rewrite of its own, and still resolves correctly. [NOTES.md](NOTES.md) has the finer rules, and the
@@ -64,7 +70,8 @@ src/by_hand.stet, which says what it means to follow a list by hand.
 
 **Proved**
 - The moves that are read are exactly those on the list's lines. A list is refused just if it has a
-  bad line, and the first of those is named.
+  bad line, has no line end on its last line, or has no moves, and no pack is saved from such a
+  list. The first bad line is named, or else a last line that has no end.
 - Once chains are followed, every listed path has either exactly its final destination or a report.
   A reported path has no final destination, and the reason is true: it has two destinations, is in a
   loop, or only leads to one of those. The report is printed before the pack is saved. Its wording
@@ -74,9 +81,10 @@ src/by_hand.stet, which says what it means to follow a list by hand.
   parser, as long as memory lasts. A pack only opens if its checksum matches. But one that was
   forged, checksum and all, could give an answer too long for memory, or keep `list`, `odd` and
   `rewrites` busy without limit.
-- Nothing is saved but a pack, and only where `pack` found no file, an empty one, or one that starts
-  as a pack does. It looks again just before saving, but won't notice a file that's put there during
-  the save itself. A device counts as empty.
+- Nothing is saved but a pack, and only where `pack` found no file, or an ordinary one that's empty
+  or starts as a pack does. It looks again just before saving, but won't notice a file that's put
+  there during the save itself.
+- When `pack` refuses, it has saved nothing, and it has no other way to change a file.
 
 **Checked on every run of `pack`,** before anything is saved
 - Building the automaton and writing it out aren't proved, so the pack's bytes are read back, and
@@ -88,6 +96,8 @@ src/by_hand.stet, which says what it means to follow a list by hand.
 - `pack` gets to its end, without crashing or failing that check. The proofs say that what it saves
   is right, and not that it saves anything.
 - That each command reads the file that you name.
+- That `-o /dev/null` is a dry run, and that a name such as /dev/stdout is refused even when it leads
+  to an ordinary file.
 - How `resolve` reads its paths and prints its answers, what `list` and `rewrites` print, the counts
   and the exit codes. `pack`, `resolve` and `list` agree with plain models of the spec, on generated
   paths and sites, on near misses of those paths, and on a million moves.
