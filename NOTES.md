@@ -13,6 +13,10 @@ None.
 6. Packing never costs me my list of moves, or leaves me with half a pack.
 7. No pack is saved from a list that has no moves, or whose last line has no line end.
 8. When `pack` refuses, whatever was at `--out` is left exactly as it was.
+9. Every move in a pack is exactly one of usual, odd and unjudged, and the count of unjudged moves
+   is the number that `odd --unjudged` prints.
+10. No pack, old or new, is ever misread. The program from before format 2 answers a new pack
+    correctly or refuses it.
 
 ## Other rules
 - A path is any run of bytes with no space or control character, so a whole URL will do. Paths are
@@ -42,16 +46,25 @@ None.
 - A path that isn't UTF-8 can only be looked up through standard input.
 - A word that's changed on at least 3 pages may count as a renaming, and become part of the usual
   rewrite.
-- `%20` to `-` isn't learned. Such moves resolve correctly, but most get a rewrite of their own, so
-  the pack is larger and `odd` finds no pattern in them.
+- Moves that cut a segment into an id and a title, join two segments, turn `%20` into `-` or `_`,
+  or split a name at its capitals are learned, with lower case and one renamed word too. If a
+  folder's moves all have one such shape, one rewrite explains at least 99% of them.
+- Such a shape has to show on at least 3 pages. A title of one word doesn't show a split or a `%20`.
+- A pack is saved in format 1 unless it needs format 2. Both open, and `pack` replaces either.
+- `rewrites` never prints two rewrites of a new pack alike. It prints an old pack as it always did.
 - Packs are taken to be the owner's own, so there are no limits against forged ones.
 - A rewrite is a *pattern* in a folder if at least 3 moves there use it, and no other is used 50
   times as often. A folder includes its subfolders, and the site's top is a folder too.
 - A move is judged in its own folder, and then in each one above, until one settles it. It's usual
   if its rewrite is a pattern there. It's odd if most moves there follow patterns, and its rewrite
   is either outnumbered 50 to 1 there or used by fewer than 3 moves in the pack.
+- A folder of at least 50 moves, of which no more than half follow patterns there, settles all that
+  are still unsettled. Those whose rewrite isn't a pattern there are unjudged. So is a move that no
+  folder settles.
 - `odd` gives an expected destination only if one rewrite has over half of that folder's moves, and
   more than any one subfolder holds, and it fits the path.
-- A move isn't reported if that folder's commonest rewrite gives its destination too. In a tie, the
-  commonest is the one that `rewrites` prints first.
-- An odd move is still packed, and goes where the list says.
+- A move that would be odd is usual if that folder's commonest rewrite gives its destination too. In
+  a tie, the commonest is the one that `rewrites` prints first.
+- `odd` counts the unjudged moves on standard error, if there are any. `odd --unjudged` prints just
+  those, as `list` would. Both exit with 0.
+- An odd or unjudged move is still packed, and goes where the list says.
