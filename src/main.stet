@@ -196,9 +196,10 @@ fn each_query<E>(paths: [Text], answer: fn([u8]) fails E) {
 }
 
 fn print_odd_moves(opened: Pack) -> Outcome {
-  io.with_stdout(add => oddities.each_odd_move(opened, odd => {
-    add(concat([odd.path, "\t", odd.destination]))
-    if odd.expected is some(expected) { add(concat(["\texpected ", expected])) }
+  io.with_stdout(add => oddities.each_verdict(opened, (path, destination, verdict) => {
+    :odd(expected) = verdict else return
+    add(concat([path, "\t", destination]))
+    if expected is some(place) { add(concat(["\texpected ", place])) }
     add("\n")
   }))
 

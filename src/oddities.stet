@@ -1,4 +1,4 @@
-// Finds the moves that break the usual pattern.
+// Judges each move as usual, as odd because it breaks the usual pattern, or as unjudged.
 //
 // What's usual differs from one part of a site to the next, so a move is compared with the others
 // in its folder. If that settles nothing, it's compared with the folder above, and so on up.
@@ -8,27 +8,30 @@ import ./pack { Pack }
 // A rewrite is rare in a folder if another is used there at least this many times as often.
 const rare_ratio = 50
 
+// In a folder of this many moves, the lack of a pattern isn't for want of examples.
+const large_folder_size = 50
+
 // `expected` is where the folder's main rewrite would have sent the path, if it has one that fits.
-pub data OddMove { path: [u8], destination: [u8], expected: [u8]? }
+pub type Verdict = usual | odd(expected: [u8]?) | unjudged
 
-// Calls `visit` with each odd move, in the order of their paths.
-pub fn each_odd_move<E>(opened: Pack, visit: fn(OddMove) fails E) {
-  suspects = find_suspects(opened)
-  var index = 0, next = 0, expected = List<u8>()
+// Calls `visit` once with each path, its destination and its verdict, in the order of the paths.
+pub fn each_verdict<E>(opened: Pack, visit: fn([u8], [u8], Verdict) fails E) {
+  findings = survey_folders(opened)
+  var index = 0, expected = List<u8>()
   opened.each_move((path, destination, _) => {
-    if suspects.get(next) is some(suspect) and suspect.index == index {
-      next += 1
-      expected.clear()
-      fits = opened.rewrite(suspect.commonest).apply(path, edit expected)
+    match findings[index] {
+      :usual => visit(path, destination, :usual)
+      :unjudged => visit(path, destination, :unjudged)
+      :suspect(commonest, is_main) => {
+        expected.clear()
+        fits = opened.rewrite(commonest).apply(path, edit expected)
 
-      // Two rewrites can agree on a path, and then nothing is odd about its move.
-      is_usual = fits and expected == destination
-      if not is_usual {
-        visit(OddMove {
-          path,
-          destination,
-          expected: if fits and suspect.is_main { expected[..] } else { none },
-        })
+        // Two rewrites can agree on a path, and then nothing is odd about its move.
+        if fits and expected == destination {
+          visit(path, destination, :usual)
+        } else {
+          visit(path, destination, :odd(if fits and is_main { expected[..] } else { none }))
+        }
       }
     }
 
@@ -36,22 +39,22 @@ pub fn each_odd_move<E>(opened: Pack, visit: fn(OddMove) fails E) {
   })
 }
 
-// A move that's odd, by its position among the sorted moves. `commonest` is the most used rewrite
-// of the folder that found it odd, and `is_main` says whether that's expected of the whole folder.
-data Suspect { index: Size, commonest: Size, is_main: Bool }
+// What the counts say of a move. `commonest` is the most used rewrite of the folder that suspects
+// it, and `is_main` says whether that's expected of the whole folder.
+type Finding = usual | suspect(commonest: Size, is_main: Bool) | unjudged
 
 // A folder's moves are together in sorted order, and start at `first_move`.
 data Folder { name_size: Size, first_move: Size, largest_subfolder: Size = 0 }
 
 type Survey {
-  choices: List<Size> = [],    // The rewrite of each move so far.
-  unsettled: List<Size> = [],  // The moves that no folder has settled yet, in order.
-  suspects: List<Suspect> = [],
+  choices: List<Size> = [],      // The rewrite of each move so far.
+  unsettled: List<Size> = [],    // The moves that no folder has settled yet, in order.
+  findings: List<Finding> = [],  // For each move so far. It's unjudged until it's settled.
   uses_in_pack: List<Int>,
   uses_in_folder: List<Int>,  // Scratch space, which is all zeros between folders.
 }
 
-fn find_suspects(opened: Pack) -> List<Suspect> {
+fn survey_folders(opened: Pack) -> List<Finding> {
   uses_in_pack = opened.rewrite_uses()
   var survey = Survey { uses_in_folder: List.filled(uses_in_pack.size, 0), uses_in_pack }
   var folders: List<Folder> = [Folder { name_size: 0, first_move: 0 }], last_path = List<u8>()
@@ -67,12 +70,13 @@ fn find_suspects(opened: Pack) -> List<Suspect> {
 
     survey.unsettled.push(survey.choices.size)
     survey.choices.push(rewrite)
+    survey.findings.push(:unjudged)
     last_path.truncate(common_size)
     last_path.extend(path[common_size..])
   })
 
   while not folders.is_empty() { survey.leave_folder(edit folders) }
-  survey.suspects.sorted_by(suspect => suspect.index)
+  survey.findings
 }
 
 fn Survey.leave_folder(edit self, edit folders: List<Folder>) {
@@ -98,26 +102,48 @@ fn Survey.settle(edit self, folder: Folder) {
   }
 
   most_uses = @uses_in_folder[commonest]
-  is_regular =
-    2 * choices.count(choice => is_pattern(@uses_in_folder[choice], most_uses)) > choices.size
+  tally = Tally {
+    size: choices.size,
+    most_uses,
+    in_patterns: choices.count(choice => is_pattern(@uses_in_folder[choice], most_uses)),
+  }
 
   // The shop's rewrite may be the site's commonest, but it says nothing of where /about belongs.
   is_main = 2 * most_uses > choices.size and most_uses > folder.largest_subfolder
 
   for index in @unsettled.split_off(first_unsettled) {
     choice = @choices[index]
-    uses = @uses_in_folder[choice]
-    if is_pattern(uses, most_uses) { continue }
-
-    // A small folder's one PDF isn't odd if all the other folders' PDFs move the same way.
-    if is_regular and (@uses_in_pack[choice] < min_pattern_size or is_rare(uses, most_uses)) {
-      @suspects.push(Suspect { index, commonest, is_main })
-    } else {
-      @unsettled.push(index)
+    match tally.ruling(@uses_in_folder[choice], @uses_in_pack[choice]) {
+      :usual => @findings[index] = :usual
+      :suspect => @findings[index] = :suspect(commonest, is_main)
+      :unjudged => @findings[index] = :unjudged
+      :passed_up => @unsettled.push(index)
     }
   }
 
   for choice in choices { @uses_in_folder[choice] = 0 }
+}
+
+// A folder's moves: all of them, those with its commonest rewrite, and those that follow patterns.
+data Tally { size: Size, most_uses: Int, in_patterns: Size }
+
+type Ruling = usual | suspect | unjudged | passed_up
+
+// Rules on a move whose rewrite has this many uses in the folder, and in the whole pack.
+fn Tally.ruling(self, uses: Int, uses_in_pack: Int) -> Ruling {
+  claim (result == :usual) == (uses >= 3 and @most_uses < 50 * uses)
+  claim (result == :unjudged) == (result != :usual and @size >= 50 and @in_patterns <= @size / 2)
+
+  // Moves with no pattern can't bury a real mistake: they're neither reported nor passed on.
+  claim if @size >= 50 and @in_patterns <= @size / 2 { result is :usual | :unjudged }
+
+  if is_pattern(uses, @most_uses) { return :usual }
+  if 2 * @in_patterns <= @size {
+    return if @size >= large_folder_size { :unjudged } else { :passed_up }
+  }
+
+  // A small folder's one PDF isn't odd if all the other folders' PDFs move the same way.
+  if uses_in_pack < min_pattern_size or is_rare(uses, @most_uses) { :suspect } else { :passed_up }
 }
 
 fn is_rare(uses: Int, most_uses: Int) -> Bool { uses * rare_ratio <= most_uses }

@@ -5,16 +5,42 @@ import ./moves
 import ./packing
 import ./rewrites
 
-// Returns the path of each odd move, and where it was expected to go.
-fn odd_among(lines: [Text]) -> List<Text> {
-  list = lines.join("\n")
-  packed = packing.pack_moves(flatten.flatten(moves.parse(list)).moves)
-  var found = List<Text>()
-  each_odd_move(pack.open(packed.bytes), odd => {
-    found.push("{odd.path.utf8_lossy()} {(odd.expected else "?".bytes).utf8_lossy()}")
+// Returns each move's path and verdict. An odd one's is where it was expected to go, or "?".
+fn verdicts_in(bytes: [u8]) -> List<(Text, Text)> {
+  var found = List<(Text, Text)>()
+  opened = pack.open(bytes)
+  each_verdict(opened, (path, destination, verdict) => {
+    var resolved = List<u8>()
+    expect opened.resolve(path, edit resolved) and resolved == destination
+
+    shown: Text = match verdict {
+      :usual => "usual"
+      :unjudged => "unjudged"
+      :odd(expected) => (expected else "?".bytes).utf8_lossy()
+    }
+
+    found.push((path.utf8_lossy(), shown))
   })
 
   found
+}
+
+fn verdicts_among(lines: [Text]) -> List<(Text, Text)> {
+  list = lines.join("\n")
+  verdicts_in(packing.pack_moves(flatten.flatten(moves.parse(list)).moves).bytes)
+}
+
+fn only_odd(verdicts: [(Text, Text)]) -> List<Text> {
+  verdicts
+    .filter(((_, verdict)) => verdict != "usual" and verdict != "unjudged")
+    .map(((path, expected)) => "{path} {expected}")
+}
+
+// Returns the path of each odd move, and where it was expected to go.
+fn odd_among(lines: [Text]) -> List<Text> { only_odd(verdicts_among(lines)) }
+
+fn count_unjudged(lines: [Text]) -> Int {
+  verdicts_among(lines).count(((_, verdict)) => verdict == "unjudged")
 }
 
 fn section(name: Str, new_name: Str, size: Size) -> List<Text> {
@@ -80,6 +106,34 @@ test "where there's no pattern, no move breaks it" {
   expect odd_among(List.filled_by(each(0, 1, 20), n => "/p/{n} /page/{n * 7919 + 100}")) == []
 }
 
+fn patternless(name: Str, size: Size) -> List<Text> {
+  List.filled_by(size, n => "/{name}/{n} /story/{n * 7919 + 100}")
+}
+
+test "a move that no folder settles is unjudged" {
+  size = each(1, 2, 20, 50)
+  expect count_unjudged(patternless("node", size)) == size
+}
+
+test "fifty moves with no pattern are unjudged, and don't bury a mistake beside them" {
+  shop = section("p", "shop", 200) + ["/p/x /shpo/x"]
+  expect odd_among(shop + patternless("node", 50)) == ["/p/x /shop/x"]
+  expect count_unjudged(shop + patternless("node", 50)) == 50
+  expect odd_among(shop + patternless("node", 49)).size == 50
+  expect count_unjudged(shop + patternless("node", 49)) == 0
+}
+
+test "a large folder is irregular if just half of its moves follow patterns" {
+  expect count_unjudged(section("p", "shop", 25) + patternless("p/x", 25)) == 25
+  expect odd_among(section("p", "shop", 26) + patternless("p/x", 25)).size == 25
+}
+
+test "a subfolder's verdicts stand in a folder that has no pattern" {
+  lines = patternless("node", 60) + section("node/p", "shop", 5) + ["/node/p/x /shpo/x"]
+  expect odd_among(lines) == ["/node/p/x /shop/x"]
+  expect count_unjudged(lines) == 60
+}
+
 // The tests from here on choose each move's rewrite themselves, so that they control the counts.
 // `third` doesn't fit a shallow path, and agrees with `shop` on one that has just that depth.
 table Rule | folder: Str | segment: i32 {
@@ -91,34 +145,37 @@ table Rule | folder: Str | segment: i32 {
   third    | "/shop/"    | 3
 }
 
-fn Rule.destination(self, path: Str) -> Text? {
-  segments = path.split('/').list()
-  "{@folder}{try if @segment == -1 { segments.last() } else { segments.get(@segment) }}"
+// Rewrites are numbered as the rules are, and any higher number is for one page alone.
+fn parts_of(rewrite: Int) -> (Text, i32) {
+  rule = Rule.all.get(rewrite) else return ("/only{rewrite}/", -1)
+  (rule.folder, rule.segment)
 }
 
-type Site = Map<Text, Rule>
+fn destination_of(rewrite: Int, path: Str) -> Text? {
+  (folder, segment) = parts_of(rewrite)
+  segments = path.split('/').list()
+  "{folder}{try if segment == -1 { segments.last() } else { segments.get(segment) }}"
+}
 
-fn reported_odd(site: Site) -> List<Text> {
+type Site = Map<Text, Size>
+
+fn rewrite_count(site: Site) -> Size { max((site.values().max() else 0) + 1, Rule.all.size) }
+
+fn reported(site: Site) -> List<(Text, Text)> {
   var builder = Builder()
-  for path in site.keys().sorted() { builder.add(path, Int(site[path])) }
-  codes = Rule.all.map(rule => {
+  for path in site.keys().sorted() { builder.add(path, site[path]) }
+  codes = List.filled_by(rewrite_count(site), rewrite => {
+    (folder, segment) = parts_of(rewrite)
     var code = List<u8>()
     rewrites.put_spelling(edit code, false, [])
-    rewrites.put_text(edit code, rule.folder)
-    rewrites.put_segments(edit code, rule.segment, rule.segment)
+    rewrites.put_text(edit code, folder)
+    rewrites.put_segments(edit code, segment, segment)
     code
   })
 
-  var slices = List<[u8]>(), found = List<Text>()
+  var slices = List<[u8]>()
   for code in codes { slices.push(code) }
-  bytes = pack.encode(slices, builder.finish().states)
-  each_odd_move(pack.open(bytes), odd => {
-    found.push(
-      concat([odd.path, " ", odd.destination, " ", odd.expected else "?".bytes]).utf8_lossy()
-    )
-  })
-
-  found
+  verdicts_in(pack.encode(slices, builder.finish().states))
 }
 
 // The path's own folder, and each one above it, ending with the site's top.
@@ -132,44 +189,41 @@ fn folders_of(path: Str) -> List<Text> {
 }
 
 // The rules in NOTES.md, a move at a time, with nothing from the code that they check.
-fn modeled_odd(site: Site) -> List<Text> {
+fn modeled(site: Site) -> List<(Text, Text)> {
   var uses_by_folder = Map<Text, List<Int>>()
-  for path, rule in site {
+  count = rewrite_count(site)
+  for path, rewrite in site {
     for folder in folders_of(path) {
-      uses_by_folder.get_or_insert(folder, List.filled(Rule.all.size, 0))[Int(rule)] += 1
+      uses_by_folder.get_or_insert_by(folder, () => List.filled(count, 0))[rewrite] += 1
     }
   }
 
-  var found = List<Text>()
-  for path in site.keys().sorted() {
-    folder = folder_that_finds_it_odd(path, site[path], uses_by_folder) else continue
-    destination = site[path].destination(path) else panic("a move's own rewrite fits it")
-    expected = expected_in(folder, path, uses_by_folder) else "?"
-    commonest = uses_by_folder[folder].find_max_by(count => count) else panic("there are rules")
-    if Rule.all[commonest].destination(path) != destination {
-      found.push("{path} {destination} {expected}")
-    }
-  }
-
-  found
+  site.keys().sorted().map(path => (path, modeled_verdict(path, site[path], uses_by_folder)))
 }
 
-fn folder_that_finds_it_odd(path: Str, rule: Rule, uses_by_folder: Map<Text, List<Int>>) -> Text? {
+fn modeled_verdict(path: Str, rewrite: Size, uses_by_folder: Map<Text, List<Int>>) -> Text {
   for folder in folders_of(path) {
     uses = uses_by_folder[folder]
-    patterns = Rule.all.filter(each => {
-      uses[Int(each)] >= 3 and uses.all(other => other < 50 * uses[Int(each)])
-    })
+    is_pattern_here = uses.map(count => count >= 3 and uses.all(other => other < 50 * count))
+    if is_pattern_here[rewrite] { return "usual" }
 
-    if patterns.has(rule) { return none }
-    most_follow_patterns = 2 * patterns.sum(each => uses[Int(each)]) > uses.sum()
-    is_outnumbered = uses.any(other => other >= 50 * uses[Int(rule)])
-    if most_follow_patterns and (is_outnumbered or uses_by_folder[""][Int(rule)] < 3) {
-      return folder
+    var followers = 0
+    for other, count in uses {
+      if is_pattern_here[other] { followers += count }
+    }
+
+    most_follow_patterns = 2 * followers > uses.sum()
+    if uses.sum() >= 50 and not most_follow_patterns { return "unjudged" }
+
+    is_outnumbered = uses.any(other => other >= 50 * uses[rewrite])
+    if most_follow_patterns and (is_outnumbered or uses_by_folder[""][rewrite] < 3) {
+      commonest = uses.find_max_by(count => count) else panic("there are rules")
+      if destination_of(commonest, path) == destination_of(rewrite, path) { return "usual" }
+      return expected_in(folder, path, uses_by_folder) else "?"
     }
   }
 
-  none
+  "unjudged"
 }
 
 fn expected_in(folder: Str, path: Str, uses_by_folder: Map<Text, List<Int>>) -> Text? {
@@ -181,14 +235,21 @@ fn expected_in(folder: Str, path: Str, uses_by_folder: Map<Text, List<Int>>) -> 
     }
   }
 
-  Rule.all[main].destination(path)
+  destination_of(main, path)
 }
 
 fn add_pages(edit site: Site, prefix: Str, rule: Rule, count: Int) {
   for number in 0..count {
     path = if number == 0 { "{prefix}" } else { "{prefix}{number}" }
-    if not path.is_empty() and rule.destination(path) is not none { site[path] = rule }
+    if not path.is_empty() and destination_of(Int(rule), path) is not none {
+      site[path] = Int(rule)
+    }
   }
+}
+
+fn add_patternless_pages(edit site: Site, prefix: Str, count: Int) {
+  first = rewrite_count(site)
+  for number in 0..count { site["{prefix}x{number}"] = first + number }
 }
 
 // Some of the folders' names begin with others', and the sizes are on each side of each limit.
@@ -205,7 +266,13 @@ test "matches the rules in the notes, on made-up sites" (seed: u64) {
       add_pages(edit site, prefix, Rule.all[rng.below(Rule.all.size)], sizes[rng.below(sizes.size)])
     }
 
-    expect reported_odd(site) == modeled_odd(site)
+    expect reported(site) == modeled(site)
+
+    for _ in 0..rng.between(1, 3) {
+      add_patternless_pages(edit site, folders[rng.below(folders.size)], sizes[rng.below(12)])
+    }
+
+    expect reported(site) == modeled(site)
   }
 }
 
@@ -220,18 +287,20 @@ test "matches the rules in the notes, on every small folder with a subfolder" {
   for world in 0..5.pow(places.size) {
     var site: Site = Map()
     for at, (prefix, rule) in places { add_pages(edit site, prefix, rule, world / 5.pow(at) % 5) }
-    expect reported_odd(site) == modeled_odd(site)
+    expect reported(site) == modeled(site)
   }
 }
 
 test "a move that goes where it's expected isn't odd, whatever its rewrite" {
-  var site: Site = Map.of_pairs([("/a/b/same", Rule.third), ("/a/b/c/deeper", Rule.third)])
+  var site: Site =
+    Map.of_pairs([("/a/b/same", Int(Rule.third)), ("/a/b/c/deeper", Int(Rule.third))])
   add_pages(edit site, "/a/b/", :shop, 5)
-  expect reported_odd(site) == ["/a/b/c/deeper /shop/c /shop/deeper"]
+  expect only_odd(reported(site)) == ["/a/b/c/deeper /shop/deeper"]
+  expect reported(site).has(("/a/b/same", "usual"))
 }
 
 test "nothing is expected of a path that the main rewrite doesn't fit" {
-  var site: Site = Map.of_pairs([("/a/shallow", Rule.typo)])
+  var site: Site = Map.of_pairs([("/a/shallow", Int(Rule.typo))])
   for folder in ["/a/b/", "/a/c/"] { add_pages(edit site, folder, :third, 3) }
-  expect reported_odd(site) == ["/a/shallow /shpo/shallow ?"]
+  expect only_odd(reported(site)) == ["/a/shallow ?"]
 }

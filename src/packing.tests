@@ -66,6 +66,6 @@ test "damage under a matching checksum can't crash or hang a reader" (changes: L
   }
 
   pack.open(bytes).each_move((_, _, _) => {}) catch Damaged(_) {}
-  oddities.each_odd_move(pack.open(bytes), _ => {}) catch Damaged(_) {}
+  oddities.each_verdict(pack.open(bytes), (_, _, _) => {}) catch Damaged(_) {}
   describe_rewrites(bytes) catch Damaged(_) {}
 }
