@@ -44,7 +44,7 @@ data Options { command: Command }
 type Command =
   | pack(moves: cli.FileOrDash, PackOptions)    // pack a list of old and new paths
   | resolve(pack: cli.File, paths: List<Text>)  // look up paths, or lines of standard input
-  | odd(pack: cli.File)                         // print the moves that break the usual pattern
+  | odd(pack: cli.File, OddOptions)             // print the moves that break the usual pattern
   | list(pack: cli.File)                        // print every move
   | rewrites(pack: cli.File)                    // print each rewrite and how many moves use it
 
@@ -52,8 +52,13 @@ data PackOptions {
   out: cli.File,  // where to save the pack
 }
 
+data OddOptions {
+  unjudged: Bool,  // print the moves that couldn't be judged instead
+}
+
 Options is cli.Cli { command as "COMMAND" }
 PackOptions is cli.Cli { out as "-o --out PACK" }
+OddOptions is cli.Cli
 
 // How a command that ran to its end turned out. Any failure exits with 2.
 table Outcome | exit_code: u8 {
@@ -89,7 +94,8 @@ fn run(command: Command) -> Outcome {
   match command {
     :pack(list, options) => pack_list(list.path(), options.out.path())
     :resolve(file, paths) => resolve(pack.open(io.read(file.path())), paths)
-    :odd(file) => print_odd_moves(pack.open(io.read(file.path())))
+    :odd(file, options) if options.unjudged => print_unjudged(pack.open(io.read(file.path())))
+    :odd(file, _) => print_odd_moves(pack.open(io.read(file.path())))
     :list(file) => print_moves(pack.open(io.read(file.path())))
     :rewrites(file) => print_rewrites(pack.open(io.read(file.path())))
   }
@@ -196,22 +202,43 @@ fn each_query<E>(paths: [Text], answer: fn([u8]) fails E) {
 }
 
 fn print_odd_moves(opened: Pack) -> Outcome {
+  var unjudged_count = 0
   io.with_stdout(add => oddities.each_verdict(opened, (path, destination, verdict) => {
-    :odd(expected) = verdict else return
-    add(concat([path, "\t", destination]))
-    if expected is some(place) { add(concat(["\texpected ", place])) }
-    add("\n")
+    match verdict {
+      :usual => {}
+      :unjudged => unjudged_count += 1
+      :odd(expected) => {
+        add(concat([path, "\t", destination]))
+        if expected is some(place) { add(concat(["\texpected ", place])) }
+        add("\n")
+      }
+    }
+  }))
+
+  if unjudged_count > 0 {
+    io.print_error("unjudged: {unjudged_count.with_commas()} (odd --unjudged lists them)")
+  }
+
+  :complete
+}
+
+fn print_unjudged(opened: Pack) -> Outcome {
+  io.with_stdout(add => oddities.each_verdict(opened, (path, destination, verdict) => {
+    if verdict is :unjudged { add_move(path, destination, add) }
   }))
 
   :complete
 }
 
 fn print_moves(opened: Pack) -> Outcome {
-  io.with_stdout(add => opened.each_move((path, destination, _) => {
-    for part in [path, "\t".bytes, destination, "\n".bytes] { add(part) }
-  }))
-
+  io.with_stdout(
+    add => opened.each_move((path, destination, _) => add_move(path, destination, add))
+  )
   :complete
+}
+
+fn add_move(path: [u8], destination: [u8], add: fn([u8]) fails io.Error) {
+  for part in [path, "\t".bytes, destination, "\n".bytes] { add(part) }
 }
 
 fn print_rewrites(opened: Pack) -> Outcome {

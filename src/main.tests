@@ -58,7 +58,36 @@ test "reports a move that breaks the pattern, and still follows it" with scenari
   with_tool(() => {
     _ = run_command("pack - -o pack", input: "/p/1 /q/1\n/p/2 /q/2\n/p/3 /g/3\n/p/4 /q/4\n")
     expect run_command("odd pack") == CommandResult { stdout: "/p/3\t/g/3\texpected /q/3\n" }
+    expect run_command("odd --unjudged pack") == CommandResult {}
     expect run_command("resolve pack /p/3").stdout == "/g/3\n"
+  })
+}
+
+test "moves with no pattern are counted, and listed apart from the odd ones" with scenarios {
+  (size, shown) = each((50, "50"), (1000, "1,000"))
+  stories = List.filled_by(size, n => "/node/{n}\t/story/{n * 7919 + 100}\n")
+  shop = List.filled_by(size + 10, n => "/shop/{n} /item/{n}\n")
+  strays = "/shop/magnet /itme/magnet\n/team/ann /people/founder\n/team/bob /people/chair\n"
+  with_tool(() => {
+    _ = run_command("pack - -o pack", input: (stories + shop).join("") + strays)
+    expect run_command("odd pack") == CommandResult {
+      stdout: "/shop/magnet\t/itme/magnet\texpected /item/magnet\n"
+        + "/team/ann\t/people/founder\n/team/bob\t/people/chair\n",
+      stderr: "unjudged: {shown} (odd --unjudged lists them)\n",
+    }
+
+    expect run_command("odd --unjudged pack") == CommandResult { stdout: stories.sorted().join("") }
+    expect run_command("resolve pack /node/1").stdout == "/story/8019\n"
+  })
+}
+
+test "a list that's too short to have a pattern is all unjudged" with scenarios {
+  with_tool(() => {
+    _ = run_command("pack - -o pack", input: "/jobs /careers\n/about /company\n")
+    expect run_command("odd pack")
+      == CommandResult { stderr: "unjudged: 2 (odd --unjudged lists them)\n" }
+    expect run_command("odd --unjudged pack")
+      == CommandResult { stdout: "/about\t/company\n/jobs\t/careers\n" }
   })
 }
 
