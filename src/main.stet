@@ -142,7 +142,9 @@ fn is_null_device(out: Path) -> Bool {
 fn check_replaceable(out: Path) {
   claim if succeeds {
     (any io.stat(path) returned stat { path == out and (stat?.size else 0) == 0 })
-      or any io.File.read_exact(_, at, _) returned start { at == 0 and start == pack.signature[..] }
+      or any io.File.read_exact(_, at, _) returned start {
+        at == 0 and start is some(['O', 'L', 'F', 1 | 2, ..])
+      }
   }
 
   claim before io.open(path) { path == out }
@@ -150,9 +152,9 @@ fn check_replaceable(out: Path) {
   stat = io.stat(out) else return
   if stat.kind is :folder { fail io.error(out, :is_folder) }
   if stat.kind is not :file or is_stream_device(out) { fail BadOut.device_or_pipe }
-  if stat.size != 0 and io.open(out).read_exact(0, pack.signature.size) != pack.signature.list() {
-    fail BadOut.other_file
-  }
+  if stat.size == 0 { return }
+  start = io.open(out).read_exact(0, pack.signature_size) else fail BadOut.other_file
+  if pack.version_of(start) is none { fail BadOut.other_file }
 }
 
 // After `> file`, /dev/stdout looks like that file, but a save would write to the open stream.
@@ -244,7 +246,7 @@ fn add_move(path: [u8], destination: [u8], add: fn([u8]) fails io.Error) {
 fn print_rewrites(opened: Pack) -> Outcome {
   io.with_stdout(
     add => for number, count in opened.rewrite_uses() {
-      add(concat(["{count}\t", opened.rewrite(number).describe(), "\n"]))
+      add(concat(["{count}\t", opened.describe_rewrite(number), "\n"]))
     }
   )
 

@@ -1,4 +1,5 @@
 // These tests run the real main on a simulated machine.
+import codec
 import random
 import server/scenarios {
   CommandResult, becomes_true, check_all_or_nothing, check_concurrent, read_file, read_file_bytes,
@@ -51,6 +52,40 @@ test "lists a pack's moves and its rewrites" with scenarios {
       == CommandResult { stdout: "/acme/1\t/zenith/1\n/p/1\t/zenith/1\n/p/2\t/acme/2\n" }
     expect run_command("rewrites pack")
       == CommandResult { stdout: "2\t/zenith/\{-1}\n1\t/acme/\{-1}\n" }
+  })
+}
+
+const braced_list = "/a/x\t/lit/\{-1}\n/b/y\t/lit/y\n/c/Big_Acme_Saw.html\t/d/big-zenith-saw\n"
+  + "/forum/7-rope\t/t/7\n"
+
+// What the program from before version 2 made of that list.
+const old_pack =
+  "4f4c460136dbf666040b00122f6c69742f7b2d317d09000a2f6c69742f03011300222f642f6269672d7a656e69"
+    + "74682d7361770600082f742f372f046162636609111c006f72756d2f372d726f706510032f4269675f41636d65"
+    + "5f5361772e68746d6c10022f7910012f781000"
+
+test "an old pack reads as it did, and may be replaced" with scenarios {
+  with_tool(() => {
+    write_file("old", codec.from_hex(old_pack) else panic("it's in hex"))
+    expect run_command("list old") == CommandResult { stdout: braced_list }
+    expect run_command("resolve old /a/x /forum/7-rope /b/z").stdout == "/lit/\{-1}\n/t/7\n\n"
+    expect run_command("rewrites old").stdout.lines()
+      == ["1\t/lit/\{-1}", "1\t/lit/\{-1}", "1\t/d/big-zenith-saw", "1\t/t/7"]
+    expect run_command("odd --unjudged old") == CommandResult { stdout: braced_list }
+
+    expect run_command("pack list -o old").exit_code == 0
+    expect read_file_bytes("old") == read_file_bytes("pack")
+  })
+}
+
+test "a new pack's fixed text doesn't look like a segment, and it may be replaced" with scenarios {
+  with_tool(() => {
+    expect run_command("pack - -o new", input: braced_list).exit_code == 0
+    expect run_command("list new") == CommandResult { stdout: braced_list }
+    expect run_command("rewrites new").stdout.starts_with("1\t/lit/\{\{-1}\n1\t/lit/\{-1}\n")
+
+    expect run_command("pack list -o new").exit_code == 0
+    expect read_file_bytes("new") == read_file_bytes("pack")
   })
 }
 

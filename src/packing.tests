@@ -52,9 +52,23 @@ test "a pack with any bit flipped, or cut short anywhere, is refused" {
   }
 }
 
+test "version 2 is only written for a rewrite that needs it" {
+  (list, version) = each((sample, 1), (`/a /{name}`, 1), (`/a /{-1}`, 2), (`/a /{2}`, 2))
+  expect pack_moves(moves_in(list)).bytes[3] == version
+}
+
+test "a pack whose version has changed is refused" {
+  bytes = pack_moves(moves_in(each(sample, `/a /{-1}`))).bytes
+  for version in 0..256 {
+    var changed = copy bytes
+    changed[3] = u8(version)
+    if changed != bytes { expect pack.open(changed) fails _ }
+  }
+}
+
 fn describe_rewrites(bytes: [u8]) {
   opened = pack.open(bytes)
-  for number, _ in opened.rewrite_uses() { _ = opened.rewrite(number).describe() }
+  for number, _ in opened.rewrite_uses() { _ = opened.describe_rewrite(number) }
 }
 
 test "damage under a matching checksum can't crash or hang a reader" (changes: List<(u8, u8)>) {

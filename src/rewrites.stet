@@ -125,12 +125,32 @@ pub fn Rewrite.explains(self, path: [u8], destination: [u8]) -> Bool fails Damag
   matches and rest.is_empty()
 }
 
+// A pack of version 1 is described without doubled braces, so it can't have fixed text that would
+// be mistaken for a segment's number.
+pub fn Rewrite.needs_version_2(self) -> Bool fails Damaged {
+  var at: Size = 0
+  while at < @pieces.size {
+    if read_piece(@pieces, edit at) is :text(fixed) and looks_like_segment(fixed) { return true }
+  }
+
+  false
+}
+
+fn looks_like_segment(fixed: [u8]) -> Bool {
+  for at, byte in fixed {
+    if byte == '{' and fixed.get(at + 1) is some('-' | '0'..='9') { return true }
+  }
+
+  false
+}
+
 // Returns the rewrite as a person would read it, such as `/shop/{2..-1} with "_" as "-"`.
-pub fn Rewrite.describe(self) -> List<u8> fails Damaged {
+pub fn Rewrite.describe(self, doubles_braces: Bool = true) -> List<u8> fails Damaged {
   var text = List<u8>()
   var at: Size = 0
   while at < @pieces.size {
     match read_piece(@pieces, edit at) {
+      :text(fixed) if doubles_braces => text.extend(escaped(fixed))
       :text(fixed) => text.extend(fixed)
       :segments(first, last) if first == last => text.extend("\{{first}}")
       :segments(first, last) => text.extend("\{{first}..{last}}")
@@ -145,6 +165,8 @@ pub fn Rewrite.describe(self) -> List<u8> fails Damaged {
 
   text
 }
+
+fn escaped(fixed: [u8]) -> List<u8> { fixed.replace(`{`, `{{`) }
 
 // All the parts that have been passed on so far.
 type Sent = ProofOnly<List<u8>>
