@@ -2,7 +2,7 @@
 // `explains` are both proved to agree with it, and so with each other.
 part of rewrites
 
-// Where this code sends the path, unless it's damaged or the path lacks a segment that it needs.
+// Where this code sends the path, unless it's damaged or doesn't fit the path.
 pub spec fn destination_by(code: [u8], path: [u8]) -> [u8]? {
   opaque
 
@@ -17,22 +17,32 @@ pub spec fn plain_destination(code: [u8], path: [u8]) -> [u8]? {
 }
 
 spec fn plain(pieces: [u8]) -> Meaning {
-  Meaning { spelling: Spelling { is_lowercased: false, swaps: [] }, pieces }
+  Meaning { spelling: Spelling { is_lowercased: false, swaps: [] }, cut: none, pieces }
 }
 
-pub spec data Meaning { spelling: Spelling, pieces: List<u8> }
+pub spec data Meaning { spelling: Spelling, cut: PlainCut?, pieces: List<u8> }
 pub spec data Spelling { is_lowercased: Bool, swaps: List<(List<u8>, List<u8>)> }
 
 pub spec fn meaning_of(code: [u8]) -> Meaning? {
   head = try code.first()
-  if head / 2 > max_swaps { return none }
-  (swaps, end) = try swaps_in(code, head / 2)
-  Meaning { spelling: Spelling { is_lowercased: head % 2 == 1, swaps }, pieces: code[end..] }
+  if head % 16 / 2 > max_swaps or head >= 32 { return none }
+  (swaps, swaps_end) = try swaps_in(code, head % 16 / 2)
+  spelling = Spelling { is_lowercased: head % 2 == 1, swaps }
+  if head < 16 {
+    return Meaning { spelling, cut: none, pieces: code[swaps_end..] }
+  }
+
+  (cut, cut_end) = try cuts.cut_at(code, swaps_end)
+  Meaning { spelling, cut, pieces: code[cut_end..] }
 }
 
 pub spec fn Rewrite.meaning(self) -> Meaning {
   swaps = pairs_of(@swaps[..@swap_count])
-  Meaning { spelling: Spelling { is_lowercased: @is_lowercased, swaps }, pieces: @pieces }
+  Meaning {
+    spelling: Spelling { is_lowercased: @is_lowercased, swaps },
+    cut: if @cut is some(cut) { cut.meaning() } else { none },
+    pieces: @pieces,
+  }
 }
 
 spec fn pairs_of(swaps: [Swap]) -> List<(List<u8>, List<u8>)> {
@@ -62,24 +72,36 @@ spec fn Meaning.made_from(self, at: Int, path: [u8]) -> [u8]? {
   decreases @pieces.size - at
 
   if at >= @pieces.size { return some([]) }
-  (piece, end) = try piece_at(@pieces, at)
+  (piece, end) = try piece_at(@pieces, at, @cut is not none)
   made = match piece {
     :text(fixed) => fixed
     :segments(first, last) => @spelling.of(try segments_between(path, first, last))
+    :id => (try @id_and_title(path)).0
+    :title => @spelling.of((try @id_and_title(path)).1)
   }
 
   joined(made, @made_from(end, path))
 }
 
+spec fn Meaning.id_and_title(self, path: [u8]) -> ([u8], [u8])? {
+  cut = try @cut
+  cut.id_and_title(try segments_between(path, -cut.from_end, -cut.from_end))
+}
+
 spec fn joined(start: [u8], rest: [u8]?) -> [u8]? { start + try rest }
 
-spec type PlainPiece = text(List<u8>) | segments(first: Int, last: Int)
+spec type PlainPiece = text(List<u8>) | segments(first: Int, last: Int) | id | title
 
 // The piece at `at`, and where it ends.
-spec fn piece_at(pieces: [u8], at: Int) -> (PlainPiece, Int)? {
+spec fn piece_at(pieces: [u8], at: Int, has_cut: Bool) -> (PlainPiece, Int)? {
   claim if result is some((_, end)) { at < end <= pieces.size }
 
   (head, start) = try number_at(pieces, at)
+  if head == 0 and has_cut {
+    (which, end) = try number_at(pieces, start)
+    return (if which == 0 { :id } else { :title }, end)
+  }
+
   if head % 2 == 1 {
     (last, end) = try number_at(pieces, start)
     return (:segments(signed(head / 2), signed(last)), end)

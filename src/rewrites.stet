@@ -1,43 +1,71 @@
 // A rewrite makes a destination from fixed text and from segments of the old path, which it may
 // respell. A segment ends at / ? & or =, so "/p?id=7" has four: "", "p", "id" and "7". They're
-// numbered from 0, or back from -1.
+// numbered from 0, or back from -1. A rewrite may also cut one segment into an id and a title.
 //
 // A rewrite is run straight from its code:
 //
-//   1 byte    twice its number of swaps, plus 1 if it turns capitals to lower case
+//   1 byte    twice its number of swaps, plus 1 if it turns capitals to lower case, and 16 if it
+//             has a cut
 //   swaps     for each, the text to find and the text to put there, each after a varint of its size
+//   cut       if it has one (cuts.stet)
 //   the rest  pieces. The varint 2n and then n bytes is fixed text. 2f + 1 and then l copies the
-//             segments from f to l and what's between them, where f and l are in zigzag form
+//             segments from f to l and what's between them, where f and l are in zigzag form.
+//             After a cut, 0 and then 0 copies the id, and 0 and then 1 copies the title
 must not panic
 
 part rewrite_meaning, proofs/rewrites, proofs/written_pieces
 
 import leb128
 import ./automaton { Damaged, number_at, read_number }
+import ./cuts { Cut, PlainCut }
 
 pub const separators = ascii_set("/?&=")
 pub const max_swaps = 4
+const cut_flag = 16
 
 // Replaces each `find` in the copied segments. Where two swaps fit, the earlier one is made.
 pub data Swap { find: [u8], put: [u8] }
 
-type Piece = text([u8]) | segments(first: Int, last: Int)
+type Piece = text([u8]) | segments(first: Int, last: Int) | id | title
 
-pub type Rewrite { is_lowercased: Bool, swaps: [Swap; max_swaps], swap_count: Size, pieces: [u8] }
-  where swap_count <= max_swaps
+pub type Rewrite {
+  is_lowercased: Bool,
+  swaps: [Swap; max_swaps],
+  swap_count: Size,
+  cut: Cut?,
+  pieces: [u8],
+} where swap_count <= max_swaps
 
 pub fn put_spelling(edit code: List<u8>, is_lowercased: Bool, swaps: [Swap]) {
   require swaps.size <= max_swaps
   claim if swaps.is_empty() and not is_lowercased { code == old code + [0] }
 
   code.push(u8(2 * swaps.size + Int(is_lowercased)))
+  put_swaps(edit code, swaps)
+}
+
+// The same, for a rewrite whose cut comes next.
+pub fn put_cut_spelling(edit code: List<u8>, is_lowercased: Bool, swaps: [Swap]) {
+  require swaps.size <= max_swaps
+
+  code.push(u8(2 * swaps.size + Int(is_lowercased) + cut_flag))
+  put_swaps(edit code, swaps)
+}
+
+fn put_swaps(edit code: List<u8>, swaps: [Swap]) {
   for swap in swaps {
-    for text in [swap.find, swap.put] {
-      leb128.put(edit code, u64(text.size))
-      code.extend(text)
-    }
+    put_sized(edit code, swap.find)
+    put_sized(edit code, swap.put)
   }
 }
+
+pub fn put_sized(edit code: List<u8>, text: [u8]) {
+  leb128.put(edit code, u64(text.size))
+  code.extend(text)
+}
+
+pub fn put_id(edit code: List<u8>) { code.extend([0, 0]) }
+pub fn put_title(edit code: List<u8>) { code.extend([0, 1]) }
 
 pub fn put_text(edit code: List<u8>, text: [u8]) {
   claim every path: List<u8> {
@@ -77,8 +105,8 @@ pub inline fn decode(code: [u8]) -> Rewrite fails Damaged {
   claim if succeeds { meaning_of(code) == result.meaning() }
 
   head = code.first() else fail Damaged {}
-  swap_count = Int(head / 2)
-  if swap_count > max_swaps { fail Damaged {} }
+  swap_count = Int(head % cut_flag / 2)
+  if swap_count > max_swaps or head >= 2 * cut_flag { fail Damaged {} }
 
   var swaps = [Swap { find: code[..0], put: code[..0] }; max_swaps]
   var at: Size = 1
@@ -91,11 +119,13 @@ pub inline fn decode(code: [u8]) -> Rewrite fails Damaged {
     swaps[index] = Swap { find, put: read_sized(code, edit at) }
   }
 
+  cut: Cut? = if head >= cut_flag { cuts.read_cut(code, edit at) } else { none }
   pieces = code.slice(at, code.size) else fail Damaged {}
-  Rewrite { is_lowercased: head % 2 == 1, swaps, swap_count, pieces }
+  Rewrite { is_lowercased: head % 2 == 1, swaps, swap_count, cut, pieces }
 }
 
-// Appends the destination to `out`. Returns false if the path lacks a segment that's needed.
+// Appends the destination to `out`. Returns false if the path lacks a segment that's needed, or the
+// cut doesn't fit it.
 pub fn Rewrite.apply(self, path: [u8], edit out: List<u8>) -> Bool fails Damaged {
   spec made = @meaning().destination(path)
   claim (succeeds and result) == (made is not none)
@@ -125,12 +155,14 @@ pub fn Rewrite.explains(self, path: [u8], destination: [u8]) -> Bool fails Damag
   matches and rest.is_empty()
 }
 
-// A pack of version 1 is described without doubled braces, so it can't have fixed text that would
-// be mistaken for a segment's number.
+// A pack of version 1 has no cuts. It's described without doubled braces, so nor can it have fixed
+// text that would be mistaken for a segment's number.
 pub fn Rewrite.needs_version_2(self) -> Bool fails Damaged {
+  if @cut is not none { return true }
+
   var at: Size = 0
   while at < @pieces.size {
-    if read_piece(@pieces, edit at) is :text(fixed) and looks_like_segment(fixed) { return true }
+    if @read_piece(edit at) is :text(fixed) and looks_like_segment(fixed) { return true }
   }
 
   false
@@ -149,11 +181,13 @@ pub fn Rewrite.describe(self, doubles_braces: Bool = true) -> List<u8> fails Dam
   var text = List<u8>()
   var at: Size = 0
   while at < @pieces.size {
-    match read_piece(@pieces, edit at) {
+    match @read_piece(edit at) {
       :text(fixed) if doubles_braces => text.extend(escaped(fixed))
       :text(fixed) => text.extend(fixed)
       :segments(first, last) if first == last => text.extend("\{{first}}")
       :segments(first, last) => text.extend("\{{first}..{last}}")
+      :id => text.extend(`{id}`)
+      :title => text.extend(`{title}`)
     }
   }
 
@@ -163,10 +197,15 @@ pub fn Rewrite.describe(self, doubles_braces: Bool = true) -> List<u8> fails Dam
     text.extend(concat(["\"", swap.find, "\" as \"", swap.put, "\""]))
   }
 
+  if @cut is some(cut) {
+    text.extend(" where ")
+    cut.describe(edit text)
+  }
+
   text
 }
 
-fn escaped(fixed: [u8]) -> List<u8> { fixed.replace(`{`, `{{`) }
+pub fn escaped(fixed: [u8]) -> List<u8> { fixed.replace(`{`, `{{`) }
 
 // All the parts that have been passed on so far.
 type Sent = ProofOnly<List<u8>>
@@ -179,16 +218,25 @@ inline fn Rewrite.run(self, path: [u8], edit sent: Sent, emit: fn([u8]) -> Bool)
     invariant joined(sent, @meaning().made_from(at, path))
       == joined(old sent, @meaning().destination(path))
 
-    goes_on = match read_piece(@pieces, edit at) {
+    goes_on = match @read_piece(edit at) {
       :text(fixed) => send(fixed, edit sent, emit)
       :segments(first, last) =>
         segments_of(path, first, last) is some(copied) and @respell(copied, edit sent, emit)
+      :id => @id_and_title(path) is some((id, _)) and send(id, edit sent, emit)
+      :title => @id_and_title(path) is some((_, title)) and @respell(title, edit sent, emit)
     }
 
     if not goes_on { return false }
   }
 
   true
+}
+
+fn Rewrite.id_and_title(self, path: [u8]) -> ([u8], [u8])? {
+  claim result == @meaning().id_and_title(path)
+
+  cut = try @cut
+  cut.id_and_title(try segments_of(path, -cut.from_end, -cut.from_end))
 }
 
 inline fn Rewrite.respell(self, text: [u8], edit sent: Sent, emit: fn([u8]) -> Bool) -> Bool {
@@ -262,20 +310,26 @@ inline fn send(part: [u8], edit sent: Sent, emit: fn([u8]) -> Bool) -> Bool {
   goes_on
 }
 
-inline fn read_piece(pieces: [u8], edit at: Size) -> Piece fails Damaged {
-  claim succeeds == (piece_at(pieces, old at) is not none)
-  claim if succeeds and piece_at(pieces, old at) is some((piece, end)) {
+inline fn Rewrite.read_piece(self, edit at: Size) -> Piece fails Damaged {
+  claim succeeds == (piece_at(@pieces, old at, @cut is not none) is not none)
+  claim if succeeds and piece_at(@pieces, old at, @cut is not none) is some((piece, end)) {
     at == end and match result {
       :text(fixed) => piece == :text(fixed)
       :segments(first, last) => piece == :segments(first, last)
+      :id => piece == :id
+      :title => piece == :title
     }
   }
 
-  head = read_number(pieces, edit at)
-  if head % 2 == 0 { return :text(read_bytes(pieces, edit at, head / 2)) }
+  head = read_number(@pieces, edit at)
+  if head == 0 and @cut is not none {
+    return if read_number(@pieces, edit at) == 0 { :id } else { :title }
+  }
+
+  if head % 2 == 0 { return :text(read_bytes(@pieces, edit at, head / 2)) }
   :segments(
     leb128.from_zigzag(u64(head / 2)),
-    leb128.from_zigzag(u64(read_number(pieces, edit at))),
+    leb128.from_zigzag(u64(read_number(@pieces, edit at))),
   )
 }
 

@@ -50,6 +50,41 @@ test "lower case" {
   expect rewritten(code, "/Acme/{"Big".repeat(50)}") == "/new/Zenith/{"big".repeat(50)}"
 }
 
+// The code for "/{id}/{title}", with a cut of the last segment.
+fn code_with_cut(form: cuts.Form, prefix: Str, marker: Str, ending: Str) -> List<u8> {
+  var code = List<u8>()
+  put_cut_spelling(edit code, false, [])
+  Cut { form, from_end: 1, prefix, marker, ending }.put(edit code)
+  put_text(edit code, "/")
+  put_id(edit code)
+  put_text(edit code, "/")
+  put_title(edit code)
+  code
+}
+
+test "a cut's code and description, worked by hand" {
+  code = code_with_cut(:id_last, `{`, "-p-", ".html")
+  expect code == concat([[16, 2, 1, 1, '{', 3], "-p-", [5], ".html", [2, '/', 0, 0, 2, '/', 0, 1]])
+  expect decode(code).describe() == `/{id}/{title} where {-1} is {{{title}-p-{id}.html`.bytes
+  expect decode(code).needs_version_2()
+  expect decode(code[..each(1..15)]) fails Damaged {}
+}
+
+test "a cut finds the id, whatever the title holds" {
+  id = each("7", "007", "1".repeat(40))
+  title = each("rope", "10", "top-10-cafés", "a-p-1-p", "1.html", "4x4")
+  marker = each("-", "-p-", "_p", "%20")
+  expect rewritten(code_with_cut(:id_first, "t", marker, ".html"), "/a/t{id}{marker}{title}.html")
+    == "/{id}/{title}"
+  expect rewritten(code_with_cut(:id_last, "", marker, ".mp3"), "/a/{title}{marker}{id}.mp3")
+    == "/{id}/{title}"
+}
+
+test "a cut doesn't fit a segment that lacks its fixed text or an id" {
+  path = each("/7-a.html", "/t7-a", "/t7_a.html", "/t-a.html", "/t7x-a.html", "/t7-a.html/", "/t")
+  expect rewritten(code_with_cut(:id_first, "t", "-", ".html"), path) is none
+}
+
 test "descriptions" {
   expect decode(code_of(-1, -1)).describe() == `/new/{-1}`.bytes
   expect decode(code_of(2, -1, [("acme", "zenith"), (".html", "")], true)).describe()

@@ -49,9 +49,9 @@ proof fn earlier_pieces_stay(pieces: [u8], longer: [u8], at: Int, path: [u8]) {
     plain(longer).made_from(at, path) == joined(made, plain(longer).made_from(pieces.size, path))
   }
 
-  if piece_at(pieces, at) is some((_, end)) {
+  if piece_at(pieces, at, false) is some((_, end)) {
     number_stays(pieces, longer, at)
-    prove piece_at(longer, at) == piece_at(pieces, at)
+    prove piece_at(longer, at, false) == piece_at(pieces, at, false)
     earlier_pieces_stay(pieces, longer, end, path)
   }
 }
