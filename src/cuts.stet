@@ -1,9 +1,12 @@
 // A cut reads one of a path's segments as a title, and perhaps an id, with fixed text around them.
 // For example, `{title}-p-{id}.html` takes "big-anvil" and "123" from "big-anvil-p-123.html".
 //
+// A rewrite that has a cut tidies whatever it copies before it makes its swaps, so that one swap
+// finds "acme" in both "BigAcmeSaw" and "acmeSaw".
+//
 //   varint    its form, numbered from 0
 //   varint    how far its segment is from the path's end, which is 1 for the last
-//   3 texts   its prefix, marker and ending, each after a varint of its size
+//   4 texts   its prefix, marker, ending and divider, each after a varint of its size
 must not panic
 
 import leb128
@@ -18,12 +21,13 @@ pub data Cut {
   prefix: [u8],
   marker: [u8],  // What's between the id and the title.
   ending: [u8],
+  divider: [u8],  // What goes between words that are run together, as in "BigAnvil".
 }
 
 pub fn Cut.put(self, edit code: List<u8>) {
   leb128.put(edit code, u64(Int(@form)))
   leb128.put(edit code, u64(@from_end))
-  for text in [@prefix, @marker, @ending] { put_sized(edit code, text) }
+  for text in [@prefix, @marker, @ending, @divider] { put_sized(edit code, text) }
 }
 
 pub fn read_cut(code: [u8], edit at: Size) -> Cut fails Damaged {
@@ -34,7 +38,8 @@ pub fn read_cut(code: [u8], edit at: Size) -> Cut fails Damaged {
   from_end = read_number(code, edit at)
   prefix = read_sized(code, edit at)
   marker = read_sized(code, edit at)
-  Cut { form, from_end, prefix, marker, ending: read_sized(code, edit at) }
+  ending = read_sized(code, edit at)
+  Cut { form, from_end, prefix, marker, ending, divider: read_sized(code, edit at) }
 }
 
 // Returns the segment's id and its title, unless the cut doesn't fit. The marker that counts is the
@@ -56,6 +61,26 @@ pub fn Cut.id_and_title(self, segment: [u8]) -> ([u8], [u8])? {
   }
 
   if not id.is_empty() and id.all(byte => byte.is_digit()) { (id, title) } else { none }
+}
+
+// Puts the divider between words that are run together, and then lowers the capitals if asked to.
+pub fn Cut.tidied(self, text: [u8], is_lowercased: Bool) -> List<u8> {
+  claim result == @meaning().tidied(text, is_lowercased)
+
+  var tidy = List<u8>()
+  for at, byte in text {
+    invariant tidy == @meaning().tidied(text[..at], is_lowercased)
+
+    if starts_inner_word(text, at) { tidy.extend(@divider) }
+    tidy.push(if is_lowercased { byte.lower_ascii() } else { byte })
+  }
+
+  tidy
+}
+
+// Whether there's a capital at `at` that follows a lower-case letter.
+pub fn starts_inner_word(text: [u8], at: Int) -> Bool {
+  text.get(at) is some('A'..='Z') and text.get(at - 1) is some('a'..='z')
 }
 
 pub fn Cut.describe(self, edit text: List<u8>) {
@@ -80,10 +105,18 @@ pub spec data PlainCut {
   prefix: List<u8>,
   marker: List<u8>,
   ending: List<u8>,
+  divider: List<u8>,
 }
 
 pub spec fn Cut.meaning(self) -> PlainCut {
-  PlainCut { form: @form, from_end: @from_end, prefix: @prefix, marker: @marker, ending: @ending }
+  PlainCut {
+    form: @form,
+    from_end: @from_end,
+    prefix: @prefix,
+    marker: @marker,
+    ending: @ending,
+    divider: @divider,
+  }
 }
 
 // The cut at `at`, and where it ends.
@@ -94,8 +127,9 @@ pub spec fn cut_at(code: [u8], at: Int) -> (PlainCut, Int)? {
   (from_end, prefix_at) = try number_at(code, from_end_at)
   (prefix, marker_at) = try sized_at(code, prefix_at)
   (marker, ending_at) = try sized_at(code, marker_at)
-  (ending, end) = try sized_at(code, ending_at)
-  (PlainCut { form: try Form.all.get(form), from_end, prefix, marker, ending }, end)
+  (ending, divider_at) = try sized_at(code, ending_at)
+  (divider, end) = try sized_at(code, divider_at)
+  (PlainCut { form: try Form.all.get(form), from_end, prefix, marker, ending, divider }, end)
 }
 
 pub spec fn PlainCut.id_and_title(self, segment: [u8]) -> ([u8], [u8])? {
@@ -111,6 +145,18 @@ pub spec fn PlainCut.id_and_title(self, segment: [u8]) -> ([u8], [u8])? {
   (before, after) = (name[..at], name[at + @marker.size..])
   (id, title) = if @form == :id_first { (before, after) } else { (after, before) }
   if id.size > 0 and (every byte in id { '0' <= byte <= '9' }) { (id, title) } else { none }
+}
+
+pub spec fn PlainCut.tidied(self, text: [u8], is_lowercased: Bool) -> List<u8> {
+  decreases text.size
+
+  byte = text.last() else return []
+  before = text[..text.size - 1]
+  is_capital = 'A' <= byte <= 'Z'
+  is_divided = is_capital and before.last() is some(previous) and 'a' <= previous <= 'z'
+  @tidied(before, is_lowercased)
+    + (if is_divided { @divider } else { [] })
+    + [if is_capital and is_lowercased { u8(byte + 32) } else { byte }]
 }
 
 // Where the marker last appears, up to `limit`.

@@ -75,12 +75,17 @@ spec fn Meaning.made_from(self, at: Int, path: [u8]) -> [u8]? {
   (piece, end) = try piece_at(@pieces, at, @cut is not none)
   made = match piece {
     :text(fixed) => fixed
-    :segments(first, last) => @spelling.of(try segments_between(path, first, last))
+    :segments(first, last) => @copy_of(try segments_between(path, first, last))
     :id => (try @id_and_title(path)).0
-    :title => @spelling.of((try @id_and_title(path)).1)
+    :title => @copy_of((try @id_and_title(path)).1)
   }
 
   joined(made, @made_from(end, path))
+}
+
+spec fn Meaning.copy_of(self, text: [u8]) -> [u8] {
+  cut = @cut else return @spelling.of(text)
+  @spelling.of(cut.tidied(text, @spelling.is_lowercased))
 }
 
 spec fn Meaning.id_and_title(self, path: [u8]) -> ([u8], [u8])? {

@@ -191,6 +191,10 @@ pub fn Rewrite.describe(self, doubles_braces: Bool = true) -> List<u8> fails Dam
     }
   }
 
+  if @cut is some(cut) and not cut.divider.is_empty() {
+    text.extend(concat([" split at capitals by \"", cut.divider, "\""]))
+  }
+
   if @is_lowercased { text.extend(" in lower case") }
   for index, swap in @swaps[..@swap_count] {
     text.extend(if index == 0 { " with " } else { ", " })
@@ -221,9 +225,9 @@ inline fn Rewrite.run(self, path: [u8], edit sent: Sent, emit: fn([u8]) -> Bool)
     goes_on = match @read_piece(edit at) {
       :text(fixed) => send(fixed, edit sent, emit)
       :segments(first, last) =>
-        segments_of(path, first, last) is some(copied) and @respell(copied, edit sent, emit)
+        segments_of(path, first, last) is some(copied) and @send_copy(copied, edit sent, emit)
       :id => @id_and_title(path) is some((id, _)) and send(id, edit sent, emit)
-      :title => @id_and_title(path) is some((_, title)) and @respell(title, edit sent, emit)
+      :title => @id_and_title(path) is some((_, title)) and @send_copy(title, edit sent, emit)
     }
 
     if not goes_on { return false }
@@ -237,6 +241,11 @@ fn Rewrite.id_and_title(self, path: [u8]) -> ([u8], [u8])? {
 
   cut = try @cut
   cut.id_and_title(try segments_of(path, -cut.from_end, -cut.from_end))
+}
+
+inline fn Rewrite.send_copy(self, text: [u8], edit sent: Sent, emit: fn([u8]) -> Bool) -> Bool {
+  cut = @cut else return @respell(text, edit sent, emit)
+  @respell(cut.tidied(text, @is_lowercased), edit sent, emit)
 }
 
 inline fn Rewrite.respell(self, text: [u8], edit sent: Sent, emit: fn([u8]) -> Bool) -> Bool {

@@ -54,7 +54,7 @@ test "lower case" {
 fn code_with_cut(form: cuts.Form, prefix: Str, marker: Str, ending: Str) -> List<u8> {
   var code = List<u8>()
   put_cut_spelling(edit code, false, [])
-  Cut { form, from_end: 1, prefix, marker, ending }.put(edit code)
+  Cut { form, from_end: 1, prefix, marker, ending, divider: "" }.put(edit code)
   put_text(edit code, "/")
   put_id(edit code)
   put_text(edit code, "/")
@@ -64,10 +64,11 @@ fn code_with_cut(form: cuts.Form, prefix: Str, marker: Str, ending: Str) -> List
 
 test "a cut's code and description, worked by hand" {
   code = code_with_cut(:id_last, `{`, "-p-", ".html")
-  expect code == concat([[16, 2, 1, 1, '{', 3], "-p-", [5], ".html", [2, '/', 0, 0, 2, '/', 0, 1]])
+  expect code
+    == concat([[16, 2, 1, 1, '{', 3], "-p-", [5], ".html", [0, 2, '/', 0, 0, 2, '/', 0, 1]])
   expect decode(code).describe() == `/{id}/{title} where {-1} is {{{title}-p-{id}.html`.bytes
   expect decode(code).needs_version_2()
-  expect decode(code[..each(1..15)]) fails Damaged {}
+  expect decode(code[..each(1..16)]) fails Damaged {}
 }
 
 test "a cut finds the id, whatever the title holds" {
@@ -83,6 +84,41 @@ test "a cut finds the id, whatever the title holds" {
 test "a cut doesn't fit a segment that lacks its fixed text or an id" {
   path = each("/7-a.html", "/t7-a", "/t7_a.html", "/t-a.html", "/t7x-a.html", "/t7-a.html/", "/t")
   expect rewritten(code_with_cut(:id_first, "t", "-", ".html"), path) is none
+}
+
+// The code for "/{-2}/{title}", which splits names at their capitals and renames Acme.
+fn code_with_divider(divider: Str, is_lowercased: Bool) -> List<u8> {
+  var code = List<u8>()
+  put_cut_spelling(edit code, is_lowercased, [Swap { find: "acme", put: "zenith" }])
+  Cut { form: :title_only, from_end: 1, prefix: "", marker: "", ending: ".aspx", divider }.put(
+    edit code
+  )
+  put_text(edit code, "/")
+  put_segments(edit code, -2, -2)
+  put_text(edit code, "/")
+  put_title(edit code)
+  code
+}
+
+test "a name is split just where a capital follows a lower-case letter" {
+  (name, split) = each(
+    ("BigAnvil", "big-anvil"),
+    ("aXMLParser", "a-xmlparser"),
+    ("Top10Cafés", "top10cafés"),
+    ("CaféTableÉtéZ", "cafétableÉtéz"),
+    ("Big-Anvil", "big-anvil"),
+  )
+  expect rewritten(code_with_divider("-", true), "/PowerTools/{name}.aspx")
+    == "/power-tools/{split}"
+  expect rewritten(code_with_divider("_", false), "/a/BigAnvil.aspx") == "/a/Big_Anvil"
+}
+
+test "after a cut, a swap finds its word in any case that has been lowered" {
+  code = code_with_divider("-", true)
+  expect rewritten(code, "/ACME/acmeBigAcme.aspx") == "/zenith/zenith-big-zenith"
+  expect decode(code).describe().utf8_lossy()
+    == `/{-2}/{title} split at capitals by "-" in lower case with "acme" as "zenith"`
+      + ` where {-1} is {title}.aspx`
 }
 
 test "descriptions" {
