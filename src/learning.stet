@@ -7,6 +7,7 @@ import parallel
 import ./catalog { Catalog }
 import ./moves { Move, prefetch_after, prefetch_before }
 import ./proposer { Proposer, explains, gives }
+import ./reshaping
 
 // A rewrite that fewer moves than this need isn't offered to others. Otherwise one misspelled
 // destination could become part of the usual rewrite, as a swap that no other path happens to meet.
@@ -17,6 +18,9 @@ const recent_count = 6
 
 // How many moves a thread proposes rewrites for at a time.
 const batch_size = 1 << 15
+
+// In each stretch of this many moves, only the first few with each proposal are tried with a cut.
+const stretch_size = 1 << 10
 
 pub data Learned {
   rewrites: Catalog,    // Their codes, with the most used first.
@@ -31,6 +35,7 @@ pub fn learn(moves: [Move]) -> Learned {
   var proposed = Catalog()
   var choices = propose_all(moves, true, edit proposed)
   reconsider_rare(moves, edit choices, edit proposed)
+  reconsider_shapes(moves, edit choices, edit proposed)
 
   votes = count_uses(choices, proposed)
   scores = score(moves, choices, proposed, votes)
@@ -114,6 +119,51 @@ fn reconsider_rare(moves: [Move], edit choices: [Size], edit proposed: Catalog) 
       choice = plain
     }
   }
+}
+
+// A move whose name was cut up proposes a rewrite that fits few others. So some moves make a guess
+// with a cut too, and take it if more of them agree on that. In a tie, they keep the one they have.
+fn reconsider_shapes(moves: [Move], edit choices: [Size], edit proposed: Catalog) {
+  proved require all_suit(proposed, choices, moves)
+  claim all_suit(proposed, choices, moves)
+
+  sample = sample_of(choices, proposed)
+  guesses = parallel.map(sample, at => reshaping.guess(moves[at]))
+  votes = count_uses(sample.map(at => choices[at]), proposed)
+  for index, guess_votes in votes_for(guesses) {
+    invariant all_suit(proposed, choices, moves)
+
+    at = sample[index]
+    if guess_votes >= min_pattern_size
+        and guess_votes > votes[choices[at]]
+        and guesses[index] is some(code) {
+      choices[at] = proposed.add(code)
+    }
+  }
+}
+
+// Returns the moves that are tried with a cut. Where the proposals agree already, those are few.
+fn sample_of(choices: [Size], proposed: Catalog) -> List<Size> {
+  var sample = List<Size>(), seen = List.filled(proposed.count(), 0)
+  for start in 0..choices.size by stretch_size {
+    stretch = choices[start..].first_items(stretch_size)
+    for at, choice in stretch {
+      seen[choice] += 1
+      if seen[choice] <= min_pattern_size { sample.push(start + at) }
+    }
+
+    for choice in stretch { seen[choice] = 0 }
+  }
+
+  sample
+}
+
+// For each guess, returns how many are the same as it.
+fn votes_for(guesses: [List<u8>?]) -> List<Int> {
+  var codes = Catalog()
+  numbers = guesses.map(guess => codes.add(guess else []))
+  uses = count_uses(numbers, codes)
+  numbers.map(number => uses[number])
 }
 
 fn count_uses(choices: [Size], codes: Catalog) -> List<Int> {

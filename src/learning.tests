@@ -116,3 +116,24 @@ test "a folder keeps its own rewrite, whichever sections are around it" (seed: u
 
   expect learned_from(lines).has("{total} /shop/\{-1} with \"acme\" as \"zenith\"")
 }
+
+const titles: List<Text> = ["rope", "big-anvil", "top-10-cafés", "10", "very-long-rocket-skates"]
+
+// A few titles are used many times over, so that even a proposal that spells one out has votes.
+fn titled_pages(size: Size, line: fn(Int, Str) -> Text) -> List<Text> {
+  List.filled_by(size, n => line(n * 37 + 5, titles[n % titles.size]))
+}
+
+test "a folder that keeps its ids and drops its titles has one rewrite" {
+  size = each(3, 5, 3 * stretch_size)
+  expect learned_from(titled_pages(size, (id, title) => "/forum/{id}-{title} /t/{id}"))
+    == ["{size} " + `/t/{id} where {-1} is {id}-{title}`]
+  expect learned_from(titled_pages(size, (id, title) => "/forum/{title}_{id}.php /t/{id}"))
+    == ["{size} " + `/t/{id} where {-1} is {title}_{id}.php`]
+}
+
+test "a cut isn't learned from two pages, or where a swap does as well" {
+  expect learned_from(["/f/1-saw /t/1", "/f/2-big-axe /t/2"]).size == 2
+  expect learned_from(List.filled_by(20, n => "/p/item-{n}.html /q/{n}"))
+    == [`20 /q/{-1} with "item-" as "", ".html" as ""`]
+}

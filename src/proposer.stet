@@ -6,11 +6,10 @@ import ./respelling { Spelling }
 import ./rewrites {
   destination_by, plain_destination, segments_between, separators, starts, starts_within,
 }
+import ./words { Span }
 
 // Matching segments takes quadratic time, so a move with more than this is just spelled out.
-const max_segments = 64
-
-data Span { start: Int, end: Int }
+pub const max_segments = 64
 
 // Holds only scratch space, so that a million moves need no allocation each.
 pub type Proposer {
@@ -58,7 +57,7 @@ pub fn explains(code: [u8], move: Move) -> Bool {
   }
 }
 
-fn split(path: [u8], edit segments: List<Span>) {
+pub fn split(path: [u8], edit segments: List<Span>) {
   claim is_split(path, segments)
 
   segments.clear()
@@ -77,8 +76,6 @@ fn split(path: [u8], edit segments: List<Span>) {
 
   segments.push(Span { start, end: path.size })
 }
-
-fn Span.of(self, path: [u8]) -> [u8] { path[@start..@end] }
 
 // Where a segment appears twice, as in /2019/05/05, the one that carries on a copy is preferred.
 fn Proposer.match_equal_segments(edit self, move: Move) {

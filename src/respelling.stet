@@ -1,11 +1,11 @@
 // Compares a segment with a respelled one, word by word, as in "Acme_Saw.html" and "zenith-saw".
 // What it finds is only a guess, which the caller has to try.
+import ./cuts { Cut }
 import ./rewrites { Swap, max_swaps }
+import ./words { punctuation }
 
 // How many words may be passed over, on each side, in search of one that the segments share.
-const lookahead = 6
-
-const punctuation = ascii_set_where(c => not (c.is_letter() or c.is_digit()))
+pub const lookahead = 6
 
 // The changes that have been seen in a move's segments.
 pub type Spelling {
@@ -21,6 +21,11 @@ pub fn Spelling.new() -> Spelling { Spelling {} }
 
 pub fn Spelling.put(self, edit code: List<u8>) {
   rewrites.put_spelling(edit code, @is_lowercased, @swaps[..@swap_count])
+}
+
+pub fn Spelling.put_with_cut(self, edit code: List<u8>, cut: Cut) {
+  rewrites.put_cut_spelling(edit code, @is_lowercased, @swaps[..@swap_count])
+  cut.put(edit code)
 }
 
 // Notes what has changed. Returns none, and notes nothing, if the segments share no word.

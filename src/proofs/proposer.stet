@@ -2,7 +2,7 @@
 part of proposer
 
 // The spans are the path's segments, as a rewrite numbers them.
-spec fn is_split(path: [u8], spans: [Span]) -> Bool {
+pub spec fn is_split(path: [u8], spans: [Span]) -> Bool {
   spans.size == starts(path).size and every number, span in spans {
     0 <= span.start <= span.end <= path.size
       and span.start == starts(path)[number]
