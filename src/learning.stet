@@ -128,16 +128,20 @@ fn reconsider_shapes(moves: [Move], edit choices: [Size], edit proposed: Catalog
   claim all_suit(proposed, choices, moves)
 
   sample = sample_of(choices, proposed)
-  guesses = parallel.map(sample, at => reshaping.guess(moves[at]))
-  votes = count_uses(sample.map(at => choices[at]), proposed)
-  for index, guess_votes in votes_for(guesses) {
+  for plan in reshaping.Plan.all {
     invariant all_suit(proposed, choices, moves)
 
-    at = sample[index]
-    if guess_votes >= min_pattern_size
-        and guess_votes > votes[choices[at]]
-        and guesses[index] is some(code) {
-      choices[at] = proposed.add(code)
+    guesses = parallel.map(sample, at => reshaping.guess(moves[at], plan))
+    votes = count_uses(sample.map(at => choices[at]), proposed)
+    for index, guess_votes in votes_for(guesses) {
+      invariant all_suit(proposed, choices, moves)
+
+      at = sample[index]
+      if guess_votes >= min_pattern_size
+          and guess_votes > votes[choices[at]]
+          and guesses[index] is some(code) {
+        choices[at] = proposed.add(code)
+      }
     }
   }
 }

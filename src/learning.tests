@@ -132,6 +132,16 @@ test "a folder that keeps its ids and drops its titles has one rewrite" {
     == ["{size} " + `/t/{id} where {-1} is {title}_{id}.php`]
 }
 
+test "a folder that keeps its titles has one rewrite, though some are one word or a number" {
+  size = each(5, 3 * stretch_size)
+  expect learned_from(titled_pages(size, (id, title) => {
+    "/kb/{id}_{title.replace("-", "_")}.html /help/{title}"
+  })) == ["{size} " + `/help/{title} with "_" as "-" where {-1} is {id}_{title}.html`]
+
+  expect learned_from(titled_pages(size, (id, title) => "/art/{id}/{title} /a/{title}-{id}"))
+    == ["{size} " + `/a/{title}-{-2} where {-1} is {title}`]
+}
+
 test "a cut isn't learned from two pages, or where a swap does as well" {
   expect learned_from(["/f/1-saw /t/1", "/f/2-big-axe /t/2"]).size == 2
   expect learned_from(List.filled_by(20, n => "/p/item-{n}.html /q/{n}"))

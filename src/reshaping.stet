@@ -7,10 +7,13 @@ import ./moves { Move }
 import ./proposer { explains, gives, max_segments, split }
 import ./respelling { Spelling, lookahead }
 import ./rewrites
+import ./runs { Run }
 import ./words { Span, numbers_of, stem_of, words_of }
 
-// Returns a rewrite that keeps the id in one of the path's segments, and drops the title beside it.
-pub fn guess(move: Move) -> List<u8>? {
+// A word that a title shares with its destination may be chance, so both readings are tried.
+pub type Plan = drop_title | keep_title
+
+pub fn guess(move: Move, plan: Plan) -> List<u8>? {
   claim if result is some(code) { gives(code, move) }
 
   var old_segments = List<Span>(), new_segments = List<Span>()
@@ -18,12 +21,12 @@ pub fn guess(move: Move) -> List<u8>? {
   split(move.destination, edit new_segments)
   if max(old_segments.size, new_segments.size) > max_segments { return none }
 
-  for index, span in reverse old_segments {
+  for name_index, span in reverse old_segments {
     name = span.of(move.path)
     if new_segments.any(each => each.of(move.destination) == name) { continue }
 
-    var draft = Draft { move, name, from_end: old_segments.size - index }
-    cut = draft.keep_id() else continue
+    var draft = Draft { move, old_segments, new_segments, name, name_index }
+    cut = (if plan is :keep_title { draft.keep_title() } else { draft.keep_id() }) else continue
     code = draft.code(cut)
     if explains(code, move) { return code }
   }
@@ -31,7 +34,7 @@ pub fn guess(move: Move) -> List<u8>? {
   none
 }
 
-type Source = id
+type Source = id | title | segment(Int)
 
 // A part of the destination that isn't fixed text.
 data Copied { place: Span, source: Source }
@@ -39,17 +42,81 @@ data Copied { place: Span, source: Source }
 // A rewrite that's being worked out. `name` is the old segment that it cuts.
 type Draft {
   move: Move,
+  old_segments: [Span],
+  new_segments: [Span],
   name: [u8],
-  from_end: Size,
+  name_index: Int,
   spelling: Spelling = Spelling(),
+  divider: [u8] = "",
   copies: List<Copied> = [],
+}
+
+// Returns none if the name has only been respelled in a way that needs no cut.
+fn Draft.keep_title(edit self) -> Cut? {
+  (run, segment) = try @longest_run()
+  (@spelling, @divider) = (run.spelling, run.divider)
+  place = Span {
+    start: segment.start + run.new_place.start,
+    end: segment.start + run.new_place.end,
+  }
+
+  @copies.push(Copied { place, source: :title })
+
+  cut = @cut_around(run.old_place)
+  is_joined = @join_numbers(segment)
+  if cut.form is not :title_only
+      or is_joined
+      or not @divider.is_empty()
+      or @spelling.swaps_spaces() {
+    cut
+  } else {
+    none
+  }
+}
+
+// Returns the likeliest title, and the new segment that has it.
+fn Draft.longest_run(self) -> (Run, Span)? {
+  var longest: (Run, Span)? = none
+  for segment in @new_segments {
+    run = runs.longest_run(@name, segment.of(@move.destination)) else continue
+    if longest is some((other, _)) and other.new_place.size() >= run.new_place.size() { continue }
+    longest = (run, segment)
+  }
+
+  longest
+}
+
+// A number beside the title is its id, whether or not that's kept. The rest is fixed text.
+fn Draft.cut_around(edit self, title: Span) -> Cut {
+  cut = Cut { ..@whole_name(), prefix: @name[..title.start], ending: @name[title.end..] }
+  numbers = numbers_of(stem_of(@name)).filter(number => not number.overlaps(title))
+  id = @likeliest_id(numbers) else return cut
+  _ = @copy_number(id.of(@name), :id)
+  if id.start < title.start {
+    Cut { ..cut, form: :id_first, prefix: @name[..id.start], marker: @name[id.end..title.start] }
+  } else {
+    Cut { ..cut, form: :id_last, marker: @name[title.end..id.start], ending: @name[id.end..] }
+  }
+}
+
+// Copies the other segments that are numbers. Returns whether one is now in the title's segment.
+fn Draft.join_numbers(edit self, title_segment: Span) -> Bool {
+  var is_joined = false
+  for index, segment in reverse @old_segments {
+    number = segment.of(@move.path)
+    if index == @name_index or not number.all(byte => byte.is_digit()) { continue }
+    place = @copy_number(number, :segment(index)) else continue
+    if place.overlaps(title_segment) { is_joined = true }
+  }
+
+  is_joined
 }
 
 // Takes the longer side of the id for its title.
 fn Draft.keep_id(edit self) -> Cut? {
   stem = stem_of(@name)
   id = try @likeliest_id(numbers_of(stem))
-  if not @copy_number(id.of(stem), :id) { return none }
+  _ = try @copy_number(id.of(stem), :id)
 
   (before, after) = (stem[..id.start], stem[id.end..])
   if after.size >= before.size {
@@ -62,7 +129,8 @@ fn Draft.keep_id(edit self) -> Cut? {
 }
 
 fn Draft.whole_name(self) -> Cut {
-  Cut { form: :title_only, from_end: @from_end, prefix: "", marker: "", ending: "", divider: "" }
+  from_end = @old_segments.size - @name_index
+  Cut { form: :title_only, from_end, prefix: "", marker: "", ending: "", divider: @divider }
 }
 
 // Of the numbers near the name's ends, prefers one that the destination has, and then the longest.
@@ -78,15 +146,13 @@ fn Draft.place_of(self, number: [u8]) -> Span? {
     .last_where(place => place.of(@move.destination) == number and @is_free(place))
 }
 
-fn Draft.is_free(self, place: Span) -> Bool {
-  @copies.all(each => each.place.end <= place.start or place.end <= each.place.start)
-}
+fn Draft.is_free(self, place: Span) -> Bool { not @copies.any(each => each.place.overlaps(place)) }
 
-// Returns whether the destination has the number.
-fn Draft.copy_number(edit self, number: [u8], source: Source) -> Bool {
-  place = @place_of(number) else return false
+// Returns where it's copied to, unless the destination lacks it.
+fn Draft.copy_number(edit self, number: [u8], source: Source) -> Span? {
+  place = try @place_of(number)
   @copies.push(Copied { place, source })
-  true
+  place
 }
 
 fn Draft.code(self, cut: Cut) -> List<u8> {
@@ -96,6 +162,8 @@ fn Draft.code(self, cut: Cut) -> List<u8> {
     rewrites.put_text(edit code, @move.destination[written..each.place.start])
     match each.source {
       :id => rewrites.put_id(edit code)
+      :title => rewrites.put_title(edit code)
+      :segment(index) => rewrites.put_segments(edit code, @number_of(index), @number_of(index))
     }
 
     written = each.place.end
@@ -103,4 +171,10 @@ fn Draft.code(self, cut: Cut) -> List<u8> {
 
   rewrites.put_text(edit code, @move.destination[written..])
   code
+}
+
+// Counts from the path's end for a segment that's next to the name or after it, so that the rewrite
+// suits deeper paths too.
+fn Draft.number_of(self, index: Int) -> i32 {
+  i32(if index >= @name_index - 1 { index - @old_segments.size } else { index })
 }

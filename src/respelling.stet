@@ -2,7 +2,7 @@
 // What it finds is only a guess, which the caller has to try.
 import ./cuts { Cut }
 import ./rewrites { Swap, max_swaps }
-import ./words { punctuation }
+import ./words { escaped_space, punctuation }
 
 // How many words may be passed over, on each side, in search of one that the segments share.
 pub const lookahead = 6
@@ -27,6 +27,12 @@ pub fn Spelling.put_with_cut(self, edit code: List<u8>, cut: Cut) {
   rewrites.put_cut_spelling(edit code, @is_lowercased, @swaps[..@swap_count])
   cut.put(edit code)
 }
+
+pub fn Spelling.swaps_spaces(self) -> Bool {
+  @swaps[..@swap_count].any(swap => swap.find.contains(escaped_space))
+}
+
+pub fn Spelling.note_lower_case(edit self) { @is_lowercased = true }
 
 // Notes what has changed. Returns none, and notes nothing, if the segments share no word.
 pub fn Spelling.compare(edit self, take old_segment: [u8], take new_segment: [u8]) -> Added? {
@@ -70,7 +76,7 @@ fn Spelling.note_gap(edit self, take old_gap: [u8], take new_gap: [u8]) -> Int {
 }
 
 // Swaps are kept longest first, so that the order in which they're seen makes no difference.
-fn Spelling.note_swap(edit self, take find: [u8], take put: [u8]) {
+pub fn Spelling.note_swap(edit self, take find: [u8], take put: [u8]) {
   if find == put or @swap_count == max_swaps { return }
   if @swaps[..@swap_count].any(swap => swap.find == find) { return }
 
@@ -117,7 +123,7 @@ inline fn next_word(text: [u8], edit at: Int) -> (Int, Int)? {
 }
 
 // A word may have lost its capitals, but not gained any.
-fn is_same_word(old_word: [u8], new_word: [u8]) -> Bool {
+pub fn is_same_word(old_word: [u8], new_word: [u8]) -> Bool {
   old_word == new_word
     or (old_word.equals_no_case_ascii(new_word) and not new_word.any(byte => byte is 'A'..='Z'))
 }

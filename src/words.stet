@@ -8,6 +8,7 @@ pub data Span { start: Int, end: Int }
 
 pub fn Span.of(self, text: [u8]) -> [u8] { text[@start..@end] }
 pub fn Span.size(self) -> Int { @end - @start }
+pub fn Span.overlaps(self, other: Span) -> Bool { @start < other.end and other.start < @end }
 
 // Returns where the gap at `start` ends. A gap is a run of punctuation and escaped spaces.
 pub fn gap_end(text: [u8], start: Int) -> Int {
