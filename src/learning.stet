@@ -8,6 +8,7 @@ import ./catalog { Catalog }
 import ./moves { Move, prefetch_after, prefetch_before }
 import ./proposer { Proposer, explains, gives }
 import ./reshaping
+import ./rewrites { has_cut }
 
 // A rewrite that fewer moves than this need isn't offered to others. Otherwise one misspelled
 // destination could become part of the usual rewrite, as a swap that no other path happens to meet.
@@ -39,7 +40,8 @@ pub fn learn(moves: [Move]) -> Learned {
 
   votes = count_uses(choices, proposed)
   scores = score(moves, choices, proposed, votes)
-  trade_up(moves, edit choices, proposed, scores)
+  lenders = trade_up(moves, edit choices, proposed, scores)
+  follow_lenders(moves, edit choices, proposed, lenders)
 
   renumber(choices, proposed)
 }
@@ -232,14 +234,16 @@ fn score_gaps(
 //
 // One that was proposed in a nearer folder comes first. Otherwise a larger section's rewrite could
 // take most of a folder, and leave the moves that need the folder's own looking odd.
-fn trade_up(moves: [Move], edit choices: [Size], proposed: Catalog, scores: [Int]) {
+//
+// Returns each move's lender, which is the move whose proposal it took, or itself if it took none.
+fn trade_up(moves: [Move], edit choices: [Size], proposed: Catalog, scores: [Int]) -> List<Size> {
   proved require all_suit(proposed, choices, moves)
   claim all_suit(proposed, choices, moves)
 
   proposals = choices.list()
   var last_proposer = List<Size>.filled(scores.size, 0)  // For each rewrite.
   var nearness_of_choice = List.filled(moves.size, -1)   // For each move, or -1 until it trades.
-  var recent = Recent {}
+  var lenders = List.filled_by(moves.size, at => Size(at)), recent = Recent {}
   for step in 0..2 * moves.size {
     invariant all_suit(proposed, choices, moves)
 
@@ -256,6 +260,7 @@ fn trade_up(moves: [Move], edit choices: [Size], proposed: Catalog, scores: [Int
       if is_better and explains(proposed.get(other), moves[at]) {
         best = other
         nearness_of_choice[at] = nearness
+        lenders[at] = last_proposer[other]
       }
     }
 
@@ -264,6 +269,27 @@ fn trade_up(moves: [Move], edit choices: [Size], proposed: Catalog, scores: [Int
       entry.used_at = step
     } else if scores[best] > 0 {
       _ = recent.add(Entry { rewrite: best, used_at: step, worth: scores[best] })
+    }
+  }
+
+  lenders
+}
+
+// A lender may have given up its proposal for a broader cut, which its borrowers then take too.
+// Each lender's proposal ranks above its borrower's, so a chain of them ends.
+fn follow_lenders(moves: [Move], edit choices: [Size], proposed: Catalog, lenders: [Size]) {
+  proved require all_suit(proposed, choices, moves)
+  claim all_suit(proposed, choices, moves)
+
+  for at, move in moves {
+    var lender = lenders[at]
+    while lenders[lender] != lender {
+      invariant all_suit(proposed, choices, moves)
+
+      code = proposed.get(choices[lender])
+      if not has_cut(code) or not explains(code, move) { break }
+      choices[at] = choices[lender]
+      lender = lenders[lender]
     }
   }
 }

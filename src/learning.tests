@@ -142,6 +142,15 @@ test "a folder that keeps its titles has one rewrite, though some are one word o
     == ["{size} " + `/a/{title}-{-2} where {-1} is {title}`]
 }
 
+test "a cut is shared by subfolders at any depth" {
+  lines = titled_pages(200, (id, title) => {
+    folder = "/s{id % 7}".repeat(id % 3 + 1)
+    "/kb{folder}/{id}-{title}.html /help{folder}/{title}"
+  })
+
+  expect learned_from(lines) == [`200 /help/{2..-2}/{title} where {-1} is {id}-{title}.html`]
+}
+
 test "a cut isn't learned from two pages, or where a swap does as well" {
   expect learned_from(["/f/1-saw /t/1", "/f/2-big-axe /t/2"]).size == 2
   expect learned_from(List.filled_by(20, n => "/p/item-{n}.html /q/{n}"))

@@ -10,8 +10,14 @@ import ./rewrites
 import ./runs { Run }
 import ./words { Span, numbers_of, stem_of, words_of }
 
-// A word that a title shares with its destination may be chance, so both readings are tried.
-pub type Plan = drop_title | keep_title
+// A word or a folder that a path shares with its destination may be chance, so each reading is
+// tried, the plainest first.
+pub table Plan      | keeps_title: Bool | copies_folders: Bool {
+  id                | false             | false
+  title             | true              | false
+  id_and_folders    | false             | true
+  title_and_folders | true              | true
+}
 
 pub fn guess(move: Move, plan: Plan) -> List<u8>? {
   claim if result is some(code) { gives(code, move) }
@@ -26,7 +32,8 @@ pub fn guess(move: Move, plan: Plan) -> List<u8>? {
     if new_segments.any(each => each.of(move.destination) == name) { continue }
 
     var draft = Draft { move, old_segments, new_segments, name, name_index }
-    cut = (if plan is :keep_title { draft.keep_title() } else { draft.keep_id() }) else continue
+    cut = (if plan.keeps_title { draft.keep_title() } else { draft.keep_id() }) else continue
+    if plan.copies_folders and not draft.copy_folders() { continue }
     code = draft.code(cut)
     if explains(code, move) { return code }
   }
@@ -34,7 +41,7 @@ pub fn guess(move: Move, plan: Plan) -> List<u8>? {
   none
 }
 
-type Source = id | title | segment(Int)
+type Source = id | title | segments(first: Int, last: Int)
 
 // A part of the destination that isn't fixed text.
 data Copied { place: Span, source: Source }
@@ -105,7 +112,7 @@ fn Draft.join_numbers(edit self, title_segment: Span) -> Bool {
   for index, segment in reverse @old_segments {
     number = segment.of(@move.path)
     if index == @name_index or not number.all(byte => byte.is_digit()) { continue }
-    place = @copy_number(number, :segment(index)) else continue
+    place = @copy_number(number, :segments(index, index)) else continue
     if place.overlaps(title_segment) { is_joined = true }
   }
 
@@ -130,7 +137,7 @@ fn Draft.keep_id(edit self) -> Cut? {
 
 fn Draft.whole_name(self) -> Cut {
   from_end = @old_segments.size - @name_index
-  Cut { form: :title_only, from_end, prefix: "", marker: "", ending: "", divider: @divider }
+  Cut { form: :title_only, from_end, prefix: "", marker: "", ending: "", divider: "" }
 }
 
 // Of the numbers near the name's ends, prefers one that the destination has, and then the longest.
@@ -155,15 +162,64 @@ fn Draft.copy_number(edit self, number: [u8], source: Source) -> Span? {
   place
 }
 
+// Copies the other segments that are kept whole, even if they're respelled. Returns whether any is.
+fn Draft.copy_folders(edit self) -> Bool {
+  count = @copies.size
+  for place in @new_segments {
+    if place.size() == 0 or not @is_free(place) { continue }
+    for index, segment in @old_segments {
+      source = Source.segments(index, index)
+      if index == @name_index or @copies.any(each => each.source == source) { continue }
+      if @note_folder(segment.of(@move.path), place.of(@move.destination)) {
+        @copies.push(Copied { place, source })
+        break
+      }
+    }
+  }
+
+  @copies.size > count
+}
+
+// Returns whether the new name is the old one, or a respelling of it.
+fn Draft.note_folder(edit self, take old_name: [u8], take new_name: [u8]) -> Bool {
+  if old_name == new_name { return true }
+
+  empty = Span { start: 0, end: 0 }
+  start = Run { old_place: empty, new_place: empty, spelling: @spelling, divider: @divider }
+  run = start.extended(old_name, new_name) else return false
+  if run.old_place.end < old_name.size or run.new_place.end < new_name.size { return false }
+  (@spelling, @divider) = (run.spelling, run.divider)
+  true
+}
+
+// Returns the copies in order, with segments that stay side by side as one copy.
+fn Draft.merged_copies(self) -> List<Copied> {
+  var merged = List<Copied>()
+  for each in @copies.sorted_by(each => each.place.start) {
+    if edit merged.last() is some(before)
+        and before.source is :segments(first, last)
+        and each.source == :segments(last + 1, last + 1)
+        and each.place.start == before.place.end + 1
+        and @move.destination[before.place.end] == @move.path[@old_segments[last].end] {
+      before.place.end = each.place.end
+      before.source = :segments(first, last + 1)
+    } else {
+      merged.push(each)
+    }
+  }
+
+  merged
+}
+
 fn Draft.code(self, cut: Cut) -> List<u8> {
   var code = List<u8>(), written = 0
-  @spelling.put_with_cut(edit code, cut)
-  for each in @copies.sorted_by(each => each.place.start) {
+  @spelling.put_with_cut(edit code, Cut { ..cut, divider: @divider })
+  for each in @merged_copies() {
     rewrites.put_text(edit code, @move.destination[written..each.place.start])
     match each.source {
       :id => rewrites.put_id(edit code)
       :title => rewrites.put_title(edit code)
-      :segment(index) => rewrites.put_segments(edit code, @number_of(index), @number_of(index))
+      :segments(first, last) => @put_segments(first, last, edit code)
     }
 
     written = each.place.end
@@ -174,7 +230,14 @@ fn Draft.code(self, cut: Cut) -> List<u8> {
 }
 
 // Counts from the path's end for a segment that's next to the name or after it, so that the rewrite
-// suits deeper paths too.
-fn Draft.number_of(self, index: Int) -> i32 {
-  i32(if index >= @name_index - 1 { index - @old_segments.size } else { index })
+// suits deeper paths too. But a copy that leads up to the name starts at a fixed depth.
+fn Draft.put_segments(self, first: Int, last: Int, edit code: List<u8>) {
+  last_number = if last >= @name_index - 1 { last - @old_segments.size } else { last }
+  first_number = if first == last or first > @name_index {
+    last_number - (last - first)
+  } else {
+    first
+  }
+
+  rewrites.put_segments(edit code, i32(first_number), i32(last_number))
 }

@@ -1,4 +1,4 @@
-fn guessed(path: Str, destination: Str, plan: Plan = :drop_title) -> Text? {
+fn guessed(path: Str, destination: Str, plan: Plan = :id) -> Text? {
   rewrites.decode(try guess(Move { path, destination }, plan)).describe().utf8_lossy()
 }
 
@@ -15,7 +15,7 @@ test "nothing is guessed unless a name has a title, and an id that's kept" {
   expect guessed("/p/7-saw", "/q/7-saw") is none
 }
 
-fn with_title(path: Str, destination: Str) -> Text? { guessed(path, destination, :keep_title) }
+fn with_title(path: Str, destination: Str) -> Text? { guessed(path, destination, :title) }
 
 test "a title is cut from its id, or joined to it" {
   title = each("anvil", "big-anvil", "top-10-cafés", "10-best", "plan-p-7")
@@ -45,6 +45,15 @@ test "no title is guessed for a move that needs no cut" {
     ("/p/7-saw.html", "/q/8.html"),
   )
   expect with_title(path, destination) is none
+}
+
+test "the folders around a name are copied too" {
+  expect guessed("/en/f/a/7-saw/page/2", "/en/t/a/7/page/2", :id_and_folders)
+    == `/{1}/t/{-4}/{id}/{-2..-1} where {-3} is {id}-{title}`
+  expect guessed("/kb/2019/05/05/Tools/7-saw", "/help/2019/05/05/tools/saw", :title_and_folders)
+    == `/help/{2..-2}/{title} in lower case where {-1} is {id}-{title}`
+  expect guessed("/kb/PowerTools/7-saw", "/help/power-tools/saw", :title_and_folders)
+    == `/help/{-2}/{title} split at capitals by "-" in lower case where {-1} is {id}-{title}`
 }
 
 const name_parts: List<Text> = [

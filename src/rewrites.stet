@@ -100,6 +100,8 @@ fn segments_head(first: i32) -> u64 {
   u64(if first >= 0 { 4 * Int(first) + 1 } else { -4 * Int(first) - 1 })
 }
 
+pub fn has_cut(code: [u8]) -> Bool { code.first() is some(head) and head >= cut_flag }
+
 pub inline fn decode(code: [u8]) -> Rewrite fails Damaged {
   claim succeeds == (meaning_of(code) is not none)
   claim if succeeds { meaning_of(code) == result.meaning() }
