@@ -7,6 +7,7 @@ import parallel
 import ./catalog { Catalog }
 import ./moves { Move, prefetch_after, prefetch_before }
 import ./proposer { Proposer, explains, gives }
+import ./renaming
 import ./reshaping
 import ./rewrites { has_cut }
 
@@ -21,7 +22,7 @@ const recent_count = 6
 const batch_size = 1 << 15
 
 // In each stretch of this many moves, only the first few with each proposal are tried with a cut.
-const stretch_size = 1 << 10
+const stretch_size = 64
 
 pub data Learned {
   rewrites: Catalog,    // Their codes, with the most used first.
@@ -135,17 +136,71 @@ fn reconsider_shapes(moves: [Move], edit choices: [Size], edit proposed: Catalog
 
     guesses = parallel.map(sample, at => reshaping.guess(moves[at], plan))
     votes = count_uses(sample.map(at => choices[at]), proposed)
-    for index, guess_votes in votes_for(guesses) {
-      invariant all_suit(proposed, choices, moves)
+    adopt(moves, sample, guesses, sample.map(at => votes[choices[at]]), edit choices, edit proposed)
+  }
 
-      at = sample[index]
-      if guess_votes >= min_pattern_size
-          and guess_votes > votes[choices[at]]
-          and guesses[index] is some(code) {
-        choices[at] = proposed.add(code)
-      }
+  // A renaming is taken even from a cut with more votes, which has the word as its fixed text.
+  for order in [sample, sample.reversed()] {
+    invariant all_suit(proposed, choices, moves)
+
+    guesses = guess_renamings(moves, order, choices, proposed)
+    adopt(moves, order, guesses, order.map(_ => 0), edit choices, edit proposed)
+  }
+}
+
+// Each sampled move takes its guess, if that has enough votes, and more than its rival has.
+fn adopt(
+  moves: [Move],
+  sample: [Size],
+  guesses: [List<u8>?],
+  rival_votes: [Int],
+  edit choices: [Size],
+  edit proposed: Catalog,
+) {
+  proved require all_suit(proposed, choices, moves), all_give(guesses, sample, moves)
+  claim all_suit(proposed, choices, moves)
+
+  for index, votes in votes_for(guesses) {
+    invariant all_suit(proposed, choices, moves)
+
+    code = guesses[index] else continue
+    if votes >= min_pattern_size and votes > rival_votes[index] {
+      choices[sample[index]] = proposed.add(code)
     }
   }
+}
+
+// For each move in turn, tries a renamed word on the last cut that a move before it needed.
+fn guess_renamings(
+  moves: [Move],
+  order: [Size],
+  choices: [Size],
+  proposed: Catalog,
+) -> List<List<u8>?> {
+  claim all_give(result, order, moves)
+
+  var guesses = List<List<u8>?>(), example: Size? = none
+  for at in order {
+    own = proposed.get(choices[at])
+    var guess: List<u8>? = none
+    if example is some(earlier) {
+      base = proposed.get(choices[earlier])
+      if explains(base, moves[at]) {
+        guesses.push(none)
+        continue
+      }
+
+      // A cut that explains both moves is the better one to go on with.
+      if not (has_cut(own) and explains(own, moves[earlier])) {
+        guess = renaming.renamed(base, moves[at])
+      }
+    }
+
+    if guess is none and has_cut(own) { example = at }
+    guesses.push(guess)
+  }
+
+  guesses
 }
 
 // Returns the moves that are tried with a cut. Where the proposals agree already, those are few.
@@ -370,6 +425,14 @@ spec fn suits(codes: Catalog, choice: Int, move: Move) -> Bool {
 
 spec fn all_suit(codes: Catalog, choices: [Size], moves: [Move]) -> Bool {
   choices.size == moves.size and every at, move in moves { suits(codes, choices[at], move) }
+}
+
+spec fn all_give(guesses: [List<u8>?], sample: [Size], moves: [Move]) -> Bool {
+  every index, guess in guesses {
+    if guess is some(code) {
+      sample.get(index) is some(at) and moves.get(at) is some(move) and gives(code, move)
+    }
+  }
 }
 
 // Each number names the same rewrite as it did before.

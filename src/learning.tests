@@ -125,7 +125,7 @@ fn titled_pages(size: Size, line: fn(Int, Str) -> Text) -> List<Text> {
 }
 
 test "a folder that keeps its ids and drops its titles has one rewrite" {
-  size = each(3, 5, 3 * stretch_size)
+  size = each(3, 5, 50 * stretch_size)
   expect learned_from(titled_pages(size, (id, title) => "/forum/{id}-{title} /t/{id}"))
     == ["{size} " + `/t/{id} where {-1} is {id}-{title}`]
   expect learned_from(titled_pages(size, (id, title) => "/forum/{title}_{id}.php /t/{id}"))
@@ -133,7 +133,7 @@ test "a folder that keeps its ids and drops its titles has one rewrite" {
 }
 
 test "a folder that keeps its titles has one rewrite, though some are one word or a number" {
-  size = each(5, 3 * stretch_size)
+  size = each(5, 50 * stretch_size)
   expect learned_from(titled_pages(size, (id, title) => {
     "/kb/{id}_{title.replace("-", "_")}.html /help/{title}"
   })) == ["{size} " + `/help/{title} with "_" as "-" where {-1} is {id}_{title}.html`]
@@ -149,6 +149,18 @@ test "a cut is shared by subfolders at any depth" {
   })
 
   expect learned_from(lines) == [`200 /help/{2..-2}/{title} where {-1} is {id}-{title}.html`]
+}
+
+test "a cut takes in a renamed word, wherever the titles have it" {
+  title = each("Acme", "Acme-Saw", "Big-acme", "big-ACME-saw")
+  new_title = title.lower_ascii().replace("acme", "zenith")
+  lines = titled_pages(20, (id, other) => "/s/{other}-p-{id}.html /p/{id}/{other}")
+    + List.filled_by(3, id => "/s/Big-Axe-p-{id}.html /p/{id}/big-axe")
+    + List.filled_by(each(3, 40), id => "/s/{title}-p-{id}.html /p/{id}/{new_title}")
+  expect learned_from(lines) == [
+    "{lines.size} "
+      + `/p/{id}/{title} in lower case with "acme" as "zenith" where {-1} is {title}-p-{id}.html`,
+  ]
 }
 
 test "a cut isn't learned from two pages, or where a swap does as well" {

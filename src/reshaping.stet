@@ -8,15 +8,15 @@ import ./proposer { explains, gives, max_segments, split }
 import ./respelling { Spelling, lookahead }
 import ./rewrites
 import ./runs { Run }
-import ./words { Span, numbers_of, stem_of, words_of }
+import ./words { Span, is_number, numbers_of, stem_of, words_of }
 
 // A word or a folder that a path shares with its destination may be chance, so each reading is
 // tried, the plainest first.
 pub table Plan      | keeps_title: Bool | copies_folders: Bool {
-  id                | false             | false
   title             | true              | false
-  id_and_folders    | false             | true
+  id                | false             | false
   title_and_folders | true              | true
+  id_and_folders    | false             | true
 }
 
 pub fn guess(move: Move, plan: Plan) -> List<u8>? {
@@ -111,7 +111,7 @@ fn Draft.join_numbers(edit self, title_segment: Span) -> Bool {
   var is_joined = false
   for index, segment in reverse @old_segments {
     number = segment.of(@move.path)
-    if index == @name_index or not number.all(byte => byte.is_digit()) { continue }
+    if index == @name_index or not is_number(number) { continue }
     place = @copy_number(number, :segments(index, index)) else continue
     if place.overlaps(title_segment) { is_joined = true }
   }
@@ -229,10 +229,12 @@ fn Draft.code(self, cut: Cut) -> List<u8> {
   code
 }
 
-// Counts from the path's end for a segment that's next to the name or after it, so that the rewrite
-// suits deeper paths too. But a copy that leads up to the name starts at a fixed depth.
+// Counts from the path's end if only numbers come between these segments and the name, so that the
+// rewrite suits deeper paths too. But a copy of several before the name starts at a fixed depth.
 fn Draft.put_segments(self, first: Int, last: Int, edit code: List<u8>) {
-  last_number = if last >= @name_index - 1 { last - @old_segments.size } else { last }
+  is_near_end = last > @name_index
+    or @old_segments[last + 1..@name_index].all(each => is_number(each.of(@move.path)))
+  last_number = if is_near_end { last - @old_segments.size } else { last }
   first_number = if first == last or first > @name_index {
     last_number - (last - first)
   } else {

@@ -52,6 +52,8 @@ test "the folders around a name are copied too" {
     == `/{1}/t/{-4}/{id}/{-2..-1} where {-3} is {id}-{title}`
   expect guessed("/kb/2019/05/05/Tools/7-saw", "/help/2019/05/05/tools/saw", :title_and_folders)
     == `/help/{2..-2}/{title} in lower case where {-1} is {id}-{title}`
+  expect guessed("/art/a/b/7/saw", "/c/a/b/saw-7", :title_and_folders)
+    == `/c/{2..-3}/{title}-{-2} where {-1} is {title}`
   expect guessed("/kb/PowerTools/7-saw", "/help/power-tools/saw", :title_and_folders)
     == `/help/{-2}/{title} split at capitals by "-" in lower case where {-1} is {id}-{title}`
 }

@@ -32,6 +32,8 @@ pub fn Spelling.swaps_spaces(self) -> Bool {
   @swaps[..@swap_count].any(swap => swap.find.contains(escaped_space))
 }
 
+pub fn Spelling.drops_text(self) -> Bool { @swaps[..@swap_count].any(swap => swap.put.is_empty()) }
+
 pub fn Spelling.note_lower_case(edit self) { @is_lowercased = true }
 
 // Notes what has changed. Returns none, and notes nothing, if the segments share no word.

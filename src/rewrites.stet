@@ -29,11 +29,11 @@ pub data Swap { find: [u8], put: [u8] }
 type Piece = text([u8]) | segments(first: Int, last: Int) | id | title
 
 pub type Rewrite {
-  is_lowercased: Bool,
-  swaps: [Swap; max_swaps],
-  swap_count: Size,
-  cut: Cut?,
-  pieces: [u8],
+  pub readonly is_lowercased: Bool,
+  pub readonly swaps: [Swap; max_swaps],
+  pub readonly swap_count: Size,
+  pub readonly cut: Cut?,
+  pub readonly pieces: [u8],
 } where swap_count <= max_swaps
 
 pub fn put_spelling(edit code: List<u8>, is_lowercased: Bool, swaps: [Swap]) {

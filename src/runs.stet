@@ -1,7 +1,7 @@
 // Finds a run of words that an old name and a new one share, as "Big%20Anvil" and "big-anvil" do.
 import ./cuts { starts_inner_word }
 import ./respelling { Spelling, is_same_word, lookahead }
-import ./words { Span, gap_end, punctuation, stem_of, words_of }
+import ./words { Span, gap_end, is_number, punctuation, stem_of, words_of }
 
 // Where the words are in each name, and how they've changed.
 pub data Run {
@@ -24,7 +24,7 @@ pub fn longest_run(take old_name: [u8], take new_name: [u8]) -> Run? {
 
       run = start.extended(old_name, new_name) else continue
       if run.new_place.size() > (longest?.new_place.size() else 0)
-          and not run.new_place.of(new_name).all(byte => byte.is_digit()) {
+          and not is_number(run.new_place.of(new_name)) {
         longest = run
       }
     }

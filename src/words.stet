@@ -33,6 +33,8 @@ pub fn words_of(text: [u8]) -> List<Span> {
   found
 }
 
+pub fn is_number(text: [u8]) -> Bool { not text.is_empty() and text.skip(0, digits) == text.size }
+
 // Returns each run of digits, but for those of an escaped space.
 pub fn numbers_of(text: [u8]) -> List<Span> {
   var found = List<Span>(), at = gap_end(text, 0)
