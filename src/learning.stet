@@ -131,10 +131,16 @@ fn reconsider_shapes(moves: [Move], edit choices: [Size], edit proposed: Catalog
   claim all_suit(proposed, choices, moves)
 
   sample = sample_of(choices, proposed)
+  var guesses = List<List<u8>?>()
   for plan in reshaping.Plan.all {
     invariant all_suit(proposed, choices, moves)
 
-    guesses = parallel.map(sample, at => reshaping.guess(moves[at], plan))
+    // Folders are only worth a try where the same plan without them has just found a cut.
+    guesses = parallel.filled_by(sample.size, index => {
+      if plan.copies_folders and guesses[index] is none { return none }
+      reshaping.guess(moves[sample[index]], plan)
+    })
+
     votes = count_uses(sample.map(at => choices[at]), proposed)
     adopt(moves, sample, guesses, sample.map(at => votes[choices[at]]), edit choices, edit proposed)
   }

@@ -14,8 +14,8 @@ import ./words { Span, is_number, numbers_of, stem_of, words_of }
 // tried, the plainest first.
 pub table Plan      | keeps_title: Bool | copies_folders: Bool {
   title             | true              | false
-  id                | false             | false
   title_and_folders | true              | true
+  id                | false             | false
   id_and_folders    | false             | true
 }
 
@@ -142,6 +142,7 @@ fn Draft.whole_name(self) -> Cut {
 
 // Of the numbers near the name's ends, prefers one that the destination has, and then the longest.
 fn Draft.likeliest_id(self, numbers: [Span]) -> Span? {
+  if numbers.size <= 1 { return numbers.first() }
   (numbers.first_items(lookahead) + numbers.last_items(lookahead)).max_by(
     number => (@place_of(number.of(@name)) is not none, number.size())
   )
@@ -149,6 +150,7 @@ fn Draft.likeliest_id(self, numbers: [Span]) -> Span? {
 
 // Returns where the destination has this number, outside what's been copied.
 fn Draft.place_of(self, number: [u8]) -> Span? {
+  if not @move.destination.contains(number) { return none }
   numbers_of(@move.destination)
     .last_where(place => place.of(@move.destination) == number and @is_free(place))
 }

@@ -1,7 +1,7 @@
 // Finds a run of words that an old name and a new one share, as "Big%20Anvil" and "big-anvil" do.
 import ./cuts { starts_inner_word }
 import ./respelling { Spelling, is_same_word, lookahead }
-import ./words { Span, gap_end, is_number, punctuation, stem_of, words_of }
+import ./words { Span, gap_end, is_number, punctuation, stem_of, word_from }
 
 // Where the words are in each name, and how they've changed.
 pub data Run {
@@ -14,9 +14,17 @@ pub data Run {
 // Returns the longest that could be a title, which is more than a number or an extension.
 pub fn longest_run(take old_name: [u8], take new_name: [u8]) -> Run? {
   var longest: Run? = none
-  new_words = words_of(new_name)
-  for old_word in words_of(stem_of(old_name)).first_items(lookahead) {
-    for new_word in new_words.first_items(lookahead) {
+  var old_end = 0
+  stem = stem_of(old_name)
+  for _ in 0..lookahead {
+    old_word = word_from(stem, old_end) else break
+    old_end = old_word.end
+    var new_end = 0
+    for _ in 0..lookahead {
+      new_word = word_from(new_name, new_end) else break
+      new_end = new_word.end
+      if stem[old_word.start].lower_ascii() != new_name[new_word.start].lower_ascii() { continue }
+
       start = Run {
         old_place: Span { start: old_word.start, end: old_word.start },
         new_place: Span { start: new_word.start, end: new_word.start },
