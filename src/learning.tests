@@ -168,3 +168,99 @@ test "a cut isn't learned from two pages, or where a swap does as well" {
   expect learned_from(List.filled_by(20, n => "/p/item-{n}.html /q/{n}"))
     == [`20 /q/{-1} with "item-" as "", ".html" as ""`]
 }
+
+type Shape = id_kept | title_kept | both_kept | joined | spaced | run_together
+
+// The fixed text of a folder's moves.
+data Style { old_gap: Text, new_gap: Text, marker: Text, old_ending: Text, new_ending: Text }
+
+const title_words: List<Text> = [
+  "big", "anvil", "rope", "rocket", "skates", "top", "10", "2024", "4x4", "cafés", "été", "p",
+  "html",
+]
+
+fn one_of(choices: [Text], edit rng: random.Rng) -> Text { choices[rng.below(choices.size)] }
+
+fn capitalized(word: Str) -> Text {
+  concat([word.bytes[..1].upper_ascii(), word.bytes[1..]]).utf8_lossy()
+}
+
+// Written from the ticket's words, with nothing from the code.
+fn split_at_capitals(name: Str, gap: Str) -> Text {
+  var split = "", previous: Char = ' '
+  for letter in name.chars {
+    if letter is 'A'..='Z' and previous is 'a'..='z' { split.add(gap) }
+    split.push_char(letter)
+    previous = letter
+  }
+
+  split
+}
+
+// Returns the page's old name and its new one, before any capital is lowered or word renamed.
+fn names_of(shape: Shape, style: Style, id: Int, words: [Text]) -> (Text, Text) {
+  (title, new_title) = (words.join(style.old_gap), words.join(style.new_gap))
+  match shape {
+    :id_kept => ("{id}{style.marker}{title}", "{id}")
+    :title_kept => ("{id}{style.marker}{title}", new_title)
+    :both_kept => ("{title}{style.marker}{id}", "{id}/{new_title}")
+    :joined => ("{id}/{title}", "{new_title}{style.marker}{id}")
+    :spaced => (words.join("%20"), new_title)
+    :run_together => {
+      name = words.map(capitalized).join("")
+      (name, split_at_capitals(name, style.new_gap))
+    }
+  }
+}
+
+fn made_up_folder(shape: Shape, edit rng: random.Rng) -> List<Text> {
+  style = Style {
+    old_gap: one_of(["-", "_"], edit rng),
+    new_gap: one_of(["-", "_"], edit rng),
+    marker: one_of(["-", "_", "--", "-p-", "_item_"], edit rng),
+    old_ending: one_of(["", ".html", ".mp3", "/"], edit rng),
+    new_ending: one_of(["", ".html", "/"], edit rng),
+  }
+
+  (capital_share, renamed_share) = ([0.0, 0.5, 1.0][rng.below(3)], [0.0, 0.2][rng.below(2)])
+  subfolders: List<Text> = if rng.chance(0.5) { [""] } else { ["/x", "/y", "/x/z", "/y/x/w"] }
+  List.filled_by(300, n => {
+    var words = List.filled_by(rng.between(1, 4), _ => one_of(title_words, edit rng))
+    if rng.chance(renamed_share) { words[rng.below(words.size)] = "acme" }
+    if rng.chance(capital_share) { words = words.map(capitalized) }
+
+    (name, new_name) = names_of(shape, style, n * n + 1, words)
+    folder = "{Int(shape)}{one_of(subfolders, edit rng)}"
+    final_name = new_name.lower_ascii().replace("acme", "zenith")
+    "/old{folder}/{name}{style.old_ending} /new{folder}/{final_name}{style.new_ending}"
+  })
+}
+
+test "one rewrite explains 99% of each shape's folder, whatever its fixed text" (seed: u64) {
+  var rng = random.new(seed), shapes = Shape.all.list()
+  rng.shuffle(edit shapes)
+  folders = shapes.first_items(rng.between(1, 3)).map(shape => made_up_folder(shape, edit rng))
+  list = folders.flatten().join("\n")
+  listed = flatten.flatten(moves.parse(list)).moves
+  learned = learn(listed)
+  for shape in shapes.first_items(folders.size) {
+    var choices = List<Size>()
+    for at, move in listed {
+      if move.path.starts_with("/old{Int(shape)}/") { choices.push(learned.choices[at]) }
+    }
+
+    expect 100 * (count_uses(choices, learned.rewrites).max() else 0) >= 99 * choices.size
+  }
+}
+
+test "a cut doesn't look like fixed text, or like a rewrite that has none" {
+  lines = titled_pages(5, (id, title) => "/a/{id}-{title} /t/{id}")
+    + titled_pages(5, (id, title) => "/b/\{id}{id}-{title} /t/{id}")
+    + [`/c /t/{id}`, "/d/7 /t/7"]
+  expect learned_from(lines) == [
+    `5 /t/{id} where {-1} is {id}-{title}`,
+    `5 /t/{id} where {-1} is {{id}{id}-{title}`,
+    `1 /t/{{id}`,
+    `1 /t/{-1}`,
+  ]
+}

@@ -12,6 +12,12 @@ const sample = """
   /p/2 /shop/2
   """
 
+const sample_with_cut = """
+  /p/1-BigSaw.html /shop/1/big-saw
+  /p/10-OldAxe.html /shop/10/old-axe
+  /p/2-TinCan.html /shop/2/tin-can
+  """
+
 fn moves_in(list: Str) -> List<Move> { flatten.flatten(moves.parse(list)).moves }
 
 fn resolved(bytes: [u8], path: Str) -> Text? {
@@ -41,7 +47,7 @@ test "the last check notices a wrong destination, a missing path and an extra on
 }
 
 test "a pack with any bit flipped, or cut short anywhere, is refused" {
-  bytes = pack_moves(moves_in(sample)).bytes
+  bytes = pack_moves(moves_in(each(sample, sample_with_cut))).bytes
   for at in 0..bytes.size {
     expect pack.open(bytes[..at]) fails _
     for bit in 0..8 {
@@ -55,6 +61,13 @@ test "a pack with any bit flipped, or cut short anywhere, is refused" {
 test "version 2 is only written for a rewrite that needs it" {
   (list, version) = each((sample, 1), (`/a /{name}`, 1), (`/a /{-1}`, 2), (`/a /{2}`, 2))
   expect pack_moves(moves_in(list)).bytes[3] == version
+}
+
+test "a cut is saved in version 2, and redirects no other path that it fits" {
+  bytes = pack_moves(moves_in(sample_with_cut)).bytes
+  expect bytes[3] == 2 and pack.open(bytes).rewrite_uses() == [3]
+  expect resolved(bytes, "/p/10-OldAxe.html") == "/shop/10/old-axe"
+  expect resolved(bytes, each("/p/1-OldAxe.html", "/p/20-TinCan.html", "/p/2-tin-can.html")) is none
 }
 
 test "a pack whose version has changed is refused" {
@@ -72,10 +85,10 @@ fn describe_rewrites(bytes: [u8]) {
 }
 
 test "damage under a matching checksum can't crash or hang a reader" (changes: List<(u8, u8)>) {
-  var bytes = pack_moves(moves_in(sample)).bytes
+  var bytes = pack_moves(moves_in(each(sample, sample_with_cut))).bytes
   for (at, byte) in changes { bytes[8 + Int(at) % (bytes.size - 8)] = byte }
-  bytes.store_le32(4, crc.crc32c(0, bytes[8..]))
-  for path in ["/about", "/acme/Big_Saw.html", "/p/10"] {
+  bytes.store_le32(4, crc.crc32c(bytes[3] - 1, bytes[8..]))
+  for path in ["/about", "/acme/Big_Saw.html", "/p/10", "/p/1-BigSaw.html"] {
     _ = resolved(bytes, path) catch Damaged(_) { none }
   }
 

@@ -40,3 +40,15 @@ odd = sorted(old for old, new in final.items() if new in misspelled)
 assert [line.split("\t")[0] for line in run("odd", "pack")] == odd
 uses = [int(line.split("\t")[0]) for line in run("rewrites", "pack")]
 assert sum(uses[:6]) == len(final) - len(odd) and sum(uses) == len(final), uses
+
+# Cuts have changed nothing here: the rewrites and the size are those from before there were any.
+assert len(odd) == 104 and run("odd", "--unjudged", "pack") == []
+assert os.path.getsize("pack") <= 11_479_681 * 1.01
+assert [line.split("\t")[1] for line in run("rewrites", "pack")[:6]] == [
+    '/zenith/shop/{3..-1} with "acme" as "zenith"',
+    "/zenith/community/{-1}",
+    '/zenith/news/{-1} with "acme" as "zenith"',
+    'https://help.example/{2..-1} in lower case with "Acme" as "zenith", "_" as "-"',
+    '/zenith/shop/{2..-1} with ".html" as "", "acme" as "zenith"',
+    "/zenith/offers.html",
+]
