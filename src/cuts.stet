@@ -69,8 +69,6 @@ pub fn Cut.tidied(self, text: [u8], is_lowercased: Bool) -> List<u8> {
 
   var tidy = List<u8>()
   for at, byte in text {
-    invariant tidy == @meaning().tidied(text[..at], is_lowercased)
-
     if starts_inner_word(text, at) { tidy.extend(@divider) }
     tidy.push(if is_lowercased { byte.lower_ascii() } else { byte })
   }

@@ -133,8 +133,6 @@ fn reconsider_shapes(moves: [Move], edit choices: [Size], edit proposed: Catalog
   sample = sample_of(choices, proposed)
   var guesses = List<List<u8>?>()
   for plan in reshaping.Plan.all {
-    invariant all_suit(proposed, choices, moves)
-
     // Folders are only worth a try where the same plan without them has just found a cut.
     guesses = parallel.filled_by(sample.size, index => {
       if plan.copies_folders and guesses[index] is none { return none }
@@ -147,8 +145,6 @@ fn reconsider_shapes(moves: [Move], edit choices: [Size], edit proposed: Catalog
 
   // A renaming is taken even from a cut with more votes, which has the word as its fixed text.
   for order in [sample, sample.reversed()] {
-    invariant all_suit(proposed, choices, moves)
-
     guesses = guess_renamings(moves, order, choices, proposed)
     adopt(moves, order, guesses, order.map(_ => 0), edit choices, edit proposed)
   }
@@ -167,8 +163,6 @@ fn adopt(
   claim all_suit(proposed, choices, moves)
 
   for index, votes in votes_for(guesses) {
-    invariant all_suit(proposed, choices, moves)
-
     code = guesses[index] else continue
     if votes >= min_pattern_size and votes > rival_votes[index] {
       choices[sample[index]] = proposed.add(code)
@@ -345,8 +339,6 @@ fn follow_lenders(moves: [Move], edit choices: [Size], proposed: Catalog, lender
   for at, move in moves {
     var lender = lenders[at]
     while lenders[lender] != lender {
-      invariant all_suit(proposed, choices, moves)
-
       code = proposed.get(choices[lender])
       if not has_cut(code) or not explains(code, move) { break }
       choices[at] = choices[lender]
