@@ -46,11 +46,13 @@ None.
 - A path that isn't UTF-8 can only be looked up through standard input.
 - A word that's changed on at least 3 pages may count as a renaming, and become part of the usual
   rewrite.
-- Moves that cut a segment into an id and a title, join two segments, turn `%20` into `-` or `_`,
-  or split a name at its capitals are learned, with lower case and one renamed word too. If a
+- Moves that cut a segment into an id and a title, join an id to a title, turn `%20` into `-` or
+  `_`, or split a name at its capitals are learned, with lower case and a renamed word too. If a
   folder's moves all have one such shape, one rewrite explains at least 99% of them.
 - Such a shape has to show on at least 3 pages. A title of one word doesn't show a split or a `%20`.
-- A pack is saved in format 1 unless it needs format 2. Both open, and `pack` replaces either.
+- A cut is only learned where more pages agree on it than on a rewrite that has none.
+- A pack is saved in format 1 unless a rewrite has a cut, or fixed text that looks like `{3}` or
+  `{-1}`. Then it's in format 2. Both open, and `pack` replaces either.
 - `rewrites` never prints two rewrites of a new pack alike. It prints an old pack as it always did.
 - Packs are taken to be the owner's own, so there are no limits against forged ones.
 - A rewrite is a *pattern* in a folder if at least 3 moves there use it, and no other is used 50

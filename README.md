@@ -32,7 +32,8 @@ Build it with `stet build -o forwarder`. A list has an old path and a new one on
 |-|-|
 | `pack MOVES -o PACK` | Saves the pack, and prints a line for each path that's left out. `-` reads standard input. |
 | `resolve PACK [PATH...]` | Prints each path's destination, or an empty line if it has none. With no paths, it answers each line of standard input as it arrives. |
-| `odd PACK` | Prints the moves that break the usual pattern, and where the pattern would have sent them. |
+| `odd PACK` | Prints the moves that break the usual pattern, and where the pattern would have sent them. If any moves are unjudged, it counts them on standard error. |
+| `odd --unjudged PACK` | Prints the moves that couldn't be judged, as `list` would. |
 | `rewrites PACK` | Prints each rewrite, after the number of moves that use it. |
 | `list PACK` | Prints every move, as a list that `pack` can read. |
 
@@ -44,13 +45,49 @@ before it are packed, so check that the export succeeded too.
 
 `--out` can't be a device or a pipe, except that `-o /dev/null` is a dry run.
 
-In a rewrite, `{3}` is the old path's third segment, `{-1}` is its last, and `{3..-1}` is those two
-and all between. A segment ends at `/`, `?`, `&` or `=`. A move that no pattern explains gets a
-rewrite of its own, and still resolves correctly. [NOTES.md](NOTES.md) has the finer rules, and the
-top of src/pack.stet has the file's format.
+Each move is usual, odd or *unjudged*. It's unjudged if there's no pattern to compare it with, as in
+a folder of 50 or more moves like `/node/17` to `/story/big-anvil`. It still resolves as listed.
 
 `odd` is a guess. It can miss a misspelling that 3 or more pages share, since that may be learned as
 a renaming, and it can report a rare renaming that's right.
+
+Older packs still open. A pack that needs format 2, as one with a `where` below does, is refused by
+the program from before that format, which says that it isn't a pack. Update the server first.
+[NOTES.md](NOTES.md) has the finer rules, and the top of src/pack.stet has the file's format.
+
+## Reading a rewrite
+`{3}` is the old path's third segment, `{-1}` is its last, and `{3..-1}` is those two and all
+between. A segment ends at `/`, `?`, `&` or `=`. The rest is fixed text, in which a `{` is doubled,
+unless the pack is in format 1.
+
+A rewrite that ends in `where` cuts one segment into a `{title}`, and perhaps an `{id}` of digits.
+
+| Old | New | Rewrite |
+|-|-|-|
+| /forum/123-big-anvil | /t/123 | `/t/{id} where {-1} is {id}-{title}` |
+| /kb/123-big-anvil.html | /help/big-anvil | `/help/{title} where {-1} is {id}-{title}.html` |
+| /store/big-anvil-p-123.html | /p/123/big-anvil | `/p/{id}/{title} where {-1} is {title}-p-{id}.html` |
+| /art/123/big-anvil | /a/big-anvil-123 | `/a/{title}-{-2} where {-1} is {title}` |
+| /files/Big%20Anvil.pdf | /assets/big-anvil.pdf | `/assets/{title} in lower case with "%20" as "-" where {-1} is {title}` |
+| /Pages/BigAnvil.aspx | /pages/big-anvil | `/pages/{title} split at capitals by "-" in lower case where {-1} is {title}.aspx` |
+
+These change the title and the copied segments, but not the fixed text or `{id}`:
+- `split at capitals by "-"` puts a hyphen before each ASCII capital that follows a lower-case ASCII
+  letter.
+- `in lower case` lowers ASCII capitals.
+- `with "acme" as "zenith"` replaces that text wherever it appears. In a rewrite with `where`, it
+  comes after the other two, so it finds `Acme` too. In any other, it comes first.
+
+### What isn't learned
+These moves get rewrites of their own, or several for one folder, and still resolve correctly.
+- A new name that isn't made from the old path, or a title whose words are dropped or reordered.
+- A name that's split in another way, such as `XMLParser` to `xml-parser`, or `Top10` to `top-10`.
+- Changes to accented letters, and decoding any escape but `%20`.
+- An id with letters in it, or with nothing between it and its title, as in `anvil123`.
+- Cutting two segments of one path, or joining two that are both more than a number.
+- A shape, or a renamed word, that fewer than 3 pages show.
+- More than 4 replacements in one rewrite, or a path of more than 64 segments.
+- One cut for both the pages at a folder's top and those in subfolders that are kept. That takes two.
 
 ## Size and speed
 These were measured on four cores, with the million moves that test/made_up_site.py makes up.
@@ -59,8 +96,11 @@ These were measured on four cores, with the million moves that test/made_up_site
 |-|-|
 | The list | 72 MB, or 12.6 MB sorted and gzipped |
 | The pack | 11.5 MB, mostly the pages' random names. Six rewrites explain all but 104 misspelled moves. |
-| Packing | 3 s, in 190 MB of memory |
+| Packing | 3.5 s, in 190 MB of memory |
 | Resolving | 7 ms to start, and then over a million paths a second |
+
+The million moves of test/reshaped_site.py, which have all six shapes above, pack in 8 s and 330 MB
+of memory, from 57 MB to 16 MB.
 
 A million moves from `/p/N` to `/q/N` pack into 153 bytes. A million random ones don't shrink at all.
 
@@ -101,8 +141,12 @@ src/by_hand.stet, which says what it means to follow a list by hand.
 - How `resolve` reads its paths and prints its answers, what `list` and `rewrites` print, the counts
   and the exit codes. `pack`, `resolve` and `list` agree with plain models of the spec, on generated
   paths and sites, on near misses of those paths, and on a million moves.
-- `odd` agrees with a plain model of the rules in NOTES.md. Those rules count learned rewrites,
-  which are a best guess, so it can report a right move or miss a wrong one.
+- Each move's verdict agrees with a plain model of the rules in NOTES.md, and the count of unjudged
+  moves is the number that `--unjudged` prints. Those rules count learned rewrites, which are a best
+  guess, so `odd` can report a right move or miss a wrong one.
+- One rewrite explains at least 99% of a folder that has one of the six shapes, on made-up folders
+  and on a million moves, and different rewrites are printed differently.
+- A pack from before format 2 reads as it did, and a pack with a cut is marked as format 2.
 - The automaton has the fewest states possible, the rewrites are few, and the order of the lines
   doesn't change the pack.
 - A pack with a flipped bit or a missing end is refused. A kill, a power loss or a failing disk
