@@ -1,7 +1,10 @@
 # Notes
 
 ## Open questions
-None.
+- What should `--slash` do when the slash would turn a destination into an old path? With `/a /b`
+  and `/b/ /c`, it would send `/a` to `/b/`, which moves again. With `/x/ /x`, it would send `/x/`
+  to itself. Both break rule 1, so for now such a destination is packed without its slash, and
+  `pack` says so. It could instead follow the chain on, and leave out the loops that this makes.
 
 ## Rules that must always hold
 1. Every listed path leads in one step to exactly its final destination.
@@ -17,6 +20,8 @@ None.
    is the number that `odd --unjudged` prints.
 10. No pack, old or new, is ever misread. The program from before format 2 answers a new pack
     correctly or refuses it.
+11. Without `--slash`, every list gives the same pack as it did before that option, byte for byte.
+12. `--slash` never changes an old path.
 
 ## Other rules
 - A path is any run of bytes with no space or control character, so a whole URL will do. Paths are
@@ -34,6 +39,12 @@ None.
 - A repeated line is harmless. A path that moves to itself is a loop.
 - A path with two destinations is left out even if both end at one place. So is a path that leads
   into a loop, or to a path with two destinations.
+- `pack --slash` follows chains first, and then ends each destination's address, which is all that
+  comes before its first `?` or `#`, with a slash. It skips an address that ends in a slash, has a
+  `.` after its last slash, starts with `//` or doesn't start with `/`.
+- A slash is withheld if the destination would then be one of the list's old paths, even one that's
+  left out. `pack` names each such move on standard error, before the counts.
+- `--slash` changes neither the report, nor which paths are packed, nor the exit code.
 - `pack` prints its report before it saves. If the report can't be written, as to a full disk or a
   closed pipe, it says so and saves nothing.
 - `pack` only replaces an empty ordinary file or another pack. It follows a link at `--out`, and
@@ -48,7 +59,8 @@ None.
   rewrite.
 - Moves that cut a segment into an id and a title, join an id to a title, turn `%20` into `-` or
   `_`, or split a name at its capitals are learned, with lower case and a renamed word too. If a
-  folder's moves all have one such shape, one rewrite explains at least 99% of them.
+  folder's moves all have one such shape, one rewrite explains at least 99% of them, except in the
+  three rare kinds of folder that README.md gives.
 - Such a shape has to show on at least 3 pages. A title of one word doesn't show a split or a `%20`.
 - A cut is only learned where more pages agree on it than on a rewrite that has none.
 - A pack is saved in format 1 unless a rewrite has a cut, or fixed text that looks like `{3}` or
