@@ -60,6 +60,19 @@ pub spec fn is_true_reason(list: [Listing], path: [u8], reason: Reason) -> Bool 
   }
 }
 
+// A destination with a slash at the end of its address, unless it's one that stays as it is.
+pub spec fn with_slash(destination: [u8]) -> List<u8>? {
+  end = destination.find_where(byte => byte == '?' or byte == '#') else destination.size
+  address = destination[..end]
+  is_on_this_site = address.get(0) == '/' and address.get(1) != '/'
+  is_file = any dot in 0..address.size {
+    address[dot] == '.' and every later in dot..address.size { address[later] != '/' }
+  }
+
+  if not is_on_this_site or is_file or address.last() == '/' { return none }
+  address + ['/'] + destination[end..]
+}
+
 // A path reaches the next one, and all that the next one reaches.
 pub proof fn reaches_by_next(list: [Listing], path: [u8], end: [u8]) {
   require next_path(list, path) is some(next) and (next == end or reaches(list, next, end))
