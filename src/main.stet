@@ -9,6 +9,7 @@ import ./moves { BadLine, NoMoves }
 import ./oddities
 import ./pack { NotAPack, Pack }
 import ./packing { Packed }
+import ./slashes { Slash }
 
 // What's saved is the pack of the list that was read, and each listed path that it lacks has been
 // reported by then.
@@ -50,6 +51,8 @@ type Command =
 
 data PackOptions {
   out: cli.File,  // where to save the pack
+  // end each destination's address with a slash, unless it's a file or on another site
+  slash: Bool,
 }
 
 data OddOptions {
@@ -92,7 +95,7 @@ fn main() -> u8 {
 
 fn run(command: Command) -> Outcome {
   match command {
-    :pack(list, options) => pack_list(list.path(), options.out.path())
+    :pack(list, options) => pack_list(list.path(), options.out.path(), options.slash)
     :resolve(file, paths) => resolve(pack.open(io.read(file.path())), paths)
     :odd(file, options) if options.unjudged => print_unjudged(pack.open(io.read(file.path())))
     :odd(file, _) => print_odd_moves(pack.open(io.read(file.path())))
@@ -101,7 +104,7 @@ fn run(command: Command) -> Outcome {
   }
 }
 
-fn pack_list(list: Path?, out: Path) -> Outcome {
+fn pack_list(list: Path?, out: Path, adds_slashes: Bool) -> Outcome {
   // Every refusal comes before the save, and so leaves --out as it was.
   claim if fails { io.save never returned _ }
 
@@ -109,7 +112,13 @@ fn pack_list(list: Path?, out: Path) -> Outcome {
   if not is_dry_run { check_replaceable(out) }
   input = io.reader_or_stdin(list).read_all()
   flat = flatten.flatten(moves.parse_whole(input))
-  packed = packing.pack_moves(flat.moves)
+  chosen: List<Slash> = if adds_slashes { slashes.choose(flat) } else { [] }
+  packed = if adds_slashes {
+    packing.pack_moves(slashes.applied(flat.moves, chosen))
+  } else {
+    packing.pack_moves(flat.moves)
+  }
+
   proof packing.flattened_and_packed(moves.parse(input), flat, pack.open(packed.bytes))
 
   // The report comes first, so that a pack is never saved whose report was lost.

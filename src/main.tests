@@ -187,6 +187,84 @@ test "a list that's too short to have a pattern is all unjudged" with scenarios 
   })
 }
 
+const unslashed_list = """
+  /anvil /shop/anvil
+  /old-anvil /anvil
+  /find /search?q=a.b/c
+  /manual /guide#top?x
+  /home /
+  /page2 /?page=2
+  /team/ /people/
+  /pdf /assets/guide.pdf?v=2
+  /docs /v1.2/docs
+  /partner https://partner.example/shop
+  /cdn //cdn.example/logo
+  /rel next/page
+
+  """
+
+test "--slash adds a slash to the destinations that want one, and to no old path" with scenarios {
+  with_tool(() => {
+    packing = run_command("pack --slash - -o pack", input: unslashed_list)
+    expect packing.exit_code == 0 and packing.stdout == ""
+    expect packing.stderr.starts_with("moves:    12 (1 shortened from chains)\n")
+    expect run_command("list pack") == CommandResult {
+      stdout: """
+        /anvil\t/shop/anvil/
+        /cdn\t//cdn.example/logo
+        /docs\t/v1.2/docs/
+        /find\t/search/?q=a.b/c
+        /home\t/
+        /manual\t/guide/#top?x
+        /old-anvil\t/shop/anvil/
+        /page2\t/?page=2
+        /partner\thttps://partner.example/shop
+        /pdf\t/assets/guide.pdf?v=2
+        /rel\tnext/page
+        /team/\t/people/
+
+        """,
+    }
+
+    expect run_command("resolve pack /old-anvil /anvil/ /team/ /team /shop/anvil")
+      == CommandResult { exit_code: 1, stdout: "/shop/anvil/\n\n/people/\n\n\n" }
+
+    expect run_command("pack - -o pack", input: unslashed_list).exit_code == 0
+    expect run_command("resolve pack /old-anvil /find /docs")
+      == CommandResult { stdout: "/shop/anvil\n/search?q=a.b/c\n/v1.2/docs\n" }
+  })
+}
+
+test "slashes are learned and judged, but the report quotes the list" with scenarios {
+  input = "/shop/rope /item/rope\n/shop/saw /item/saw\n/shop/skates /item/skates\n"
+    + "/shop/anvil /item/anvil\n/shop/magnet /itme/magnet\n/jobs /careers\n/jobs /company\n"
+  with_tool(() => {
+    packing = run_command("pack - -o pack --slash", input: input)
+    expect packing.exit_code == 1
+    expect packing.stdout == "line 6: /jobs has 2 destinations: /careers, /company (line 7)\n"
+    expect run_command("odd pack")
+      == CommandResult { stdout: "/shop/magnet\t/itme/magnet/\texpected /item/magnet/\n" }
+    expect run_command("rewrites pack")
+      == CommandResult { stdout: "4\t/item/\{-1}/\n1\t/itme/\{-1}/\n" }
+  })
+}
+
+test "a slash never makes a second step or a loop" with scenarios {
+  (input, listed) = each(
+    ("/a /b\n/b/ /c\n", "/a\t/b\n/b/\t/c/\n"),
+    ("/a /b?q\n/b/?q /c\n/d /b?r\n", "/a\t/b?q\n/b/?q\t/c/\n/d\t/b/?r\n"),
+    ("/x/ /x\n", "/x/\t/x\n"),
+    ("/x /x/\n", "/x\t/x/\n"),
+    ("/a/ /b\n/b/ /a\n", "/a/\t/b\n/b/\t/a\n"),
+    ("/z/ /z/\n/a /b\n/b/ /c\n/b/ /d\n/y /z\n", "/a\t/b\n/y\t/z\n"),
+  )
+
+  with_tool(() => {
+    _ = run_command("pack --slash - -o pack", input: input)
+    expect run_command("list pack") == CommandResult { stdout: listed }
+  })
+}
+
 // Tries the list as a file and as standard input, with an old pack and without one.
 fn expect_refused(input: [u8], message: Str) {
   before = read_file_bytes("pack")
