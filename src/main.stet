@@ -5,7 +5,7 @@ import io
 import system
 import ./automaton { Damaged }
 import ./flatten { Flattened, LeftOut }
-import ./moves { BadLine, NoMoves }
+import ./moves { BadLine, Move, NoMoves }
 import ./oddities
 import ./pack { NotAPack, Pack }
 import ./packing { Packed }
@@ -130,6 +130,7 @@ fn pack_list(list: Path?, out: Path, adds_slashes: Bool) -> Outcome {
     io.save(out, packed.bytes)
   }
 
+  print_withheld(flat.moves, chosen)
   io.print_error(summary(flat, packed, input.size))
   if flat.left_out.is_empty() { :complete } else { :incomplete }
 }
@@ -140,6 +141,16 @@ fn print_report(left_out: [LeftOut]) {
   }
 
   io.write_stdout(left_out.flat_map(each => concat([each.describe(), "\n"])))
+}
+
+fn print_withheld(plain: [Move], chosen: [Slash]) {
+  for at, slash in chosen {
+    :withheld(old_path) = slash else continue
+    (path, destination) = (plain[at].path.utf8_lossy(), plain[at].destination.utf8_lossy())
+    io.print_error(
+      "no slash: {path} moves to {destination}, since {old_path.utf8_lossy()} is an old path"
+    )
+  }
 }
 
 fn is_null_device(out: Path) -> Bool {

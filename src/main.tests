@@ -265,6 +265,20 @@ test "a slash never makes a second step or a loop" with scenarios {
   })
 }
 
+test "a move whose slash is withheld is named, and isn't left out" with scenarios {
+  with_tool(() => {
+    packing = run_command("pack --slash - -o pack", input: "/x/ /x\n/a /m\n/m /b\n/b/ /c\n")
+    expect packing.exit_code == 0 and packing.stdout == ""
+    expect packing.stderr.lines()[..5] == [
+      "no slash: /a moves to /b, since /b/ is an old path",
+      "no slash: /m moves to /b, since /b/ is an old path",
+      "no slash: /x/ moves to /x, since /x/ is an old path",
+      "moves:    4 (1 shortened from chains)",
+      "left out: 0",
+    ]
+  })
+}
+
 // Tries the list as a file and as standard input, with an old pack and without one.
 fn expect_refused(input: [u8], message: Str) {
   before = read_file_bytes("pack")
