@@ -515,6 +515,55 @@ test "matches the model whatever the paths hold" (
   expect_as_modeled(listed, edit rng)
 }
 
+// Packs the moves both ways. Only the destinations may differ, and just as the model says.
+fn expect_slashes_as_modeled(listed: [(Text, Text)], edit rng: random.Rng) {
+  (input, lines) = written_out(listed, edit rng)
+  var kept = "", withheld = List<Text>(), ends = List<Text>()
+  for path in Set.of(lines.map(line => line.path)).keys().sorted() {
+    :arrives(destination, _) = plain_model.follow(lines, path) else continue
+    slash = plain_model.slash(lines, destination)
+    end = if slash is :becomes(slashed) { slashed } else { destination }
+    kept.add("{path}\t{end}\n")
+    ends.push(end)
+    if slash is :would_be_old_path(other) {
+      withheld.push("no slash: {path} moves to {destination}, since {other} is an old path")
+    }
+  }
+
+  with_tool(() => {
+    plain = run_command("pack - -o plain", input: input)
+    slashed = run_command("pack --slash - -o pack", input: input)
+    expect slashed.exit_code == plain.exit_code and slashed.stdout == plain.stdout
+    expect slashed.stderr.lines().first_items(withheld.size + 2)
+      == withheld.map(line => line[..]) + plain.stderr.lines().first_items(2)
+    if listed.is_empty() { return }
+    expect run_command("list pack") == CommandResult { stdout: kept }
+
+    // Nobody is sent on a second time.
+    expect run_command("resolve pack", input: ends.map(end => "{end}\n").join("")).stdout
+      == "\n".repeat(ends.size)
+  })
+}
+
+test "--slash matches the model on made-up sites" (seed: u64) with scenarios {
+  var rng = random.new(seed)
+  expect_slashes_as_modeled(made_up_moves(edit rng), edit rng)
+}
+
+test "--slash matches the model where paths differ by little but a slash" (seed: u64)
+    with scenarios {
+  var rng = random.new(seed), paths = List<Text>()
+  for _ in 0..rng.between(1, 12) {
+    address = one_of(["/", "/a", "/b", "/é", "/v1.2", "//a", "a"], edit rng)
+      + one_of(["", "", "/c", "/c.pdf"], edit rng)
+    rest = one_of(["", "", "?q=a.b", "?q=/", "#top", "#top?q"], edit rng)
+    paths.append(["{address}{rest}", "{address}/{rest}"])
+  }
+
+  listed = List.filled_by(paths.size / 2, _ => (one_of(paths, edit rng), one_of(paths, edit rng)))
+  expect_slashes_as_modeled(listed, edit rng)
+}
+
 test "wherever a list is cut, its pack has only moves that the whole list gives" (seed: u64)
     with scenarios {
   var rng = random.new(seed)

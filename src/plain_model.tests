@@ -45,3 +45,16 @@ pub fn follow(lines: [Line], path: Str) -> Ending {
     at = onward[0].destination
   }
 }
+
+// What `pack --slash` does with a final destination.
+pub type Slash = stays | becomes(Text) | would_be_old_path(Text)
+
+pub fn slash(lines: [Line], destination: Str) -> Slash {
+  address = destination.cut('?').0.cut('#').0
+  if address.ends_with("/") { return :stays }
+  if address.split('/').last() is some(name) and name.contains(".") { return :stays }
+  if address.starts_with("//") or not address.starts_with("/") { return :stays }
+
+  slashed = "{address}/{destination.trim_prefix(address)}"
+  if lines_for(lines, slashed).is_empty() { :becomes(slashed) } else { :would_be_old_path(slashed) }
+}

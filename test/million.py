@@ -52,3 +52,14 @@ assert [line.split("\t")[1] for line in run("rewrites", "pack")[:6]] == [
     '/zenith/shop/{2..-1} with ".html" as "", "acme" as "zenith"',
     "/zenith/offers.html",
 ]
+
+# With --slash, the same rules explain the same moves. Only the site's own pages get a slash.
+assert not any("?" in new or "#" in new or new.endswith("/") for new in final.values())
+slashed = {
+    old: new + "/" if new.startswith("/") and "." not in new.rsplit("/", 1)[1] else new
+    for old, new in final.items()
+}
+assert run("pack", "--slash", "-", "-o", "pack", given=text, exit_code=1) == report
+assert run("list", "pack") == [f"{old}\t{slashed[old]}" for old in sorted(final)]
+assert [line.split("\t")[0] for line in run("odd", "pack")] == odd
+assert [int(line.split("\t")[0]) for line in run("rewrites", "pack")][:6] == uses[:6]
