@@ -62,6 +62,8 @@ pub spec fn is_true_reason(list: [Listing], path: [u8], reason: Reason) -> Bool 
 
 // A destination with a slash at the end of its address, unless it's one that stays as it is.
 pub spec fn with_slash(destination: [u8]) -> List<u8>? {
+  opaque
+
   end = destination.find_where(byte => byte == '?' or byte == '#') else destination.size
   address = destination[..end]
   is_on_this_site = address.get(0) == '/' and address.get(1) != '/'
@@ -71,6 +73,12 @@ pub spec fn with_slash(destination: [u8]) -> List<u8>? {
 
   if not is_on_this_site or is_file or address.last() == '/' { return none }
   address + ['/'] + destination[end..]
+}
+
+// What a pack holds for a final destination. It gets no slash that would make it an old path.
+pub spec fn as_packed(list: [Listing], adds_slashes: Bool, destination: [u8]) -> [u8] {
+  slashed = with_slash(destination) else return destination
+  if adds_slashes and not is_listed(list, slashed) { slashed } else { destination }
 }
 
 // A path reaches the next one, and all that the next one reaches.

@@ -14,9 +14,12 @@ import ./slashes { Slash }
 // What's saved is the pack of the list that was read, and each listed path that it lacks has been
 // reported by then.
 claim before io.save(_, bytes, _) {
-  last io.Reader.read_all returned input and any print_report(left_out) returned _ {
-    packing.is_pack_of(moves.parse(input), pack.open(bytes), left_out)
-  }
+  last cli.read<Options> returned options
+    and options.command is :pack(_, asked)
+    and last io.Reader.read_all returned input
+    and any print_report(left_out) returned _ {
+      packing.is_pack_of(moves.parse(input), asked.slash, pack.open(bytes), left_out)
+    }
 }
 
 // Nothing is saved from an export that printed no moves, or that stopped partway through a line.
@@ -113,13 +116,17 @@ fn pack_list(list: Path?, out: Path, adds_slashes: Bool) -> Outcome {
   input = io.reader_or_stdin(list).read_all()
   flat = flatten.flatten(moves.parse_whole(input))
   chosen: List<Slash> = if adds_slashes { slashes.choose(flat) } else { [] }
-  packed = if adds_slashes {
-    packing.pack_moves(slashes.applied(flat.moves, chosen))
-  } else {
-    packing.pack_moves(flat.moves)
-  }
-
-  proof packing.flattened_and_packed(moves.parse(input), flat, pack.open(packed.bytes))
+  slashed: List<Move> = if adds_slashes { slashes.applied(flat.moves, chosen) } else { [] }
+  final = if adds_slashes { slashed[..] } else { flat.moves[..] }
+  packed = packing.pack_moves(final)
+  proof packing.flattened_and_packed(
+    moves.parse(input),
+    flat,
+    adds_slashes,
+    chosen,
+    final,
+    pack.open(packed.bytes),
+  )
 
   // The report comes first, so that a pack is never saved whose report was lost.
   print_report(flat.left_out)

@@ -8,6 +8,7 @@ import ./flatten { Flattened, LeftOut }
 import ./learning
 import ./moves { Listing, Move, prefetch_after }
 import ./pack { Pack, Paths }
+import ./slashes { Slash }
 
 const batch_size = 1 << 14
 
@@ -89,13 +90,27 @@ fn resolves_batch(opened: Pack, moves: [Move]) -> Bool {
 }
 
 // The spec's rules, for a list, its pack and its report.
-pub spec fn is_pack_of(list: [Listing], opened: Pack, left_out: [LeftOut]) -> Bool {
-  // Every listed path leads in one step to exactly its final destination.
+pub spec fn is_pack_of(
+  list: [Listing],
+  adds_slashes: Bool,
+  opened: Pack,
+  left_out: [LeftOut],
+) -> Bool {
+  // Every listed path leads in one step to exactly its final destination, with any slash it's due.
   (every path: List<u8> {
     every end: List<u8> {
-      (opened.destination(path) == end) == by_hand.is_final_destination(list, path, end)
+      if by_hand.is_final_destination(list, path, end) {
+        opened.destination(path) == by_hand.as_packed(list, adds_slashes, end)
+      }
     }
   })
+    // No other path leads anywhere, and nobody is sent to a page that has moved.
+    and (every path: List<u8> {
+      if opened.destination(path) is some(sent_to) {
+        not by_hand.is_listed(list, sent_to)
+          and any end: List<u8> { by_hand.is_final_destination(list, path, end) }
+      }
+    })
     // The pack lacks just the paths that weren't listed, and those that are reported.
     and (every path: List<u8> {
       opened.lacks(path)

@@ -14,20 +14,43 @@ pub type Slash =
 
 // Returns the slash for each of the moves.
 pub fn choose(flat: Flattened) -> List<Slash> {
-  reported = flat.left_out.map(report => report.listings[0].path).sorted()
-  parallel.map(flat.moves, move => slash_for(move.destination, flat.moves, reported))
+  claim are_right(flat, result)
+
+  old_paths = old_paths_of(flat)
+  parallel.map(flat.moves, move => slash_for(move.destination, old_paths))
 }
 
-// The old paths are those of `kept` and `reported`, which are both sorted.
-fn slash_for(destination: [u8], kept: [Move], reported: [[u8]]) -> Slash {
+fn old_paths_of(flat: Flattened) -> List<[u8]> {
+  claim result.is_sorted()
+  claim every path: List<u8> { result.has(path) == flat.accounts_for(path) }
+
+  var paths = flat.moves.map(move => move.path)
+  paths.append(flat.left_out.map(report => report.listings[0].path))
+  paths.sort()
+  paths
+}
+
+fn slash_for(destination: [u8], old_paths: [[u8]]) -> Slash {
+  proved require old_paths.is_sorted()
+  claim match result {
+    :not_wanted => by_hand.with_slash(destination) is none
+    :added(slashed) => by_hand.with_slash(destination) == slashed and not old_paths.has(slashed)
+    :withheld(slashed) => by_hand.with_slash(destination) == slashed and old_paths.has(slashed)
+  }
+
   slashed = with_slash(destination) else return :not_wanted
-  is_old_path = kept.get(kept.partition_point(move => move.path < slashed))?.path == slashed
-    or reported.get(reported.partition_point(path => path < slashed)) == slashed
-  if is_old_path { :withheld(slashed) } else { :added(slashed) }
+  at = old_paths.partition_point(path => path < slashed)
+  if at < old_paths.size and old_paths[at] == slashed {
+    :withheld(slashed)
+  } else {
+    :added(slashed)
+  }
 }
 
 // Returns the moves as they are once each has its slash.
 pub fn applied(plain: [Move], slashes: [Slash]) -> List<Move> {
+  claim are_applied(plain, slashes, result)
+
   List.filled_by(plain.size, at => {
     if slashes[at] is :added(destination) { Move { ..plain[at], destination } } else { plain[at] }
   })
@@ -35,11 +58,31 @@ pub fn applied(plain: [Move], slashes: [Slash]) -> List<Move> {
 
 // Returns the destination with a slash at the end of its address, or none if it doesn't want one.
 fn with_slash(destination: [u8]) -> List<u8>? {
-  claim result == by_hand.with_slash(destination)
+  claim result == by_hand.with_slash(destination) by { unfold by_hand.with_slash(destination) }
 
   address = destination[..destination.find_in_or_end(address_ends)]
   if not address.starts_with("/") or address.starts_with("//") { return none }
   name = try address.cut_last('/').1
   if name.is_empty() or name.has('.') { return none }
   concat([address, "/", destination[address.size..]])
+}
+
+pub spec fn are_right(flat: Flattened, slashes: [Slash]) -> Bool {
+  slashes.size == flat.moves.size and every at, move in flat.moves {
+    wanted = by_hand.with_slash(move.destination)
+    match slashes[at] {
+      :not_wanted => wanted is none
+      :added(slashed) => wanted == slashed and not flat.accounts_for(slashed)
+      :withheld(slashed) => wanted == slashed and flat.accounts_for(slashed)
+    }
+  }
+}
+
+// No old path has changed, and no destination but those whose slash was added.
+pub spec fn are_applied(plain: [Move], slashes: [Slash], final: [Move]) -> Bool {
+  final.size == plain.size and every at, move in plain {
+    final[at].path == move.path
+      and final[at].destination
+        == if slashes.get(at) is some(:added(slashed)) { slashed } else { move.destination }
+  }
 }

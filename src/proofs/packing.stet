@@ -16,16 +16,35 @@ proof fn no_room_for_others(opened: Pack, moves: [Move]) {
   }
 }
 
-// Together, the claims on `flatten` and `pack_moves` give the spec's rules.
-pub proof fn flattened_and_packed(list: [Listing], flat: Flattened, opened: Pack) {
+// Together, the claims on `flatten`, the slashes and `pack_moves` give the spec's rules.
+pub proof fn flattened_and_packed(
+  list: [Listing],
+  flat: Flattened,
+  adds_slashes: Bool,
+  chosen: [Slash],
+  final: [Move],
+  opened: Pack,
+) {
   require every move in flat.moves {
     by_hand.is_final_destination(list, move.path, move.destination)
   }
 
   require every report in flat.left_out { flatten.is_true_report(list, report) }
   require every line in list { flat.accounts_for(line.path) }
-  require answers_exactly(opened, flat.moves)
-  claim is_pack_of(list, opened, flat.left_out)
+  require if adds_slashes {
+    slashes.are_right(flat, chosen) and slashes.are_applied(flat.moves, chosen, final)
+  } else {
+    final == flat.moves
+  }
+
+  require answers_exactly(opened, final)
+  claim is_pack_of(list, adds_slashes, opened, flat.left_out)
+
+  prove every path: List<u8> { flat.accounts_for(path) == by_hand.is_listed(list, path) }
+  prove every at, move in flat.moves {
+    final[at].path == move.path
+      and final[at].destination == by_hand.as_packed(list, adds_slashes, move.destination)
+  }
 
   prove every move in flat.moves {
     every end: List<u8> {
