@@ -31,6 +31,7 @@ Build it with `stet build -o forwarder`. A list has an old path and a new one on
 | Command | What it does |
 |-|-|
 | `pack MOVES -o PACK` | Saves the pack, and prints a line for each path that's left out. `-` reads standard input. |
+| `pack --slash MOVES -o PACK` | The same, but gives destinations [a final slash](#adding-a-final-slash). |
 | `resolve PACK [PATH...]` | Prints each path's destination, or an empty line if it has none. With no paths, it answers each line of standard input as it arrives. |
 | `odd PACK` | Prints the moves that break the usual pattern, and where the pattern would have sent them. If any moves are unjudged, it counts them on standard error. |
 | `odd --unjudged PACK` | Prints the moves that couldn't be judged, as `list` would. |
@@ -54,6 +55,31 @@ a renaming, and it can report a rare renaming that's right.
 Older packs still open. A pack that needs format 2, as one with a `where` below does, is refused by
 the program from before that format, which says that it isn't a pack. Update the server first.
 [NOTES.md](NOTES.md) has the finer rules, and the top of src/pack.stet has the file's format.
+
+## Adding a final slash
+`pack --slash` follows chains first. Then it puts a slash at the end of each destination's
+*address*, which is all that comes before its first `?` or `#`.
+
+| Destination | With `--slash` |
+|-|-|
+| /shop/anvil | /shop/anvil/ |
+| /search?q=a.b | /search/?q=a.b |
+| /guide#top | /guide/#top |
+| /v1.2/docs | /v1.2/docs/ |
+| /people/ | The same, since it ends in a slash |
+| /assets/guide.pdf | The same, since a `.` after the last slash marks a file |
+| //cdn.example/logo, https://partner.example/shop, next/page | The same, since an address that starts with `//`, or not with `/`, may be another site's |
+
+The slashes are part of the pack, so `resolve`, `list`, `odd` and `rewrites` show them, and the
+program from before this option reads it. Old paths never change, and the report quotes the list as
+you wrote it.
+
+A destination also stays as it is if the slash would make it one of the list's old paths, even one
+that's left out. Otherwise `/a /b` and `/b/ /c` would send a visitor on twice, and `/x/ /x` would
+send one round for ever. Such a move is still packed, and the exit code is the same, but `pack`
+names it on standard error so that you can mend the list:
+
+    no slash: /a moves to /b, since /b/ is an old path
 
 ## Reading a rewrite
 `{3}` is the old path's third segment, `{-1}` is its last, and `{3..-1}` is those two and all
@@ -89,6 +115,12 @@ These moves get rewrites of their own, or several for one folder, and still reso
 - More than 4 replacements in one rewrite, or a path of more than 64 segments.
 - One cut for both the pages at a folder's top and those in subfolders that are kept. That takes two.
 
+Where a folder's moves all have one of the six shapes, one rewrite normally explains at least 99% of
+them. It can explain fewer in three rare kinds of folder, whose moves still resolve correctly:
+- The titles are all one word, and keep an ending like `.en.html`.
+- The titles are all one word, and come after a `.`, as in `123.anvil`.
+- Only a few of the pages have capitals.
+
 ## Size and speed
 These were measured on four cores, with the million moves that test/made_up_site.py makes up.
 
@@ -97,6 +129,7 @@ These were measured on four cores, with the million moves that test/made_up_site
 | The list | 72 MB, or 12.6 MB sorted and gzipped |
 | The pack | 11.5 MB, mostly the pages' random names. Six rewrites explain all but 104 misspelled moves. |
 | Packing | 3.5 s, in 190 MB of memory |
+| Packing with `--slash` | About a tenth longer, in 285 MB of memory |
 | Resolving | 7 ms to start, and then over a million paths a second |
 
 The million moves of test/reshaped_site.py, which have all six shapes above, pack in 8 s and 330 MB
@@ -116,6 +149,9 @@ src/by_hand.stet, which says what it means to follow a list by hand.
   A reported path has no final destination, and the reason is true: it has two destinations, is in a
   loop, or only leads to one of those. The report is printed before the pack is saved. Its wording
   and order, and that no path is in it twice, are only tested.
+- With `--slash`, each final destination gets a slash just as described above, and without it none
+  does. Either way, no old path changes, and no destination in the pack is one of the list's old
+  paths. The `no slash:` lines are only tested.
 - The rewrite that's learned for a move gives that move's destination.
 - No file can crash or hang the opening of a pack or the lookup of a path, and no list can crash the
   parser, as long as memory lasts. A pack only opens if its checksum matches. But one that was
@@ -129,8 +165,8 @@ src/by_hand.stet, which says what it means to follow a list by hand.
 **Checked on every run of `pack`,** before anything is saved
 - Building the automaton and writing it out aren't proved, so the pack's bytes are read back, and
   `pack` stops if they're wrong. The check itself is proved. In a pack that passes it, the lookup
-  that `resolve` uses sends each listed path to exactly its final destination, and finds nothing for
-  any path that was reported or wasn't listed.
+  that `resolve` uses sends each listed path to exactly its final destination, with any slash that
+  it's due, and finds nothing for any path that was reported or wasn't listed.
 
 **Only tested**
 - `pack` gets to its end, without crashing or failing that check. The proofs say that what it saves
@@ -145,7 +181,8 @@ src/by_hand.stet, which says what it means to follow a list by hand.
   moves is the number that `--unjudged` prints. Those rules count learned rewrites, which are a best
   guess, so `odd` can report a right move or miss a wrong one.
 - One rewrite explains at least 99% of a folder that has one of the six shapes, on made-up folders
-  and on a million moves, and different rewrites are printed differently.
+  and on a million moves, apart from the three rare kinds above. Different rewrites are printed
+  differently.
 - A pack from before format 2 reads as it did, and a pack with a cut is marked as format 2.
 - The automaton has the fewest states possible, the rewrites are few, and the order of the lines
   doesn't change the pack.

@@ -54,7 +54,9 @@ type Command =
 
 data PackOptions {
   out: cli.File,  // where to save the pack
-  // end each destination's address with a slash, unless it's a file or on another site
+
+  // end each destination with a slash, before any ? or #, unless it names
+  // a file, may be on another site or would then be an old path
   slash: Bool,
 }
 

@@ -235,6 +235,13 @@ test "--slash adds a slash to the destinations that want one, and to no old path
   })
 }
 
+test "pack's help describes --slash" with scenarios {
+  with_tool(() => {
+    help = run_command("pack --help").stdout
+    expect help.contains("--slash") and help.contains("end each destination with a slash")
+  })
+}
+
 test "slashes are learned and judged, but the report quotes the list" with scenarios {
   input = "/shop/rope /item/rope\n/shop/saw /item/saw\n/shop/skates /item/skates\n"
     + "/shop/anvil /item/anvil\n/shop/magnet /itme/magnet\n/jobs /careers\n/jobs /company\n"
