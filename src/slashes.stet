@@ -58,7 +58,7 @@ pub fn applied(plain: [Move], slashes: [Slash]) -> List<Move> {
 
 // Returns the destination with a slash at the end of its address, or none if it doesn't want one.
 fn with_slash(destination: [u8]) -> List<u8>? {
-  claim result == by_hand.with_slash(destination) by { unfold by_hand.with_slash(destination) }
+  claim result == by_hand.with_slash(destination)
 
   address = destination[..destination.find_in_or_end(address_ends)]
   if not address.starts_with("/") or address.starts_with("//") { return none }

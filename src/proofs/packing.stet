@@ -40,6 +40,7 @@ pub proof fn flattened_and_packed(
   require answers_exactly(opened, final)
   claim is_pack_of(list, adds_slashes, opened, flat.left_out)
 
+  // The old paths that the slashes were checked against are the list's, so each move got its due.
   prove every path: List<u8> { flat.accounts_for(path) == by_hand.is_listed(list, path) }
   prove every at, move in flat.moves {
     final[at].path == move.path
