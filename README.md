@@ -141,6 +141,10 @@ A million moves from `/p/N` to `/q/N` pack into 153 bytes. A million random ones
 The claims at the top of src/main.stet cover all that the command saves. They're stated in terms of
 src/by_hand.stet, which says what it means to follow a list by hand.
 
+All of these rules compare paths byte for byte, so `/faq/#top` isn't `/faq/`. A browser asks for the
+same page for both. So a destination with a `#` can still send a visitor on twice, or round for
+ever, with no report. `--slash` can cause that too, as it does with `/faq/ /faq#top`.
+
 **Proved**
 - The moves that are read are exactly those on the list's lines. A list is refused just if it has a
   bad line, has no line end on its last line, or has no moves, and no pack is saved from such a
@@ -149,9 +153,9 @@ src/by_hand.stet, which says what it means to follow a list by hand.
   A reported path has no final destination, and the reason is true: it has two destinations, is in a
   loop, or only leads to one of those. The report is printed before the pack is saved. Its wording
   and order, and that no path is in it twice, are only tested.
-- With `--slash`, each final destination gets a slash just as described above, and without it none
-  does. Either way, no old path changes, and no destination in the pack is one of the list's old
-  paths. The `no slash:` lines are only tested.
+- With `--slash`, each final destination gets a slash just as [described above](#adding-a-final-slash),
+  and without it none does. Either way, no old path changes, and no destination is one of the list's
+  old paths. The `no slash:` lines are only tested.
 - The rewrite that's learned for a move gives that move's destination.
 - No file can crash or hang the opening of a pack or the lookup of a path, and no list can crash the
   parser, as long as memory lasts. A pack only opens if its checksum matches. But one that was
@@ -163,10 +167,10 @@ src/by_hand.stet, which says what it means to follow a list by hand.
 - When `pack` refuses, it has saved nothing, and it has no other way to change a file.
 
 **Checked on every run of `pack`,** before anything is saved
-- Building the automaton and writing it out aren't proved, so the pack's bytes are read back, and
-  `pack` stops if they're wrong. The check itself is proved. In a pack that passes it, the lookup
-  that `resolve` uses sends each listed path to exactly its final destination, with any slash that
-  it's due, and finds nothing for any path that was reported or wasn't listed.
+- The pack sends each listed path to exactly its final destination, with any slash that it's due. It
+  has nothing for a path that was reported or wasn't listed.
+- Building the pack isn't proved. Instead `pack` reads its bytes back with the lookup that `resolve`
+  uses, and stops if they're wrong. That check is proved to catch any wrong answer.
 
 **Only tested**
 - `pack` gets to its end, without crashing or failing that check. The proofs say that what it saves
