@@ -58,3 +58,93 @@
   replaced during `resolve`, 20 saves at once, a hard link, and full or closed output.
 - The build from before `--slash`, on a million moves. It makes the same pack without the option,
   and lists a slashed pack just as this one does.
+
+## 2027-01-07, second review, of 32c0df4 (the same code)
+
+This looked where the review above didn't. Its two bugs are still open. In both bugs below, every
+move still resolves correctly. What's wrong is the learning, and so what `odd` says.
+
+### Bugs
+
+**3. A renamed word isn't learned with a cut if every title in the folder has it.**
+
+    for name in {Big,Tiny,Iron,Red,Giant,Fast,Old,New,Long,Soft}-{Anvil,Rope,Saw,Magnet,Rocket,Skates,Glue,Bomb,Kite,Seed}
+    do echo "/Pages/Acme${name/-/}.aspx /pages/zenith-${name,,}"
+    done | sed s/big-saw/big-sw/ | forwarder pack - -o p
+    forwarder odd p
+
+- Right: one rewrite for 99 of the moves, and `/Pages/AcmeBigSaw.aspx` reported with
+  `expected /pages/zenith-big-saw`. NOTES.md promises 99% for the six shapes, with "a renamed word
+  too", and this is none of README.md's three exceptions. A folder of pages that all bear the
+  company's name is ordinary in a change of name.
+- Seen: 100 rewrites. `odd` misses the mistake, and calls all 100 moves unjudged. With 50,000 such
+  moves, each had a rewrite of its own, and `odd` found none of 20 mistakes.
+- The answer is right once the folder has three more pages without the word, such as
+  `/Pages/BigSaw.aspx /pages/big-saw`.
+
+The other shapes that keep a title fail too, if the word isn't always at the same end. Then correct
+moves are reported:
+
+    /kb/1-acme-saw.html /help/zenith-saw
+    /kb/2-acme-rope.html /help/zenith-rope
+    /kb/3-acme-glue.html /help/zenith-glue
+    /kb/4-ask-acme.html /help/ask-zenith
+    /kb/5-about-acme.html /help/about-zenith
+    /kb/6-why-acme.html /help/why-zenith
+    /kb/7-big-acme-anvil.html /help/big-zenith-anvil
+    /kb/8-new-acme-kite.html /help/new-zenith-kite
+
+- Right: one rewrite, and nothing odd.
+- Seen: four rewrites, and the last two moves are odd. With a million such moves and no mistakes,
+  the commonest rewrite explains 36%, and `odd` prints 278,466 lines.
+
+**4. If the old name is also part of other words, `odd` reports correct moves and expects nonsense.**
+
+    /kb/1-ace-saw.html /help/zenith-saw
+    /kb/2-big-ace-rope.html /help/big-zenith-rope
+    /kb/3-why-ace.html /help/why-zenith
+    /kb/4-rope.html /help/rope
+    /kb/5-big-anvil.html /help/big-anvil
+    /kb/6-iron-kite.html /help/iron-kite
+    /kb/7-ace-fireplace.html /help/zenith-fireplace
+
+- Right: one rewrite, and nothing odd. All seven have one shape and one renamed word, so the same
+  promise of 99% applies.
+- Seen: the last move is odd, with `expected /help/zenith-fireplzenith`.
+- Take a million correct moves, of which 20% have the word `ace`. If 1.5% have `space`, `place` or
+  `surface`, one rewrite explains 98.5%, and `odd` prints 15,020 lines. If 5% do, it explains 95%,
+  and `odd` prints 10,004. If none do, it explains them all. Plain moves like `/old/X /new/X` suffer
+  too.
+- README.md does say that a replacement is made "wherever it appears". But neither "What isn't
+  learned" nor the three exceptions has this case, and the renaming isn't a rare one.
+
+**More of bug 2, which isn't only about files.** Take five moves like `/old/a /new/a` and
+`/old/c/d /new/c/d`, and add the two below. `odd` should print nothing, as it does without `--slash`.
+With it, both are odd:
+- `/old/g/ /new/g/`, with `expected /new/g//`.
+- `/old/h?page=2 /new/h?page=2`, with `expected /new/h?page=2/`.
+
+### For the owner to decide
+- **Does "a renamed word" cover a name of two words?** `acme` to `acme-group` isn't learned. On 20%
+  of 3,000 titles, it leaves one rewrite with 80%, and 150 to 300 correct moves odd. Nor is
+  `Acme%20Corp` to `zenith`. But `acme-corp` to `zenith` is, and so is `acme` to `blue-sky`.
+- **Should a loop be reported if only the spelling hides it?** `/caf%C3%A9 /café` and the relative
+  `/docs/a a` are packed with exit 0, and an HTTP client loops on each. NOTES.md says that paths are
+  compared byte for byte, but README.md only warns of `#`.
+- **Should a destination that starts with `#` be refused?** `/a #todo` looks like a line with a
+  comment and no destination, but it's packed with exit 0, and `/b /a` then sends `/b` to `#todo` too.
+- **Should `resolve` refuse an argument that isn't UTF-8?** NOTES.md says to use standard input for
+  those. As an argument, a listed one gets an empty line and exit 1, just as if it hadn't moved.
+
+### Tried, and nothing else found
+- 2,500 random packs, read by a separate decoder. Each automaton was minimal, its count of states
+  was right, and no two rewrites were printed alike, even with braces and quotes in the paths. On a
+  third of them, the odd and unjudged moves were compared with a separate model of NOTES.md.
+- Learning with the renamed word on 2% to 100% of titles, at each place, in folders of 10 to 30,000.
+  Also up to 3,000 small folders of mixed shapes, whole URLs, queries, dates and escaped titles.
+- Lists that are costly to learn from: a million with long queries, with UUIDs, or with a new
+  rewrite every three lines. The slowest took 13 s.
+- `resolve` with CR LF, blank lines, NULs, no last line end, and closed input. It drops a byte-order
+  mark from the first line only, which seems harmless.
+- Saving: the mode and owner are kept, and a write that fails partway leaves the old pack and no
+  stray file. Also a long name, a loop of links, a link in a linked folder, and closed output.
