@@ -7,6 +7,16 @@ pub spec fn is_listed(list: [Listing], path: [u8]) -> Bool {
   any line in list { line.path == path }
 }
 
+// What a browser asks for when it's sent to this destination.
+pub spec fn page_of(destination: [u8]) -> [u8] {
+  destination[..destination.find_where(byte => byte == '#') else destination.size]
+}
+
+// Whether a visitor who's sent here could be sent on again.
+pub spec fn has_moved(list: [Listing], destination: [u8]) -> Bool {
+  is_listed(list, destination) or is_listed(list, page_of(destination))
+}
+
 pub spec fn has_two_destinations(list: [Listing], path: [u8]) -> Bool {
   any one in list {
     any other in list {

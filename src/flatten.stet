@@ -26,6 +26,9 @@ pub fn flatten(take listings: List<Listing>) -> Flattened {
 
   claim every report in result.left_out { is_true_report(list, report) }
 
+  // Nobody is sent to a page that has moved.
+  claim every move in result.moves { not by_hand.has_moved(list, move.destination) }
+
   // Every listed path is either kept or reported.
   claim every line in list { result.accounts_for(line.path) }
 

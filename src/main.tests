@@ -578,6 +578,23 @@ test "matches the model whatever the paths hold" (
   expect_as_modeled(listed, edit rng)
 }
 
+test "matches the model where paths differ by little but a # part" (seed: u64) with scenarios {
+  var rng = random.new(seed), listed = List<(Text, Text)>()
+  count = rng.between(2, 12)
+  parts: List<Text> = ["", "#", "#x", "#y", "#x#y", "?q#x"]
+  for page in 0..count {
+    // Most pages move to a later one, so that long chains are commoner than loops.
+    for part in ["", one_of(parts, edit rng)].first_items(rng.between(1, 2)) {
+      next = if rng.chance(0.9) { page + rng.between(1, 2) } else { rng.below(count) }
+      listed.push(("/{page}{part}", "/{next}{one_of(parts, edit rng)}"))
+    }
+  }
+
+  listed.push(("/{count}{one_of(parts[1..], edit rng)}", "/elsewhere"))
+  rng.shuffle(edit listed)
+  expect_as_modeled(listed, edit rng)
+}
+
 // Packs the moves both ways. Only the destinations may differ, and just as the model says.
 fn expect_slashes_as_modeled(listed: [(Text, Text)], edit rng: random.Rng) {
   (input, lines) = written_out(listed, edit rng)

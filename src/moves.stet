@@ -156,6 +156,7 @@ spec fn is_skipped(line: [u8]) -> Bool {
 spec fn is_move(line: [u8]) -> Bool {
   words(line) is [path, destination]
     and path.first() != '#'
+    and destination.first() != '#'
     and is_path(path)
     and is_path(destination)
 }

@@ -16,6 +16,8 @@ fn lines_for(lines: [Line], path: Str) -> List<Line> {
   found
 }
 
+fn is_old_path(lines: [Line], path: Str) -> Bool { lines.any(line => line.path == path) }
+
 pub fn follow(lines: [Line], path: Str) -> Ending {
   own = lines_for(lines, path)
   first = own.first() else return :not_listed
@@ -25,8 +27,15 @@ pub fn follow(lines: [Line], path: Str) -> Ending {
     return :reported("{start} has {own.size} destinations: {next}{others}")
   }
 
-  var visited: List<Text> = [path], at = next
+  // `parts` has the # part of each destination that was only followed by its page.
+  var visited: List<Text> = [path], parts = List<Text>(), at = next
   loop {
+    page: Text = at.cut('#').0
+    if not is_old_path(lines, at) and is_old_path(lines, page) {
+      parts.push(at.trim_prefix(page))
+      at = page
+    }
+
     if at == path {
       return :reported("{start} is in a loop, and moves to {next}")
     }
@@ -36,7 +45,7 @@ pub fn follow(lines: [Line], path: Str) -> Ending {
     }
 
     onward = lines_for(lines, at)
-    if onward.is_empty() { return :arrives(at, visited.size) }
+    if onward.is_empty() { return :arrives(with_parts(lines, at, parts), visited.size) }
     if onward.size > 1 {
       return :reported("{start} leads to a path with several destinations, by way of {next}")
     }
@@ -44,6 +53,17 @@ pub fn follow(lines: [Line], path: Str) -> Ending {
     visited.push(at)
     at = onward[0].destination
   }
+}
+
+// Going back along the chain, each move keeps its # part, unless the place that it goes to has its
+// own or would then be an old path.
+fn with_parts(lines: [Line], end: Str, parts: [Text]) -> Text {
+  var place: Text = end
+  for part in reverse parts {
+    if not place.contains("#") and not is_old_path(lines, "{place}{part}") { place.add(part) }
+  }
+
+  place
 }
 
 // What `pack --slash` does with a final destination.
