@@ -20,13 +20,18 @@
    is the number that `odd --unjudged` prints.
 10. No pack, old or new, is ever misread. The program from before format 2 answers a new pack
     correctly or refuses it.
-11. Without `--slash`, every list gives the same pack as it did before that option, byte for byte.
+11. In a new pack, neither a destination nor its *page*, which is all that comes before its first
+    `#`, is one of the list's old paths, with or without `--slash`.
 12. `--slash` never changes an old path.
 
 ## Other rules
 - A path is any run of bytes with no space or control character, so a whole URL will do. Paths are
   compared byte for byte: case, a final slash, a query, a fragment, a host and percent escapes all
   count, both in chains and in lookups.
+- A destination that's an old path as written is followed. Otherwise, if its page is an old path,
+  the move goes wherever that page finally goes. It keeps its `#` part, even a bare `#`, unless that
+  place has its own or would then be an old path.
+- A destination that starts with `#` has no page, so its line is bad.
 - Blank lines and lines that start with `#` are skipped. A line ends with LF or CR LF. A CR
   anywhere else is refused, even in a comment.
 - A byte-order mark is dropped from the start of any line, so lists can be joined. A path can't

@@ -26,13 +26,24 @@ pub spec fn has_two_destinations(list: [Listing], path: [u8]) -> Bool {
 }
 
 // Where the list sends a path, if that's to just one place.
-pub spec fn next_path(list: [Listing], path: [u8]) -> [u8]? {
+pub spec fn listed_destination(list: [Listing], path: [u8]) -> [u8]? {
   opaque
 
   claim result is none or is_listed(list, path)
 
   if has_two_destinations(list, path) { return none }
   list[try list.find_where(line => line.path == path)].destination
+}
+
+// The path to look up next. That's the destination if it's an old path as written, or else its
+// page.
+pub spec fn next_path(list: [Listing], path: [u8]) -> [u8]? {
+  opaque
+
+  claim result is none or is_listed(list, path)
+
+  destination = try listed_destination(list, path)
+  if is_listed(list, destination) { destination } else { page_of(destination) }
 }
 
 pub spec fn after_hops(list: [Listing], path: [u8], hops: Int) -> [u8]? {
@@ -46,8 +57,25 @@ pub spec fn reaches(list: [Listing], start: [u8], end: [u8]) -> Bool {
   }
 }
 
+// Where a path finally goes, if its chain has just this many hops.
+pub spec fn end_of_chain(list: [Listing], path: [u8], hops: Int) -> [u8]? {
+  opaque
+
+  if hops <= 0 { return none }
+  destination = try listed_destination(list, path)
+  if is_listed(list, destination) { return end_of_chain(list, destination, hops - 1) }
+  page = page_of(destination)
+  if not is_listed(list, page) {
+    return if hops == 1 { destination } else { none }
+  }
+
+  place = try end_of_chain(list, page, hops - 1)
+  with_fragment = place + destination[page.size..]
+  if place.has('#') or is_listed(list, with_fragment) { place } else { with_fragment }
+}
+
 pub spec fn is_final_destination(list: [Listing], path: [u8], destination: [u8]) -> Bool {
-  reaches(list, path, destination) and not is_listed(list, destination)
+  any hops: Hops { end_of_chain(list, path, hops.count) == destination }
 }
 
 // However far a visitor gets from this path, they're at one that has moved too.
@@ -91,23 +119,32 @@ pub spec fn as_packed(list: [Listing], adds_slashes: Bool, destination: [u8]) ->
   if adds_slashes and not is_listed(list, slashed) { slashed } else { destination }
 }
 
-// A path reaches the next one, and all that the next one reaches.
-pub proof fn reaches_by_next(list: [Listing], path: [u8], end: [u8]) {
-  require next_path(list, path) is some(next) and (next == end or reaches(list, next, end))
-  claim reaches(list, path, end)
+// A chain ends where a visitor's hops do, at a page that hasn't moved.
+pub proof fn chain_ends(list: [Listing], path: [u8], hops: Int) {
+  require end_of_chain(list, path, hops) is not none
+  claim hops > 0 and is_listed(list, path)
+  claim after_hops(list, path, hops) is some(page) and not is_listed(list, page)
+  claim end_of_chain(list, path, hops) is some(end) and not has_moved(list, end)
 
-  next = next_path(list, path) else path
-  if next == end { reaches_in(list, path, end, Hops { count: 1 }) }
+  if hops > 1 and next_path(list, path) is some(next) { chain_ends(list, next, hops - 1) }
+}
+
+pub proof fn final_is_settled(list: [Listing], path: [u8], end: [u8]) {
+  require is_final_destination(list, path, end)
+  claim is_listed(list, path) and not never_arrives(list, path) and not has_moved(list, end)
+
   prove every hops: Hops {
-    if hops.count > 0 and after_hops(list, next, hops.count) == end { reaches(list, path, end) }
+    if end_of_chain(list, path, hops.count) == end {
+      is_listed(list, path) and not never_arrives(list, path) and not has_moved(list, end)
+    }
   } by {
-    reaches_in(list, path, end, Hops { count: hops.count + 1 })
+    chain_ends(list, path, hops.count)
   }
 }
 
-proof fn reaches_in(list: [Listing], start: [u8], end: [u8], hops: Hops) {
-  require hops.count > 0, after_hops(list, start, hops.count) == end
-  claim reaches(list, start, end)
+pub proof fn ends_in(list: [Listing], path: [u8], end: [u8], hops: Hops) {
+  require end_of_chain(list, path, hops.count) == end
+  claim is_final_destination(list, path, end)
 }
 
 pub proof fn one_final_destination(list: [Listing], path: [u8], one: [u8], other: [u8]) {
@@ -116,14 +153,14 @@ pub proof fn one_final_destination(list: [Listing], path: [u8], one: [u8], other
 
   prove every first: Hops {
     every second: Hops {
-      if first.count > 0
-          and after_hops(list, path, first.count) == one
-          and second.count > 0
-          and after_hops(list, path, second.count) == other {
+      if end_of_chain(list, path, first.count) == one
+          and end_of_chain(list, path, second.count) == other {
         one == other
       }
     }
   } by {
+    chain_ends(list, path, first.count)
+    chain_ends(list, path, second.count)
     chains_end_once(list, path, first.count, second.count)
   }
 }

@@ -7,9 +7,22 @@ import ./chains { Fate, Hops, Link, Reason }
 import ./moves { Listing, Move }
 
 pub data Flattened {
-  moves: List<Move>,        // Sorted by path, with no path twice.
+  arrivals: List<Arrival>,  // Sorted by path, with no path twice.
   chain_count: Size,        // How many of the moves took more than one step.
   left_out: List<LeftOut>,  // In the order of their first lines.
+}
+
+// An old path, and its final destination.
+pub data Arrival { path: [u8], end: End }
+
+// A chain may end at a place that no line spells out, if a # part is carried there.
+pub type End = listed([u8]) | joined(List<u8>)
+
+pub fn End.bytes(self) -> [u8] {
+  match self {
+    :listed(destination) => destination
+    :joined(destination) => destination
+  }
 }
 
 // `listings` has the first line that gives each of the path's destinations.
@@ -17,17 +30,21 @@ pub data LeftOut { reason: Reason, listings: List<Listing> }
 
 pub fn flatten(take listings: List<Listing>) -> Flattened {
   spec list = old listings
-  claim every at in 1..result.moves.size { result.moves[at - 1].path < result.moves[at].path }
+  claim every at in 1..result.arrivals.size {
+    result.arrivals[at - 1].path < result.arrivals[at].path
+  }
 
   // Each move goes to its path's final destination, and each report is true.
-  claim every move in result.moves {
-    by_hand.is_final_destination(list, move.path, move.destination)
+  claim every move in result.arrivals {
+    by_hand.is_final_destination(list, move.path, move.end.bytes())
   }
 
   claim every report in result.left_out { is_true_report(list, report) }
 
   // Nobody is sent to a page that has moved.
-  claim every move in result.moves { not by_hand.has_moved(list, move.destination) }
+  claim every move in result.arrivals { not by_hand.has_moved(list, move.end.bytes()) } by {
+    by_hand.final_is_settled(list, move.path, move.end.bytes())
+  }
 
   // Every listed path is either kept or reported.
   claim every line in list { result.accounts_for(line.path) }
@@ -38,25 +55,26 @@ pub fn flatten(take listings: List<Listing>) -> Flattened {
   proof order_is_ignored(listings, list, groups)
   links = links_between(groups)
   fates = chains.follow(links)
+  ends = ends_of(groups, links, fates)
 
-  var flat = Flattened { moves: [], chain_count: 0, left_out: [] }
+  var flat = Flattened { arrivals: [], chain_count: 0, left_out: [] }
   for at, group in groups {
-    invariant every n in 1..flat.moves.size { flat.moves[n - 1].path < flat.moves[n].path }
+    invariant every n in 1..flat.arrivals.size { flat.arrivals[n - 1].path < flat.arrivals[n].path }
     invariant if at < groups.size {
-      every move in flat.moves { move.path < groups[at][0].path }
+      every move in flat.arrivals { move.path < groups[at][0].path }
     }
 
-    invariant every move in flat.moves {
-      by_hand.is_final_destination(list, move.path, move.destination)
+    invariant every move in flat.arrivals {
+      by_hand.is_final_destination(list, move.path, move.end.bytes())
     }
 
     invariant every report in flat.left_out { is_true_report(list, report) }
     invariant every done in 0..at { flat.accounts_for(groups[done][0].path) }
 
     match fates[at] {
-      :arrives(last, hops) => {
-        proof arrival_is_final(list, groups, links, at, last, hops)
-        flat.moves.push(Move { path: group[0].path, destination: groups[last][0].destination })
+      :arrives(_, hops) => {
+        proof arrival_is_final(list, groups, links, fates, ends, at, hops)
+        flat.arrivals.push(Arrival { path: group[0].path, end: ends[at] })
         flat.chain_count += Int(hops > 0)
       }
       :left_out(reason) => {
@@ -78,6 +96,12 @@ pub fn flatten(take listings: List<Listing>) -> Flattened {
   flat
 }
 
+pub fn Flattened.moves(self) -> List<Move> {
+  claim @are_moves(result)
+
+  @arrivals.map(arrival => Move { path: arrival.path, destination: arrival.end.bytes() })
+}
+
 // Each group has all the lines for one old path, and they're sorted by those paths.
 fn links_between(groups: [[Listing]]) -> List<Link> {
   proved require are_sorted_groups(groups)
@@ -92,8 +116,82 @@ fn link_of(group: [Listing], groups: [[Listing]]) -> Link {
 
   destination = group[0].destination
   if group[1..].any(other => other.destination != destination) { return :conflicting }
-  next = groups.partition_point(other => other[0].path < destination)
-  if next < groups.size and groups[next][0].path == destination { :to(next) } else { :final }
+  if number_of(destination, groups) is some(next) { return :to(next) }
+  page = page_of(destination)
+  if page.size < destination.size and number_of(page, groups) is some(next) { return :to(next) }
+  :final
+}
+
+// A browser asks for all that comes before the first #, and keeps the rest to itself.
+pub fn page_of(destination: [u8]) -> [u8] {
+  claim result == by_hand.page_of(destination)
+
+  destination[..destination.find_or_end('#')]
+}
+
+// Returns none if it isn't an old path.
+fn number_of(path: [u8], groups: [[Listing]]) -> Size? {
+  proved require are_sorted_groups(groups)
+  claim if result is some(at) { at < groups.size and groups[at][0].path == path }
+  claim (result is none) == is_no_path_of(groups, path)
+
+  at = groups.partition_point(group => group[0].path < path)
+  if at < groups.size and groups[at][0].path == path { at } else { none }
+}
+
+// Returns the final destination of each path that has one. That depends on the next path's, so the
+// shortest chains come first.
+fn ends_of(groups: [[Listing]], links: [Link], fates: [Fate]) -> List<End> {
+  proved require are_sorted_groups(groups), links.size == groups.size, are_fates(links, fates)
+  claim result.size == groups.size
+  claim every at in 0..groups.size { is_end(groups, links, fates, result, at) }
+
+  var ends = groups.map(group => End.listed(group[0].destination))
+  order = shortest_chains_first(fates)
+  for step, at in order {
+    invariant ends.size == groups.size
+    invariant every other in 0..groups.size {
+      if hops_of(fates[other]) == 0 or order[..step].has(other) {
+        is_end(groups, links, fates, ends, other)
+      }
+    }
+
+    :to(next) = links[at] else panic("a chain starts with a hop")
+    fragment = groups[at][0].destination[groups[next][0].path.size..]
+    ends[at] = with_fragment(ends[next], fragment, groups)
+  }
+
+  ends
+}
+
+// Returns the paths that arrive by way of other old paths.
+fn shortest_chains_first(fates: [Fate]) -> List<Int> {
+  claim every at in result { 0 <= at < fates.size and hops_of(fates[at]) > 0 }
+  claim every at, fate in fates { hops_of(fate) == 0 or result.has(at) }
+  claim every later in 0..result.size {
+    every earlier in 0..later {
+      hops_of(fates[result[earlier]]) <= hops_of(fates[result[later]])
+    }
+  }
+
+  var order = List.filled_by(fates.size, at => at)
+  order.retain(at => hops_of(fates[at]) > 0)
+  order.sort_by_int(at => hops_of(fates[at]))
+  order
+}
+
+fn hops_of(fate: Fate) -> Size {
+  if fate is :arrives(_, hops) { hops } else { 0 }
+}
+
+// A move keeps its # part, unless the place that it goes to has its own or would be an old path.
+fn with_fragment(take place: End, fragment: [u8], groups: [[Listing]]) -> End {
+  proved require are_sorted_groups(groups)
+  claim result.bytes() == carried(groups, (old place).bytes(), fragment)
+
+  if fragment.is_empty() or place.bytes().has('#') { return place }
+  joined = concat([place.bytes(), fragment])
+  if number_of(joined, groups) is none { :joined(joined) } else { place }
 }
 
 fn without_repeats(group: [Listing]) -> List<Listing> {
@@ -127,8 +225,14 @@ pub fn LeftOut.describe(self) -> List<u8> {
   text
 }
 
+pub spec fn Flattened.are_moves(self, plain: [Move]) -> Bool {
+  plain.size == @arrivals.size and every at, arrival in @arrivals {
+    plain[at].path == arrival.path and plain[at].destination == arrival.end.bytes()
+  }
+}
+
 pub spec fn Flattened.accounts_for(self, path: [u8]) -> Bool {
-  (any move in @moves { move.path == path }) or is_reported(@left_out, path)
+  (any move in @arrivals { move.path == path }) or is_reported(@left_out, path)
 }
 
 pub spec fn is_reported(left_out: [LeftOut], path: [u8]) -> Bool {

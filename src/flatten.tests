@@ -1,5 +1,6 @@
 fn packed_moves(list: Str) -> List<Text> {
-  flatten(moves.parse(list)).moves
+  flatten(moves.parse(list))
+    .moves()
     .map(move => "{move.path.utf8_lossy()} {move.destination.utf8_lossy()}")
 }
 
@@ -12,6 +13,18 @@ test "chains are followed, whatever the order of their lines" {
   expect packed_moves(list) == ["/a /d", "/b /d", "/c /d", "/x /y"]
   expect flatten(moves.parse(list)).chain_count == 2
   expect report(list) == []
+}
+
+test "a # part is kept if the next one was dropped for making an old path" {
+  expect packed_moves("/a /b#x\n/b /c#y\n/c /d\n/d#y /e")
+    == ["/a /d#x", "/b /d", "/c /d", "/d#y /e"]
+}
+
+test "a # hides no second destination" {
+  expect report("/a /b#x\n/b /c#x\n/b /c#y") == [
+    "line 1: /a leads to a path with several destinations, by way of /b#x",
+    "line 2: /b has 2 destinations: /c#x, /c#y (line 3)",
+  ]
 }
 
 test "a repeated line isn't a second destination" {

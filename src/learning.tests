@@ -5,7 +5,7 @@ import ./rewrites
 // Returns each rewrite that's learned from these lines, after its number of moves.
 fn learned_from(lines: [Text]) -> List<Text> {
   list = lines.join("\n")
-  learned = learn(flatten.flatten(moves.parse(list)).moves)
+  learned = learn(flatten.flatten(moves.parse(list)).moves())
   List.filled_by(learned.rewrites.count(), number => {
     description = rewrites.decode(learned.rewrites.get(number)).describe().utf8_lossy()
     "{learned.choices.count(choice => choice == number)} {description}"
@@ -241,7 +241,7 @@ test "one rewrite explains 99% of each shape's folder, whatever its fixed text" 
   rng.shuffle(edit shapes)
   folders = shapes.first_items(rng.between(1, 3)).map(shape => made_up_folder(shape, edit rng))
   list = folders.flatten().join("\n")
-  listed = flatten.flatten(moves.parse(list)).moves
+  listed = flatten.flatten(moves.parse(list)).moves()
   learned = learn(listed)
   for shape in shapes.first_items(folders.size) {
     var choices = List<Size>()

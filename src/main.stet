@@ -117,13 +117,15 @@ fn pack_list(list: Path?, out: Path, adds_slashes: Bool) -> Outcome {
   if not is_dry_run { check_replaceable(out) }
   input = io.reader_or_stdin(list).read_all()
   flat = flatten.flatten(moves.parse_whole(input))
+  plain = flat.moves()
   chosen: List<Slash> = if adds_slashes { slashes.choose(flat) } else { [] }
-  slashed: List<Move> = if adds_slashes { slashes.applied(flat.moves, chosen) } else { [] }
-  final = if adds_slashes { slashed[..] } else { flat.moves[..] }
+  slashed: List<Move> = if adds_slashes { slashes.applied(plain, chosen) } else { [] }
+  final = if adds_slashes { slashed[..] } else { plain[..] }
   packed = packing.pack_moves(final)
   proof packing.flattened_and_packed(
     moves.parse(input),
     flat,
+    plain,
     adds_slashes,
     chosen,
     final,
@@ -139,7 +141,7 @@ fn pack_list(list: Path?, out: Path, adds_slashes: Bool) -> Outcome {
     io.save(out, packed.bytes)
   }
 
-  print_withheld(flat.moves, chosen)
+  print_withheld(plain, chosen)
   io.print_error(summary(flat, packed, input.size))
   if flat.left_out.is_empty() { :complete } else { :incomplete }
 }
@@ -198,7 +200,7 @@ fn is_stream_device(out: Path) -> Bool {
 
 fn summary(flat: Flattened, packed: Packed, list_size: Size) -> Text {
   """
-    moves:    {flat.moves.size.with_commas()} ({flat.chain_count.with_commas()} shortened from chains)
+    moves:    {flat.arrivals.size.with_commas()} ({flat.chain_count.with_commas()} shortened from chains)
     left out: {flat.left_out.size.with_commas()}
     rewrites: {packed.rewrite_count.with_commas()}
     states:   {packed.state_count.with_commas()}

@@ -24,6 +24,7 @@ pub table Fault     | message: Str {
   not_two_paths     | "expected an old path and a new one, with spaces or tabs between them"
   control_character | "a path can't contain a control character"
   byte_order_mark   | "a path can't start with a byte-order mark"
+  no_page           | "a destination needs a page before its #"
   lone_cr           | "a line has to end with LF or CR LF, and not with CR alone"
   no_line_end       | "there's no line end, so the list may be cut short. If it's whole, add a newline at its end"
 }
@@ -98,6 +99,7 @@ fn parse_line(raw: [u8], line: Size) -> ([u8], [u8])? fails BadLine {
   (path, rest) = first_word(text, line)
   (destination, extra) = first_word(rest, line)
   if destination.is_empty() or not extra.is_empty() { fail BadLine { line, fault: :not_two_paths } }
+  if destination[0] == '#' { fail BadLine { line, fault: :no_page } }
 
   (path, destination)
 }

@@ -27,7 +27,7 @@ fn verdicts_in(bytes: [u8]) -> List<(Text, Text)> {
 
 fn verdicts_among(lines: [Text]) -> List<(Text, Text)> {
   list = lines.join("\n")
-  verdicts_in(packing.pack_moves(flatten.flatten(moves.parse(list)).moves).bytes)
+  verdicts_in(packing.pack_moves(flatten.flatten(moves.parse(list)).moves()).bytes)
 }
 
 fn only_odd(verdicts: [(Text, Text)]) -> List<Text> {

@@ -1,6 +1,5 @@
 import crc
 import ./automaton { Damaged }
-import ./flatten
 import ./oddities
 
 const sample = """
@@ -18,7 +17,10 @@ const sample_with_cut = """
   /p/2-TinCan.html /shop/2/tin-can
   """
 
-fn moves_in(list: Str) -> List<Move> { flatten.flatten(moves.parse(list)).moves }
+// The list has to be sorted, with no chains.
+fn moves_in(list: Str) -> List<Move> {
+  moves.parse(list).map(line => Move { path: line.path, destination: line.destination })
+}
 
 fn resolved(bytes: [u8], path: Str) -> Text? {
   var destination = List<u8>()

@@ -17,14 +17,14 @@ pub fn choose(flat: Flattened) -> List<Slash> {
   claim are_right(flat, result)
 
   old_paths = old_paths_of(flat)
-  parallel.map(flat.moves, move => slash_for(move.destination, old_paths))
+  parallel.map(flat.arrivals, move => slash_for(move.end.bytes(), old_paths))
 }
 
 fn old_paths_of(flat: Flattened) -> List<[u8]> {
   claim result.is_sorted()
   claim every path: List<u8> { result.has(path) == flat.accounts_for(path) }
 
-  var paths = flat.moves.map(move => move.path)
+  var paths = flat.arrivals.map(move => move.path)
   paths.append(flat.left_out.map(report => report.listings[0].path))
   paths.sort()
   paths
@@ -68,8 +68,8 @@ fn with_slash(destination: [u8]) -> List<u8>? {
 }
 
 pub spec fn are_right(flat: Flattened, slashes: [Slash]) -> Bool {
-  slashes.size == flat.moves.size and every at, move in flat.moves {
-    wanted = by_hand.with_slash(move.destination)
+  slashes.size == flat.arrivals.size and every at, move in flat.arrivals {
+    wanted = by_hand.with_slash(move.end.bytes())
     match slashes[at] {
       :not_wanted => wanted is none
       :added(slashed) => wanted == slashed and not flat.accounts_for(slashed)

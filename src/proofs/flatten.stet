@@ -19,16 +19,26 @@ spec fn are_groups(list: [Listing], groups: [List<Listing>]) -> Bool {
   }
 }
 
+spec fn is_no_path_of(groups: [List<Listing>], path: [u8]) -> Bool {
+  every group in groups { group.size == 0 or group[0].path != path }
+}
+
 spec fn is_link(groups: [List<Listing>], group: [Listing], link: Link) -> Bool {
   require are_sorted_groups(groups)
 
   if group.is_empty() { return false }
   destination = group[0].destination
   lines_agree = every line in group { line.destination == destination }
+  next_path = if is_no_path_of(groups, destination) {
+    by_hand.page_of(destination)
+  } else {
+    destination
+  }
+
   match link {
     :conflicting => not lines_agree
-    :to(next) => lines_agree and next < groups.size and groups[next][0].path == destination
-    :final => lines_agree and every other in groups { other[0].path != destination }
+    :to(next) => lines_agree and next < groups.size and groups[next][0].path == next_path
+    :final => lines_agree and is_no_path_of(groups, next_path)
   }
 }
 
@@ -36,6 +46,38 @@ spec fn are_links(groups: [List<Listing>], links: [Link]) -> Bool {
   are_sorted_groups(groups)
     and links.size == groups.size
     and every at in 0..links.size { is_link(groups, groups[at], links[at]) }
+}
+
+spec fn are_fates(links: [Link], fates: [Fate]) -> Bool {
+  fates.size == links.size
+    and every at in 0..links.size { chains.agrees_with_link(links, fates, at) }
+}
+
+spec fn carried(groups: [List<Listing>], place: [u8], fragment: [u8]) -> [u8] {
+  if not place.has('#') and is_no_path_of(groups, place + fragment) {
+    place + fragment
+  } else {
+    place
+  }
+}
+
+// A path that arrives ends at its own destination, or else where the next path does.
+spec fn is_end(
+  groups: [List<Listing>],
+  links: [Link],
+  fates: [Fate],
+  ends: [End],
+  at: Int,
+) -> Bool {
+  require are_sorted_groups(groups), 0 <= at < groups.size
+  require links.size == groups.size, fates.size == groups.size, ends.size == groups.size
+
+  destination = groups[at][0].destination
+  if hops_of(fates[at]) == 0 { return ends[at].bytes() == destination }
+  links[at] is :to(next)
+    and next < groups.size
+    and destination.slice(groups[next][0].path.size, destination.size) is some(fragment)
+    and ends[at].bytes() == carried(groups, ends[next].bytes(), fragment)
 }
 
 proof fn sorted_runs_are_groups(list: [Listing]) {
@@ -64,6 +106,11 @@ proof fn order_is_ignored(sorted: [Listing], list: [Listing], groups: [List<List
   claim are_groups(list, groups)
 }
 
+proof fn same_paths(list: [Listing], groups: [List<Listing>], path: [u8]) {
+  require are_groups(list, groups)
+  claim is_no_path_of(groups, path) == not by_hand.is_listed(list, path)
+}
+
 // A link says what the list does.
 proof fn one_hop(list: [Listing], groups: [List<Listing>], links: [Link], at: Int) {
   require are_groups(list, groups), are_links(groups, links), 0 <= at < links.size
@@ -71,12 +118,16 @@ proof fn one_hop(list: [Listing], groups: [List<Listing>], links: [Link], at: In
   spec line = groups[at][0]
   claim list.has(line) and by_hand.is_listed(list, line.path)
   claim by_hand.has_two_destinations(list, line.path) == (links[at] is :conflicting)
+  claim links[at] is :conflicting or by_hand.listed_destination(list, line.path) == line.destination
   claim match links[at] {
     :conflicting => by_hand.next_path(list, line.path) is none
     :to(next) => next < groups.size and by_hand.next_path(list, line.path) == groups[next][0].path
-    :final => by_hand.next_path(list, line.path) == line.destination
-      and not by_hand.is_listed(list, line.destination)
+    :final => by_hand.next_path(list, line.path) == by_hand.page_of(line.destination)
+      and not by_hand.has_moved(list, line.destination)
   }
+
+  same_paths(list, groups, line.destination)
+  same_paths(list, groups, by_hand.page_of(line.destination))
 }
 
 proof fn same_hops(
@@ -100,18 +151,31 @@ proof fn arrival_is_final(
   list: [Listing],
   groups: [List<Listing>],
   links: [Link],
+  fates: [Fate],
+  ends: [End],
   at: Int,
-  last: Int,
   hops: Int,
 ) {
-  require are_groups(list, groups), are_links(groups, links), 0 <= at < links.size
-  require chains.followed_by_hand(links, at, hops) == last
+  require are_groups(list, groups), are_links(groups, links), are_fates(links, fates)
+  require ends.size == groups.size,
+    every path in 0..groups.size { is_end(groups, links, fates, ends, path) }
+  require 0 <= at < links.size, fates[at] is :arrives(_, count) and count == hops
   decreases hops
-  claim 0 <= last < groups.size
-    and by_hand.is_final_destination(list, groups[at][0].path, groups[last][0].destination)
+  claim by_hand.end_of_chain(list, groups[at][0].path, hops + 1) == ends[at].bytes()
+  claim by_hand.is_final_destination(list, groups[at][0].path, ends[at].bytes())
 
-  if links[at] is :to(next) { arrival_is_final(list, groups, links, next, last, hops - 1) }
-  by_hand.reaches_by_next(list, groups[at][0].path, groups[last][0].destination)
+  one_hop(list, groups, links, at)
+  if links[at] is :to(next) {
+    one_hop(list, groups, links, next)
+    arrival_is_final(list, groups, links, fates, ends, next, hops - 1)
+    same_paths(
+      list,
+      groups,
+      ends[next].bytes() + groups[at][0].destination[groups[next][0].path.size..],
+    )
+  }
+
+  by_hand.ends_in(list, groups[at][0].path, ends[at].bytes(), Hops { count: hops + 1 })
 }
 
 proof fn reason_is_true(

@@ -20,34 +20,48 @@ proof fn no_room_for_others(opened: Pack, moves: [Move]) {
 pub proof fn flattened_and_packed(
   list: [Listing],
   flat: Flattened,
+  plain: [Move],
   adds_slashes: Bool,
   chosen: [Slash],
   final: [Move],
   opened: Pack,
 ) {
-  require every move in flat.moves {
+  require flat.are_moves(plain)
+  require every move in plain {
     by_hand.is_final_destination(list, move.path, move.destination)
   }
 
   require every report in flat.left_out { flatten.is_true_report(list, report) }
   require every line in list { flat.accounts_for(line.path) }
   require if adds_slashes {
-    slashes.are_right(flat, chosen) and slashes.are_applied(flat.moves, chosen, final)
+    slashes.are_right(flat, chosen) and slashes.are_applied(plain, chosen, final)
   } else {
-    final == flat.moves
+    final == plain
   }
 
   require answers_exactly(opened, final)
   claim is_pack_of(list, adds_slashes, opened, flat.left_out)
 
+  prove every path: List<u8> {
+    every end: List<u8> {
+      if by_hand.is_final_destination(list, path, end) {
+        by_hand.is_listed(list, path)
+          and not by_hand.never_arrives(list, path)
+          and not by_hand.has_moved(list, end)
+      }
+    }
+  } by {
+    by_hand.final_is_settled(list, path, end)
+  }
+
   // The old paths that the slashes were checked against are the list's, so each move got its due.
   prove every path: List<u8> { flat.accounts_for(path) == by_hand.is_listed(list, path) }
-  prove every at, move in flat.moves {
+  prove every at, move in plain {
     final[at].path == move.path
       and final[at].destination == by_hand.as_packed(list, adds_slashes, move.destination)
   }
 
-  prove every move in flat.moves {
+  prove every move in plain {
     every end: List<u8> {
       if by_hand.is_final_destination(list, move.path, end) { end == move.destination }
     }
