@@ -342,6 +342,21 @@ test "a move whose slash is withheld is named, and isn't left out" with scenario
   })
 }
 
+test "a slash is withheld if it would make the page an old path" with scenarios {
+  input = "/faq/ /faq#top\n/a /b#top\n/b/ /c\n/d /e#top\n/e /f\n"
+  with_tool(() => {
+    packing = run_command("pack --slash - -o pack", input: input)
+    expect packing.exit_code == 0 and packing.stdout == ""
+    expect run_command("resolve pack", input: "/faq/\n/a\n/d\n/e#top\n")
+      == CommandResult { exit_code: 1, stdout: "/faq#top\n/b#top\n/f/#top\n\n" }
+    expect packing.stderr.lines()[..3] == [
+      "no slash: /a moves to /b#top, since /b/ is an old path",
+      "no slash: /faq/ moves to /faq#top, since /faq/ is an old path",
+      "moves:    5 (1 shortened from chains)",
+    ]
+  })
+}
+
 // Tries the list as a file and as standard input, with an old pack and without one.
 fn expect_refused(input: [u8], message: Str) {
   before = read_file_bytes("pack")
