@@ -634,9 +634,9 @@ fn expect_slashes_as_modeled(listed: [(Text, Text)], edit rng: random.Rng) {
     if listed.is_empty() { return }
     expect run_command("list pack") == CommandResult { stdout: kept }
 
-    // Nobody is sent on a second time.
-    expect run_command("resolve pack", input: ends.map(end => "{end}\n").join("")).stdout
-      == "\n".repeat(ends.size)
+    // Nobody is sent on a second time, even by a browser, which only asks for the page.
+    asked = ends.map(end => "{end}\n{end.cut('#').0}\n").join("")
+    expect run_command("resolve pack", input: asked).stdout == "\n\n".repeat(ends.size)
   })
 }
 
@@ -651,8 +651,8 @@ test "--slash matches the model where paths differ by little but a slash" (seed:
   for _ in 0..rng.between(1, 12) {
     address = one_of(["/", "/a", "/b", "/é", "/v1.2", "//a", "a"], edit rng)
       + one_of(["", "", "/c", "/c.pdf"], edit rng)
-    rest = one_of(["", "", "?q=a.b", "?q=/", "#top", "#top?q"], edit rng)
-    paths.append(["{address}{rest}", "{address}/{rest}"])
+    rest = one_of(["", "", "?q=a.b", "?q=/", "#top", "#top?q", "?q#top"], edit rng)
+    paths.append(["{address}{rest}", "{address}/{rest}", "{address}/{rest.cut('#').0}"])
   }
 
   listed = List.filled_by(paths.size / 2, _ => (one_of(paths, edit rng), one_of(paths, edit rng)))

@@ -107,7 +107,7 @@ pub spec fn is_pack_of(
     // No other path leads anywhere, and nobody is sent to a page that has moved.
     and (every path: List<u8> {
       if opened.destination(path) is some(sent_to) {
-        not by_hand.is_listed(list, sent_to)
+        not by_hand.has_moved(list, sent_to)
           and any end: List<u8> { by_hand.is_final_destination(list, path, end) }
       }
     })
