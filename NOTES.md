@@ -1,11 +1,5 @@
 # Notes
 
-## Open questions
-- What should `--slash` do when the slash would turn a destination into an old path? With `/a /b`
-  and `/b/ /c`, it would send `/a` to `/b/`, which moves again. With `/x/ /x`, it would send `/x/`
-  to itself. Both break rule 1, so for now such a destination is packed without its slash, and
-  `pack` says so. It could instead follow the chain on, and leave out the loops that this makes.
-
 ## Rules that must always hold
 1. Every listed path leads in one step to exactly its final destination.
 2. A path that wasn't listed is never redirected, even if a rewrite would fit it.
@@ -47,8 +41,9 @@
 - `pack --slash` follows chains first, and then ends each destination's address, which is all that
   comes before its first `?` or `#`, with a slash. It skips an address that ends in a slash, has a
   `.` after its last slash, starts with `//` or doesn't start with `/`.
-- A slash is withheld if the destination would then be one of the list's old paths, even one that's
-  left out. `pack` names each such move on standard error, before the counts.
+- A slash is withheld if the destination or its page would then be one of the list's old paths, even
+  one that's left out. `pack` names each such move on standard error, before the counts. If both
+  would be old paths, it gives the whole destination as the reason.
 - `--slash` changes neither the report, nor which paths are packed, nor the exit code.
 - `pack` prints its report before it saves. If the report can't be written, as to a full disk or a
   closed pipe, it says so and saves nothing.

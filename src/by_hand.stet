@@ -113,10 +113,11 @@ pub spec fn with_slash(destination: [u8]) -> List<u8>? {
   address + ['/'] + destination[end..]
 }
 
-// What a pack holds for a final destination. It gets no slash that would make it an old path.
+// What a pack holds for a final destination. It gets no slash that would make it or its page an
+// old path.
 pub spec fn as_packed(list: [Listing], adds_slashes: Bool, destination: [u8]) -> [u8] {
   slashed = with_slash(destination) else return destination
-  if adds_slashes and not is_listed(list, slashed) { slashed } else { destination }
+  if adds_slashes and not has_moved(list, slashed) { slashed } else { destination }
 }
 
 // A chain ends where a visitor's hops do, at a page that hasn't moved.

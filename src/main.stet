@@ -56,7 +56,7 @@ data PackOptions {
   out: cli.File,  // where to save the pack
 
   // end each destination with a slash, before any ? or #, unless it names
-  // a file, may be on another site or would then be an old path
+  // a file, may be on another site or would then lead to an old path
   slash: Bool,
 }
 

@@ -76,5 +76,9 @@ pub fn slash(lines: [Line], destination: Str) -> Slash {
   if address.starts_with("//") or not address.starts_with("/") { return :stays }
 
   slashed = "{address}/{destination.trim_prefix(address)}"
-  if lines_for(lines, slashed).is_empty() { :becomes(slashed) } else { :would_be_old_path(slashed) }
+  for asked in [slashed[..], slashed.cut('#').0] {
+    if is_old_path(lines, asked) { return :would_be_old_path(asked) }
+  }
+
+  :becomes(slashed)
 }

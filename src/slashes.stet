@@ -10,7 +10,7 @@ const address_ends = ascii_set("?#")
 pub type Slash =
   | not_wanted
   | added(List<u8>)     // This is its new destination.
-  | withheld(List<u8>)  // With a slash, it would be this old path, and so no longer final.
+  | withheld(List<u8>)  // With a slash, it or its page would be this old path.
 
 // Returns the slash for each of the moves.
 pub fn choose(flat: Flattened) -> List<Slash> {
@@ -32,19 +32,28 @@ fn old_paths_of(flat: Flattened) -> List<[u8]> {
 
 fn slash_for(destination: [u8], old_paths: [[u8]]) -> Slash {
   proved require old_paths.is_sorted()
+  spec wanted = by_hand.with_slash(destination)
   claim match result {
-    :not_wanted => by_hand.with_slash(destination) is none
-    :added(slashed) => by_hand.with_slash(destination) == slashed and not old_paths.has(slashed)
-    :withheld(slashed) => by_hand.with_slash(destination) == slashed and old_paths.has(slashed)
+    :not_wanted => wanted is none
+    :added(slashed) => wanted == slashed
+      and not old_paths.has(slashed)
+      and not old_paths.has(by_hand.page_of(slashed))
+    :withheld(path) => is_asked_for(wanted, path) and old_paths.has(path)
   }
 
   slashed = with_slash(destination) else return :not_wanted
-  at = old_paths.partition_point(path => path < slashed)
-  if at < old_paths.size and old_paths[at] == slashed {
-    :withheld(slashed)
-  } else {
-    :added(slashed)
-  }
+  if is_among(slashed, old_paths) { return :withheld(slashed) }
+  page = flatten.page_of(slashed)
+  if page.size < slashed.size and is_among(page, old_paths) { return :withheld(page) }
+  :added(slashed)
+}
+
+fn is_among(path: [u8], old_paths: [[u8]]) -> Bool {
+  proved require old_paths.is_sorted()
+  claim result == old_paths.has(path)
+
+  at = old_paths.partition_point(other => other < path)
+  at < old_paths.size and old_paths[at] == path
 }
 
 // Returns the moves as they are once each has its slash.
@@ -72,10 +81,16 @@ pub spec fn are_right(flat: Flattened, slashes: [Slash]) -> Bool {
     wanted = by_hand.with_slash(move.end.bytes())
     match slashes[at] {
       :not_wanted => wanted is none
-      :added(slashed) => wanted == slashed and not flat.accounts_for(slashed)
-      :withheld(slashed) => wanted == slashed and flat.accounts_for(slashed)
+      :added(slashed) => wanted == slashed
+        and not flat.accounts_for(slashed)
+        and not flat.accounts_for(by_hand.page_of(slashed))
+      :withheld(path) => is_asked_for(wanted, path) and flat.accounts_for(path)
     }
   }
+}
+
+spec fn is_asked_for(wanted: List<u8>?, path: [u8]) -> Bool {
+  wanted is some(slashed) and (path == slashed or path == by_hand.page_of(slashed))
 }
 
 // No old path has changed, and no destination but those whose slash was added.
