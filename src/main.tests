@@ -159,6 +159,41 @@ test "names that are cut up or joined are learned, and their mistakes found" wit
   })
 }
 
+test "a renamed word is learned though every title starts with it" with scenarios {
+  var input = ""
+  for kind in "Big Tiny Iron Red Giant Fast Old New Long Soft".words() {
+    for thing in "Anvil Rope Saw Magnet Rocket Skates Glue Bomb Kite Seed".words() {
+      new_name = "zenith-{kind}-{thing}".lower_ascii().replace("big-saw", "big-sw")
+      input.add("/Pages/Acme{kind}{thing}.aspx /pages/{new_name}\n")
+    }
+  }
+
+  with_tool(() => {
+    expect run_command("pack - -o pack", input: input).stderr.lines().has("rewrites: 2")
+    expect run_command("odd pack") == CommandResult {
+      stdout: "/Pages/AcmeBigSaw.aspx\t/pages/zenith-big-sw\texpected /pages/zenith-big-saw\n",
+    }
+  })
+}
+
+test "a renamed word is learned though every title has it somewhere" with scenarios {
+  input = """
+    /kb/1-acme-saw.html /help/zenith-saw
+    /kb/2-acme-rope.html /help/zenith-rope
+    /kb/3-acme-glue.html /help/zenith-glue
+    /kb/4-ask-acme.html /help/ask-zenith
+    /kb/5-about-acme.html /help/about-zenith
+    /kb/6-why-acme.html /help/why-zenith
+    /kb/7-big-acme-anvil.html /help/big-zenith-anvil
+    /kb/8-new-acme-kite.html /help/new-zenith-kite
+
+    """
+  with_tool(() => {
+    expect run_command("pack - -o pack", input: input).stderr.lines().has("rewrites: 1")
+    expect run_command("odd pack") == CommandResult {}
+  })
+}
+
 test "moves with no pattern are counted, and listed apart from the odd ones" with scenarios {
   (size, shown) = each((50, "50"), (1000, "1,000"))
   stories = List.filled_by(size, n => "/node/{n}\t/story/{n * 7919 + 100}\n")
