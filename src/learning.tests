@@ -213,6 +213,19 @@ fn names_of(shape: Shape, style: Style, id: Int, words: [Text]) -> (Text, Text) 
   }
 }
 
+// Where a folder's titles have the old name.
+type Place = first | second | last | anywhere | twice
+
+fn put_name(edit words: List<Text>, place: Place, edit rng: random.Rng) {
+  match place {
+    :first => words.insert(0, "acme")
+    :second => words.insert(1, "acme")
+    :last => words.push("acme")
+    :anywhere => words[rng.below(words.size)] = "acme"
+    :twice => for _ in 0..2 { words.insert(rng.below(words.size + 1), "acme") }
+  }
+}
+
 fn made_up_folder(shape: Shape, edit rng: random.Rng) -> List<Text> {
   style = Style {
     old_gap: one_of(["-", "_"], edit rng),
@@ -222,11 +235,13 @@ fn made_up_folder(shape: Shape, edit rng: random.Rng) -> List<Text> {
     new_ending: one_of(["", ".html", "/"], edit rng),
   }
 
-  (capital_share, renamed_share) = ([0.0, 0.5, 1.0][rng.below(3)], [0.0, 0.2][rng.below(2)])
+  (capital_share, renamed_share) =
+    ([0.0, 0.5, 1.0][rng.below(3)], [0.0, 0.2, 0.995, 1.0][rng.below(4)])
+  place = Place.all[rng.below(Place.all.size)]
   subfolders: List<Text> = if rng.chance(0.5) { [""] } else { ["/x", "/y", "/x/z", "/y/x/w"] }
   List.filled_by(300, n => {
     var words = List.filled_by(rng.between(1, 4), _ => one_of(title_words, edit rng))
-    if rng.chance(renamed_share) { words[rng.below(words.size)] = "acme" }
+    if rng.chance(renamed_share) { put_name(edit words, place, edit rng) }
     if rng.chance(capital_share) { words = words.map(capitalized) }
 
     (name, new_name) = names_of(shape, style, n * n + 1, words)
