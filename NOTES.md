@@ -58,9 +58,9 @@
 - A word that's changed on at least 3 pages may count as a renaming, and become part of the usual
   rewrite.
 - Moves that cut a segment into an id and a title, join an id to a title, turn `%20` into `-` or
-  `_`, or split a name at its capitals are learned, with lower case and a renamed word too. If a
-  folder's moves all have one such shape, one rewrite explains at least 99% of them, except in the
-  three rare kinds of folder that README.md gives.
+  `_`, or split a name at its capitals are learned, with lower case and a renamed word too, even one
+  that every title has. If a folder's moves all have one such shape, one rewrite explains at least
+  99% of them, except in the kinds of folder that README.md gives.
 - Such a shape has to show on at least 3 pages. A title of one word doesn't show a split or a `%20`.
 - A cut is only learned where more pages agree on it than on a rewrite that has none.
 - A pack is saved in format 1 unless a rewrite has a cut, or fixed text that looks like `{3}` or

@@ -132,15 +132,29 @@ fn reconsider_shapes(moves: [Move], edit choices: [Size], edit proposed: Catalog
 
   sample = sample_of(choices, proposed)
   var guesses = List<List<u8>?>()
-  for plan in reshaping.Plan.all {
-    // Folders are only worth a try where the same plan without them has just found a cut.
-    guesses = parallel.filled_by(sample.size, index => {
-      if plan.copies_folders and guesses[index] is none { return none }
-      reshaping.guess(moves[sample[index]], plan)
-    })
 
-    votes = count_uses(sample.map(at => choices[at]), proposed)
-    adopt(moves, sample, guesses, sample.map(at => votes[choices[at]]), edit choices, edit proposed)
+  // A renamed word comes first, since it fits more titles than the same word as fixed text.
+  for is_renamed in [true, false] {
+    for plan in reshaping.Plan.all {
+      if is_renamed and not plan.keeps_title { continue }
+
+      // Folders are only worth a try where the same plan without them has just found a cut.
+      guesses = parallel.filled_by(sample.size, index => {
+        if plan.copies_folders and guesses[index] is none { return none }
+        move = moves[sample[index]]
+        if is_renamed { renaming.guess(move, plan) } else { reshaping.guess(move, plan) }
+      })
+
+      votes = count_uses(sample.map(at => choices[at]), proposed)
+      adopt(
+        moves,
+        sample,
+        guesses,
+        sample.map(at => votes[choices[at]]),
+        edit choices,
+        edit proposed,
+      )
+    }
   }
 
   // A renaming is taken even from a cut with more votes, which has the word as its fixed text.
@@ -222,7 +236,8 @@ fn sample_of(choices: [Size], proposed: Catalog) -> List<Size> {
 // For each guess, returns how many are the same as it.
 fn votes_for(guesses: [List<u8>?]) -> List<Int> {
   var codes = Catalog()
-  numbers = guesses.map(guess => codes.add(guess else []))
+  no_guess = codes.add([])
+  numbers = guesses.map(guess => if guess is some(code) { codes.add(code) } else { no_guess })
   uses = count_uses(numbers, codes)
   numbers.map(number => uses[number])
 }
@@ -383,20 +398,21 @@ fn most_used_first(uses: [Int]) -> List<Int> {
 }
 
 // A rewrite's `worth` is its score, or its votes while the scores are still being counted.
-data Entry { rewrite: Size, used_at: Int, worth: Int }
+data Entry { rewrite: Size, used_at: Int, worth: Int, missed_at: Int = -1 }
 
 // The last few rewrites that explained a move.
 type Recent { entries: List<Entry> = [] }
 
-// Returns the entry that had to make room, which is the one that has gone unused for longest, or
-// among equals the one that's worth least.
+// Returns the entry that had to make room, which is the one that has gone unused for longest. Among
+// equals it's the last to have missed a move, since a broad rewrite may have few votes, and then
+// the one that's worth least.
 fn Recent.add(edit self, entry: Entry) -> Entry? {
   if @entries.size < recent_count {
     @entries.push(entry)
     return none
   }
 
-  oldest = try @entries.find_min_by(each => (each.used_at, each.worth))
+  oldest = try @entries.find_min_by(each => (each.used_at, -each.missed_at, each.worth))
   replace(edit @entries[oldest], entry)
 }
 
@@ -413,6 +429,8 @@ fn Recent.try_each(
     if entry.rewrite == own or explains(proposed.get(entry.rewrite), move) {
       entry.used_at = step
       scores[entry.rewrite] += 1
+    } else {
+      entry.missed_at = step
     }
   }
 }

@@ -268,6 +268,13 @@ test "one rewrite explains 99% of each shape's folder, whatever its fixed text" 
   }
 }
 
+// Each of these folders has the word twice in some titles, and proposes more than ten rewrites.
+test "the rewrite that explains all isn't crowded out by narrower ones with more votes" {
+  (seed, shape) = each((85, Shape.title_kept), (147, Shape.joined))
+  var rng = random.new(u64(seed))
+  expect learned_from(made_up_folder(shape, edit rng)).size == 1
+}
+
 test "a cut doesn't look like fixed text, or like a rewrite that has none" {
   lines = titled_pages(5, (id, title) => "/a/{id}-{title} /t/{id}")
     + titled_pages(5, (id, title) => "/b/\{id}{id}-{title} /t/{id}")

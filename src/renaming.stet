@@ -1,11 +1,15 @@
 // Adds a renamed word, or another change of spelling, to a rewrite that has a cut.
 //
 // One move can't show whether "acme" at the edge of its title is a word that's renamed, or fixed
-// text. But the rewrite that its neighbors use already says where the title is.
+// text. The rewrite that its neighbors use may already say where the title is. If they all have the
+// word too, each has to guess, and the votes decide.
 import ./moves { Move }
-import ./proposer { explains, gives }
-import ./respelling { Spelling }
-import ./rewrites
+import ./proposer { explains, gives, max_segments }
+import ./reshaping { Plan }
+import ./respelling { Spelling, is_same_word, lookahead }
+import ./rewrites { Swap, separators }
+import ./runs
+import ./words { gap_end, is_number, stem_of }
 
 // Returns the rewrite with more swaps or lower case, if that's all that the move needs of it.
 pub fn renamed(code: [u8], move: Move) -> List<u8>? {
@@ -31,4 +35,93 @@ fn respelled(code: [u8], move: Move) -> List<u8>? {
   spelling.put_with_cut(edit amended, try rewrite.cut)
   amended.extend(rewrite.pieces)
   amended
+}
+
+// Guesses which word was renamed, and then the cut that the move would need if it hadn't been.
+pub fn guess(move: Move, plan: Plan) -> List<u8>? {
+  claim if result is some(code) { gives(code, move) }
+
+  (old_segments, new_segments) = (segments_of(move.path), segments_of(move.destination))
+  if max(old_segments.size, new_segments.size) > max_segments { return none }
+  (word, title_index) = try renamed_word(old_segments, new_segments)
+  var old_word = copy word.find
+  if word.put == word.put.lower_ascii() { old_word = old_word.lower_ascii() }
+
+  // The new name stays wherever it's fixed text.
+  var destination = List<u8>(), end = 0
+  for index, segment in new_segments {
+    undone = segment.replace(word.put, old_word)
+    is_copied = index == title_index
+      or (plan.copies_folders and old_segments.any(each => is_same_word(each, undone)))
+    destination.extend(if is_copied { undone[..] } else { segment })
+    destination.extend(move.destination[end + segment.size..].first_items(1))
+    end += segment.size + 1
+  }
+
+  renamed(try reshaping.guess(Move { ..move, destination }, plan), move)
+}
+
+fn segments_of(path: [u8]) -> List<[u8]> { path.split_where(byte => separators.has(byte)) }
+
+// Returns the word, and the index of the new segment that has it.
+fn renamed_word(old_segments: [[u8]], new_segments: [[u8]]) -> (Swap, Int)? {
+  for old_segment in reverse old_segments {
+    if new_segments.has(old_segment) { continue }
+    old_name = name_of(old_segment)
+    if old_name.size < 2 { continue }
+    for index, new_segment in reverse new_segments {
+      if old_segments.has(new_segment) { continue }
+      if changed_word(old_name, name_of(new_segment)) is some(word) { return (word, index) }
+    }
+  }
+
+  none
+}
+
+// The words of a segment, apart from its extension. "BigAnvil" is two words here.
+type Name = List<[u8]>
+
+fn name_of(segment: [u8]) -> Name {
+  stem = stem_of(segment)
+  var name = Name(), at = gap_end(stem, 0)
+  while at < stem.size {
+    word = runs.first_word(stem[at..])
+    name.push(word)
+    at = gap_end(stem, at + word.size)
+  }
+
+  name
+}
+
+// Looks at each end of a run of words that the names share. A word between two runs is the surest,
+// since one at the edge of a title may be fixed text.
+fn changed_word(old_name: Name, new_name: Name) -> Swap? {
+  for old_at in 0..min(old_name.size, lookahead) {
+    for new_at in 0..min(new_name.size, lookahead) {
+      var size = 0
+      while is_shared(old_name, old_at + size, new_name, new_at + size) { size += 1 }
+      if size == 0 { continue }
+
+      before = swap_at(old_name, old_at - 1, new_name, new_at - 1)
+      after = swap_at(old_name, old_at + size, new_name, new_at + size)
+      is_between = is_shared(old_name, old_at + size + 1, new_name, new_at + size + 1)
+      word = if is_between { after else before } else { before else after }
+      if word is not none { return word }
+    }
+  }
+
+  none
+}
+
+fn is_shared(old_name: Name, old_at: Int, new_name: Name, new_at: Int) -> Bool {
+  old_name.get(old_at) is some(old_word)
+    and new_name.get(new_at) is some(new_word)
+    and is_same_word(old_word, new_word)
+}
+
+// A word that's renamed isn't a number, and is nowhere in the new name.
+fn swap_at(old_name: Name, old_at: Int, new_name: Name, new_at: Int) -> Swap? {
+  (find, put) = (try old_name.get(old_at), try new_name.get(new_at))
+  if is_number(find) or is_number(put) { return none }
+  if new_name.any(word => is_same_word(find, word)) { none } else { Swap { find, put } }
 }

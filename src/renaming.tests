@@ -30,3 +30,28 @@ test "no other change is taken for a renaming" {
   expect amended_for("/kb/8-AcmeSaw.html", destination) is none
   expect amended_for("/kb/AcmeSaw.html", "/help/zenith-saw") is none
 }
+
+fn guessed(path: Str, destination: Str, plan: Plan = :title) -> Text? {
+  rewrites.decode(try guess(Move { path, destination }, plan)).describe().utf8_lossy()
+}
+
+test "one move can show both a cut and a renamed word" {
+  (title, name) =
+    (each("acme-saw", "saw-acme", "10-acme", "big-acme-saw-acme"), each("zenith", "acme2"))
+  expect guessed("/s/{title}-p-7.html", "/{name}/7/{title.replace("acme", name)}")
+    == `/{name}/{id}/{title} with "acme" as "{name}" where {-1} is {title}-p-{id}.html`.replace(
+      `{name}`,
+      name,
+    )
+}
+
+test "a word is renamed in the folders that are copied too" {
+  expect guessed("/kb/acme-tools/AcmeSaw", "/help/zenith-tools/zenith-saw", :title_and_folders)
+    == `/help/{-2}/{title} split at capitals by "-" in lower case with "acme" as "zenith"`
+      + ` where {-1} is {title}`
+}
+
+test "no word is guessed that's kept, dropped, a number or the whole title" {
+  destination = each("/h/acme-saw", "/h/saw-acme", "/h/saw", "/h/8-saw", "/h/zenith", "/")
+  expect guessed("/kb/7-acme-saw.html", destination) is none
+}

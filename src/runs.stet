@@ -69,7 +69,7 @@ pub fn Run.extended(take self, take old_name: [u8], take new_name: [u8]) -> Run?
 }
 
 // "BigAnvil" is two words here.
-fn first_word(text: [u8]) -> [u8] {
+pub fn first_word(text: [u8]) -> [u8] {
   for at, byte in text {
     if punctuation.has(byte) or starts_inner_word(text, at) { return text[..at] }
   }
