@@ -194,6 +194,29 @@ test "a renamed word is learned though every title has it somewhere" with scenar
   })
 }
 
+test "odd doesn't want the old name replaced inside another word" with scenarios {
+  input = """
+    /tips/1-ace-saw.html /advice/zenith-saw
+    /tips/2-big-ace-rope.html /advice/big-zenith-rope
+    /tips/3-why-ace.html /advice/why-zenith
+    /tips/4-rope.html /advice/rope
+    /tips/5-big-anvil.html /advice/big-anvil
+    /tips/6-iron-kite.html /advice/iron-kite
+    /tips/7-ace-fireplace.html /advice/zenith-fireplace
+    /tips/8-ace-glue.html /advice/ace-glue
+    /tips/9-red-kite.html /advice/red-kite
+    /tips/10-old-saw.html /advice/old-saw
+    /tips/11-ask-ace.html /advice/ask-zenith
+
+    """
+  with_tool(() => {
+    expect run_command("pack - -o pack", input: input).exit_code == 0
+    expect run_command("odd pack") == CommandResult {
+      stdout: "/tips/8-ace-glue.html\t/advice/ace-glue\texpected /advice/zenith-glue\n",
+    }
+  })
+}
+
 test "moves with no pattern are counted, and listed apart from the odd ones" with scenarios {
   (size, shown) = each((50, "50"), (1000, "1,000"))
   stories = List.filled_by(size, n => "/node/{n}\t/story/{n * 7919 + 100}\n")
