@@ -134,6 +134,47 @@ test "a subfolder's verdicts stand in a folder that has no pattern" {
   expect count_unjudged(lines) == 60
 }
 
+fn one_of(choices: [Text], edit rng: random.Rng) -> Text { choices[rng.below(choices.size)] }
+
+// A page's old name, in each way that keeps its title.
+fn old_name(shape: Int, id: Int, words: [Text]) -> Text {
+  capitalized =
+    words.map(word => concat([word.bytes[..1].upper_ascii(), word.bytes[1..]]).utf8_lossy())
+  match shape {
+    0 => "{id}/{words.join("-")}"
+    1 => "{id}-{words.join("_")}.html"
+    2 => "{capitalized.join("%20")}-p-{id}.pdf"
+    else => "{id}_{capitalized.join("")}.aspx"
+  }
+}
+
+test "where other words contain the old name, just the mistakes are odd" (seed: u64) {
+  var rng = random.new(seed), lines = List<Text>(), mistakes = List<Text>()
+  (shape, longer_count) = (rng.below(4), [1, 2, 5, 30][rng.below(4)])
+  for id in 100..400 {
+    var words =
+      List.filled_by(rng.between(1, 3), _ => one_of(["big", "saw", "rope", "kite"], edit rng))
+    if id % 3 == 0 { words.insert(rng.below(words.size + 1), "ace") }
+    if id < 100 + longer_count {
+      words.insert(
+        rng.below(words.size + 1),
+        one_of(["space", "aces", "facet", "aceace"], edit rng),
+      )
+    }
+
+    path = "/tips/{old_name(shape, id, words)}"
+    title = words.map(word => if word == "ace" { "zenith" } else { word[..] }).join("-")
+    if id == 102 or id == 300 {
+      lines.push("{path} /advice{id}/{id}/{title}")
+      mistakes.push("{path} /advice/{id}/{title}")
+    } else {
+      lines.push("{path} /advice/{id}/{title}")
+    }
+  }
+
+  expect odd_among(lines) == mistakes.sorted()
+}
+
 // The tests from here on choose each move's rewrite themselves, so that they control the counts.
 // `third` doesn't fit a shallow path, and agrees with `shop` on one that has just that depth.
 table Rule | folder: Str | segment: i32 {
