@@ -79,6 +79,10 @@
   more than any one subfolder holds, and it fits the path.
 - A move that would be odd is usual if that folder's commonest rewrite gives its destination too. In
   a tie, the commonest is the one that `rewrites` prints first.
+- It's also usual if that rewrite gives its destination when each renamed word is replaced only
+  where no ASCII letter touches it, after any split at capitals. A renamed word is a replaced text
+  with no punctuation at either end. An odd move is expected to go by whichever of the two readings
+  is more like its destination.
 - `odd` counts the unjudged moves on standard error, if there are any. `odd --unjudged` prints just
   those, as `list` would. Both exit with 0.
 - An odd or unjudged move is still packed, and goes where the list says.

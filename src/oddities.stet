@@ -4,6 +4,7 @@
 // in its folder. If that settles nothing, it's compared with the folder above, and so on up.
 import ./learning { min_pattern_size }
 import ./pack { Pack }
+import ./readings
 
 // A rewrite is rare in a folder if another is used there at least this many times as often.
 const rare_ratio = 50
@@ -17,20 +18,23 @@ pub type Verdict = usual | odd(expected: [u8]?) | unjudged
 // Calls `visit` once with each path, its destination and its verdict, in the order of the paths.
 pub fn each_verdict<E>(opened: Pack, visit: fn([u8], [u8], Verdict) fails E) {
   findings = survey_folders(opened)
-  var index = 0, expected = List<u8>()
+  var index = 0
   opened.each_move((path, destination, _) => {
     match findings[index] {
       :usual => visit(path, destination, :usual)
       :unjudged => visit(path, destination, :unjudged)
       :suspect(commonest, is_main) => {
-        expected.clear()
-        fits = opened.rewrite(commonest).apply(path, edit expected)
+        expected = readings.nearest(opened.rewrite(commonest), path, destination)
 
         // Two rewrites can agree on a path, and then nothing is odd about its move.
-        if fits and expected == destination {
+        if expected == destination {
           visit(path, destination, :usual)
         } else {
-          visit(path, destination, :odd(if fits and is_main { expected[..] } else { none }))
+          visit(
+            path,
+            destination,
+            :odd(if is_main and expected is some(place) { place[..] } else { none }),
+          )
         }
       }
     }

@@ -26,7 +26,7 @@ const cut_flag = 16
 // Replaces each `find` in the copied segments. Where two swaps fit, the earlier one is made.
 pub data Swap { find: [u8], put: [u8] }
 
-type Piece = text([u8]) | segments(first: Int, last: Int) | id | title
+pub type Piece = text([u8]) | segments(first: Int, last: Int) | id | title
 
 pub type Rewrite {
   pub readonly is_lowercased: Bool,
@@ -157,6 +157,12 @@ pub fn Rewrite.explains(self, path: [u8], destination: [u8]) -> Bool fails Damag
   matches and rest.is_empty()
 }
 
+pub fn Rewrite.piece_list(self) -> List<Piece> fails Damaged {
+  var pieces = List<Piece>(), at: Size = 0
+  while at < @pieces.size { pieces.push(@read_piece(edit at)) }
+  pieces
+}
+
 // A pack of version 1 has no cuts. It's described without doubled braces, so nor can it have fixed
 // text that would be mistaken for a segment's number.
 pub fn Rewrite.needs_version_2(self) -> Bool fails Damaged {
@@ -238,7 +244,7 @@ inline fn Rewrite.run(self, path: [u8], edit sent: Sent, emit: fn([u8]) -> Bool)
   true
 }
 
-fn Rewrite.id_and_title(self, path: [u8]) -> ([u8], [u8])? {
+pub fn Rewrite.id_and_title(self, path: [u8]) -> ([u8], [u8])? {
   claim result == @meaning().id_and_title(path)
 
   cut = try @cut
@@ -359,7 +365,7 @@ inline fn read_bytes(bytes: [u8], edit at: Size, size: Size) -> [u8] fails Damag
   taken
 }
 
-fn segments_of(path: [u8], first: Int, last: Int) -> [u8]? {
+pub fn segments_of(path: [u8], first: Int, last: Int) -> [u8]? {
   claim result == segments_between(path, first, last)
 
   start = try segment_start(path, first)
