@@ -3,6 +3,7 @@ import ./builder { Builder }
 import ./flatten
 import ./moves
 import ./packing
+import ./plain_model { Line }
 import ./rewrites
 
 // Returns each move's path and verdict. An odd one's is where it was expected to go, or "?".
@@ -173,6 +174,73 @@ test "where other words contain the old name, just the mistakes are odd" (seed: 
   }
 
   expect odd_among(lines) == mistakes.sorted()
+}
+
+// The ends of the names that --slash treats differently.
+const name_ends: List<Text> = ["", ".pdf", "/", "?page=2", ".pdf?v=2", "/?page=2", "#top"]
+
+// Names for a folder that's mostly pages or mostly files, with none or a few of each other kind.
+fn mixed_names(edit rng: random.Rng) -> List<Text> {
+  subfolders: List<Text> = if rng.chance(0.5) { [""] } else { ["", "", "toys/", "tools/"] }
+  main_kind = rng.below(2)
+  var names = List<Text>()
+  for kind, end in name_ends {
+    for _ in 0..if kind == main_kind { 200 } else { [0, 0, 1, 2, 3, 10][rng.below(6)] } {
+      names.push("{one_of(subfolders, edit rng)}n{names.size}{end}")
+    }
+  }
+
+  names
+}
+
+fn as_slashed(old_paths: [Line], destination: Str) -> Text {
+  if plain_model.slash(old_paths, destination) is :becomes(slashed) { slashed } else { destination }
+}
+
+test "with slashes as --slash would have them, just the mistakes are odd" (seed: u64) {
+  var rng = random.new(seed), lines = List<Text>(), mistakes = List<Text>()
+  names = mixed_names(edit rng)
+  suffix = one_of(["", "", "?from=shop", "#main"], edit rng)
+
+  // One destination's slash is withheld, if it wants one.
+  blocked = "/item/{one_of(names, edit rng).cut('?').0.cut('#').0.trim_suffix("/")}/"
+  others = [Line { number: 1, path: blocked, destination: "/gone/" }]
+  misspelled = [rng.below(names.size), names.size - 1]
+  for at, name in names {
+    right = as_slashed(others, "/item/{name}{suffix}")
+    if right == blocked or right.cut('#').0 == blocked { continue }
+    if misspelled.has(at) {
+      lines.push("/shop/{name} {as_slashed(others, "/item{at}/{name}{suffix}")}")
+      mistakes.push("/shop/{name} {right}")
+    } else {
+      lines.push("/shop/{name} {right}")
+    }
+  }
+
+  found = odd_among(lines + ["{blocked} /gone/"])
+  expect found.filter(line => line.starts_with("/shop/")) == mistakes.sorted()
+}
+
+test "among files, the one page whose slash differs from the others' is odd" {
+  (usual, odd) = each(("/", ""), ("", "/"))
+  (file_count, page_count) = each((200, 3), (200, 20), (20, 200), (2, 200))
+  files = List.filled_by(file_count, n => "/p/{n}.pdf /shop/{n}.pdf")
+  pages = List.filled_by(page_count, n => "/p/{n} /shop/{n}{usual}")
+  expect odd_among(files + pages + ["/p/x /shop/x{odd}"]) == ["/p/x /shop/x{usual}"]
+}
+
+test "a slash is expected of every move where it isn't one that --slash would put" {
+  (folder, end) = each(("https://shop.example/", ""), ("/shop/", ".0"), ("/shop?id=", ""))
+  lines = List.filled_by(5, n => "/p/{n}{end} {folder}{n}{end}/")
+  expect odd_among(lines + ["/p/9{end} {folder}9{end}"]) == ["/p/9{end} {folder}9{end}/"]
+}
+
+test "each small folder's one file isn't odd, whatever the rest of the site does" {
+  folders = List.filled_by(3, n => n).flat_map(n => {
+    List.filled_by(5, page => "/p{n}/{page} /shop/{page}/") + ["/p{n}/guide.pdf /shop/guide.pdf"]
+  })
+
+  expect odd_among(folders + section("blog", "news", 200)) == []
 }
 
 // The tests from here on choose each move's rewrite themselves, so that they control the counts.
