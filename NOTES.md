@@ -77,12 +77,21 @@
   folder settles.
 - `odd` gives an expected destination only if one rewrite has over half of that folder's moves, and
   more than any one subfolder holds, and it fits the path.
-- A move that would be odd is usual if that folder's commonest rewrite gives its destination too. In
-  a tie, the commonest is the one that `rewrites` prints first.
-- It's also usual if that rewrite gives its destination when each renamed word is replaced only
+- A move that would be odd is usual if that folder's commonest rewrite gives its destination too, or
+  that of the nearest folder to have a pattern does. In a tie, the commonest is the one that
+  `rewrites` prints first.
+- It's also usual if such a rewrite gives its destination when each renamed word is replaced only
   where no ASCII letter touches it, after any split at capitals. A renamed word is a replaced text
   with no punctuation at either end. An odd move is expected to go by whichever of the two readings
   is more like its destination.
+- A pack doesn't record `--slash`. A folder *has slashes* if its commonest rewrite puts one where the
+  option would, or if more of its unsettled pages have had one put than there are pages that lack one.
+- In such a folder, the commonest rewrite's slash is put, left off or withheld as `--slash` would
+  have it, both to judge a move and for the expected destination. There `{-1}` may also stand for a
+  name with its final slash or query.
+- A page that lacks its slash isn't usual for sharing a pattern's rewrite, if most pages beside it
+  have one, and those that lack it are fewer than 3 or outnumbered 50 to 1. A slash that was withheld
+  for an old path that's left out counts as lacking, since the pack doesn't have that path.
 - `odd` counts the unjudged moves on standard error, if there are any. `odd --unjudged` prints just
   those, as `list` would. Both exit with 0.
 - An odd or unjudged move is still packed, and goes where the list says.

@@ -4,7 +4,7 @@
 // in its folder. If that settles nothing, it's compared with the folder above, and so on up.
 import ./learning { min_pattern_size }
 import ./pack { Pack }
-import ./readings
+import ./readings { Ending, Slashes, Standard }
 
 // A rewrite is rare in a folder if another is used there at least this many times as often.
 const rare_ratio = 50
@@ -23,11 +23,12 @@ pub fn each_verdict<E>(opened: Pack, visit: fn([u8], [u8], Verdict) fails E) {
     match findings[index] {
       :usual => visit(path, destination, :usual)
       :unjudged => visit(path, destination, :unjudged)
-      :suspect(commonest, is_main) => {
-        expected = readings.nearest(opened.rewrite(commonest), path, destination)
+      :suspect(standard, is_main, own) => {
+        expected = standard.nearest(opened, path, destination)
 
         // Two rewrites can agree on a path, and then nothing is odd about its move.
-        if expected == destination {
+        if expected == destination
+            or (own is some(nearer) and nearer.nearest(opened, path, destination) == destination) {
           visit(path, destination, :usual)
         } else {
           visit(
@@ -43,17 +44,21 @@ pub fn each_verdict<E>(opened: Pack, visit: fn([u8], [u8], Verdict) fails E) {
   })
 }
 
-// What the counts say of a move. `commonest` is the most used rewrite of the folder that suspects
-// it, and `is_main` says whether that's expected of the whole folder.
-type Finding = usual | suspect(commonest: Size, is_main: Bool) | unjudged
+// What the counts say of a move. `standard` is that of the folder that suspects it, and `is_main`
+// says whether that's expected of the whole folder.
+type Finding = usual | suspect(standard: Standard, is_main: Bool, own: Standard?) | unjudged
+
+// `own` is the standard of the first folder that had a pattern, and yet passed the move up.
+data Unsettled { index: Size, own: Standard? = none }
 
 // A folder's moves are together in sorted order, and start at `first_move`.
 data Folder { name_size: Size, first_move: Size, largest_subfolder: Size = 0 }
 
 type Survey {
-  choices: List<Size> = [],      // The rewrite of each move so far.
-  unsettled: List<Size> = [],    // The moves that no folder has settled yet, in order.
-  findings: List<Finding> = [],  // For each move so far. It's unjudged until it's settled.
+  choices: List<Size> = [],         // The rewrite of each move so far.
+  endings: List<Ending> = [],       // For each move so far.
+  unsettled: List<Unsettled> = [],  // The moves that no folder has settled yet, in order.
+  findings: List<Finding> = [],     // For each move so far. It's unjudged until it's settled.
   uses_in_pack: List<Int>,
   uses_in_folder: List<Int>,  // Scratch space, which is all zeros between folders.
 }
@@ -62,7 +67,7 @@ fn survey_folders(opened: Pack) -> List<Finding> {
   uses_in_pack = opened.rewrite_uses()
   var survey = Survey { uses_in_folder: List.filled(uses_in_pack.size, 0), uses_in_pack }
   var folders: List<Folder> = [Folder { name_size: 0, first_move: 0 }], last_path = List<u8>()
-  opened.each_path((path, rewrite) => {
+  opened.each_move((path, destination, rewrite) => {
     common_size = last_path.common_prefix(path).size
     while folders[folders.size - 1].name_size > common_size { survey.leave_folder(edit folders) }
 
@@ -72,8 +77,9 @@ fn survey_folders(opened: Pack) -> List<Finding> {
       }
     }
 
-    survey.unsettled.push(survey.choices.size)
+    survey.unsettled.push(Unsettled { index: survey.choices.size })
     survey.choices.push(rewrite)
+    survey.endings.push(readings.ending_of(opened, rewrite, destination))
     survey.findings.push(:unjudged)
     last_path.truncate(common_size)
     last_path.extend(path[common_size..])
@@ -94,7 +100,7 @@ fn Survey.leave_folder(edit self, edit folders: List<Folder>) {
 // Judges the unsettled moves of a folder whose last move has just been seen.
 fn Survey.settle(edit self, folder: Folder) {
   choices = @choices[folder.first_move..]
-  first_unsettled = @unsettled.partition_point(index => index < folder.first_move)
+  first_unsettled = @unsettled.partition_point(move => move.index < folder.first_move)
   if choices.size < min_pattern_size or first_unsettled == @unsettled.size { return }
 
   var commonest = choices[0]
@@ -115,18 +121,60 @@ fn Survey.settle(edit self, folder: Folder) {
   // The shop's rewrite may be the site's commonest, but it says nothing of where /about belongs.
   is_main = 2 * most_uses > choices.size and most_uses > folder.largest_subfolder
 
-  for index in @unsettled.split_off(first_unsettled) {
-    choice = @choices[index]
+  unsettled = @unsettled.split_off(first_unsettled)
+  pages = @count_pages(folder, unsettled, commonest)
+  standard = Standard { rewrite: commonest, slashes: pages.slashes() }
+
+  for move in unsettled {
+    (index, choice) = (move.index, @choices[move.index])
+    suspect = Finding.suspect(standard, is_main, move.own)
     match tally.ruling(@uses_in_folder[choice], @uses_in_pack[choice]) {
+      // A page that lacks its slash can share a pattern's rewrite with the files beside it.
+      :usual if @endings[index] is :bare and pages.are_rarely_bare() => @findings[index] = suspect
       :usual => @findings[index] = :usual
-      :suspect => @findings[index] = :suspect(commonest, is_main)
+      :suspect => @findings[index] = suspect
       :unjudged => @findings[index] = :unjudged
-      :passed_up => @unsettled.push(index)
+      :passed_up if move.own is none and tally.in_patterns > 0 =>
+        @unsettled.push(Unsettled { index, own: standard })
+      :passed_up => @unsettled.push(move)
     }
   }
 
   for choice in choices { @uses_in_folder[choice] = 0 }
 }
+
+// A folder's pages: those that lack their slash, and those that have one and are still to be
+// judged.
+data Pages { bare: Size, slashed: Size, is_commonest_slashed: Bool }
+
+fn Survey.count_pages(self, folder: Folder, unsettled: [Unsettled], commonest: Size) -> Pages {
+  var pages = Pages {
+    bare: 0,
+    slashed: unsettled.count(move => @endings[move.index] is :slashed),
+    is_commonest_slashed: false,
+  }
+
+  for index in folder.first_move..@choices.size {
+    pages.bare += Int(@endings[index] is :bare)
+    if @endings[index] is :slashed and @choices[index] == commonest {
+      pages.is_commonest_slashed = true
+    }
+  }
+
+  pages
+}
+
+fn Pages.slashes(self) -> Slashes {
+  if @is_commonest_slashed {
+    :in_rewrite
+  } else if @slashed > @bare {
+    :on_pages
+  } else {
+    :as_written
+  }
+}
+
+fn Pages.are_rarely_bare(self) -> Bool { @slashed > @bare and not is_pattern(@bare, @slashed) }
 
 // A folder's moves: all of them, those with its commonest rewrite, and those that follow patterns.
 data Tally { size: Size, most_uses: Int, in_patterns: Size }

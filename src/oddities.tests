@@ -179,11 +179,12 @@ test "where other words contain the old name, just the mistakes are odd" (seed: 
 // The ends of the names that --slash treats differently.
 const name_ends: List<Text> = ["", ".pdf", "/", "?page=2", ".pdf?v=2", "/?page=2", "#top"]
 
-// Names for a folder that's mostly pages or mostly files, with none or a few of each other kind.
+// Names for a folder that's mostly pages or mostly files, with none or a few of each other kind. It
+// has pages, or else nothing would show that --slash was used.
 fn mixed_names(edit rng: random.Rng) -> List<Text> {
   subfolders: List<Text> = if rng.chance(0.5) { [""] } else { ["", "", "toys/", "tools/"] }
   main_kind = rng.below(2)
-  var names = List<Text>()
+  var names: List<Text> = ["about", "help"]
   for kind, end in name_ends {
     for _ in 0..if kind == main_kind { 200 } else { [0, 0, 1, 2, 3, 10][rng.below(6)] } {
       names.push("{one_of(subfolders, edit rng)}n{names.size}{end}")
@@ -199,8 +200,13 @@ fn as_slashed(old_paths: [Line], destination: Str) -> Text {
 
 test "with slashes as --slash would have them, just the mistakes are odd" (seed: u64) {
   var rng = random.new(seed), lines = List<Text>(), mistakes = List<Text>()
-  names = mixed_names(edit rng)
+  var names = mixed_names(edit rng)
   suffix = one_of(["", "", "?from=shop", "#main"], edit rng)
+
+  // With no subfolders, the commonest rewrite may be `/item/{2}/#main`, which drops a query.
+  if not suffix.is_empty() and not names.any(name => name.starts_with("toys/")) {
+    names.retain(name => not name.contains("?"))
+  }
 
   // One destination's slash is withheld, if it wants one.
   blocked = "/item/{one_of(names, edit rng).cut('?').0.cut('#').0.trim_suffix("/")}/"
@@ -311,10 +317,14 @@ fn modeled(site: Site) -> List<(Text, Text)> {
 }
 
 fn modeled_verdict(path: Str, rewrite: Size, uses_by_folder: Map<Text, List<Int>>) -> Text {
+  var own: Int? = none  // The commonest rewrite of the first folder that has a pattern.
   for folder in folders_of(path) {
     uses = uses_by_folder[folder]
+    commonest = uses.find_max_by(count => count) else panic("there are rules")
     is_pattern_here = uses.map(count => count >= 3 and uses.all(other => other < 50 * count))
     if is_pattern_here[rewrite] { return "usual" }
+
+    if own is none and is_pattern_here[commonest] { own = commonest }
 
     var followers = 0
     for other, count in uses {
@@ -326,8 +336,10 @@ fn modeled_verdict(path: Str, rewrite: Size, uses_by_folder: Map<Text, List<Int>
 
     is_outnumbered = uses.any(other => other >= 50 * uses[rewrite])
     if most_follow_patterns and (is_outnumbered or uses_by_folder[""][rewrite] < 3) {
-      commonest = uses.find_max_by(count => count) else panic("there are rules")
-      if destination_of(commonest, path) == destination_of(rewrite, path) { return "usual" }
+      for usual in [commonest, own else commonest] {
+        if destination_of(usual, path) == destination_of(rewrite, path) { return "usual" }
+      }
+
       return expected_in(folder, path, uses_by_folder) else "?"
     }
   }

@@ -91,6 +91,10 @@ pub fn Pack.resolve(self, path: [u8], edit out: List<u8>) -> Bool fails Damaged 
   true
 }
 
+pub fn Pack.has(self, path: [u8]) -> Bool fails Damaged {
+  automaton.look_up(@states, path) is not none
+}
+
 pub fn Pack.path_count(self) -> Int fails Damaged {
   // Outside the paths that were counted, `resolve` finds nothing, and meets no damage.
   claim if succeeds {

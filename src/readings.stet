@@ -1,25 +1,99 @@
 // Works out where a folder's rewrite may be taken to send a path, when its moves are judged.
 //
 // A rewrite is run to the letter, but the rule that it was learned from may have been looser. It
-// may have renamed "ace" and left "fireplace" alone.
+// may have renamed "ace" and left "fireplace" alone, or have given a slash to pages and not to
+// files.
 import ./automaton { Damaged }
-import ./rewrites { Piece, Rewrite, Swap }
+import ./flatten
+import ./pack { Pack }
+import ./rewrites { Piece, Rewrite, Swap, separators }
+import ./slashes { address_of }
 import ./words { punctuation }
+
+// What a folder's moves are compared with, which is its commonest rewrite.
+pub data Standard { rewrite: Size, slashes: Slashes }
+
+// A pack doesn't say whether it was made with `--slash`, so each folder's pages have to show it.
+pub type Slashes =
+  | as_written  // They show no sign of it.
+  | in_rewrite  // The rewrite gives them their slashes, but would give one to a file too.
+  | on_pages    // They have slashes that the rewrite doesn't give, as in a folder of files.
+
+// What one move shows of that.
+pub type Ending =
+  | slashed  // Its rewrite has put a slash where `--slash` would.
+  | bare     // It lacks a slash that `--slash` would put.
+  | neither
 
 // Where a renamed word is replaced.
 type Reach = whole_words | anywhere
 
+pub fn ending_of(opened: Pack, rewrite: Size, destination: [u8]) -> Ending fails Damaged {
+  if slash_due(opened, destination) is not none { return :bare }
+  if not slashes.has_wanted_slash(destination) { return :neither }
+  if without_slash(opened.rewrite(rewrite).piece_list()) is none { :neither } else { :slashed }
+}
+
 // Returns the reading that's most like the move's destination, or none if the rewrite doesn't fit
 // its path.
-pub fn nearest(rewrite: Rewrite, path: [u8], destination: [u8]) -> List<u8>? fails Damaged {
-  pieces = rewrite.piece_list()
-  readings = Reach.all.filter_map(reach => made_of(pieces, rewrite, path, reach))
+pub fn Standard.nearest(self, opened: Pack, path: [u8], destination: [u8]) -> List<u8>?
+    fails Damaged {
+  rewrite = opened.rewrite(@rewrite)
+  if @slashes is :in_rewrite and rewrite.explains(path, destination) { return copy destination }
+
+  var pieces = rewrite.piece_list()
+  if @slashes is :in_rewrite {
+    pieces = without_slash(pieces) else panic("it has put a slash")
+  }
+
+  var readings = readings_of(pieces, rewrite, path)
+  if @slashes is not :as_written {
+    readings.append(readings_of(with_whole_name(pieces, path), rewrite, path))
+    for edit reading in readings {
+      if slash_due(opened, reading) is some(slashed) { reading = slashed }
+    }
+  }
+
   readings.max_by(reading => (reading == destination, likeness(reading, destination)))
+}
+
+// Returns the destination with its slash, unless `--slash` would leave that off or withhold it.
+fn slash_due(opened: Pack, destination: [u8]) -> List<u8>? fails Damaged {
+  slashed = try slashes.with_slash(destination)
+  if opened.has(slashed) or opened.has(flatten.page_of(slashed)) { none } else { slashed }
+}
+
+// Takes out the slash at the end of the address. Returns none unless that's fixed text.
+fn without_slash(pieces: [Piece]) -> List<Piece>? {
+  for at, piece in pieces {
+    :text(fixed) = piece else continue
+    address = address_of(fixed)
+    if address.size == fixed.size and at + 1 < pieces.size { continue }
+    around = [Piece.text(try address.strip_suffix("/")), Piece.text(fixed[address.size..])]
+    return pieces[..at] + around + pieces[at + 1..]
+  }
+
+  none
+}
+
+// A rewrite that copies just the last segment stands for one that copies a name with any final
+// slash or query. It would have been learned that way, if the slashes hadn't set those moves apart.
+fn with_whole_name(pieces: [Piece], path: [u8]) -> List<Piece> {
+  from pieces
+
+  address = address_of(path)
+  name_end = (address.strip_suffix("/") else address).size
+  first = -1 - path[name_end..].count(byte => separators.has(byte))
+  pieces.map(piece => if piece is :segments(-1, -1) { Piece.segments(first, -1) } else { piece })
 }
 
 // How many bytes two texts share at their starts and at their ends.
 fn likeness(one: [u8], other: [u8]) -> Int {
   one.common_prefix(other).size + one.reversed().common_prefix(other.reversed()).size
+}
+
+fn readings_of(pieces: [Piece], rewrite: Rewrite, path: [u8]) -> List<List<u8>> {
+  Reach.all.filter_map(reach => made_of(pieces, rewrite, path, reach))
 }
 
 fn made_of(pieces: [Piece], rewrite: Rewrite, path: [u8], reach: Reach) -> List<u8>? {

@@ -1,12 +1,18 @@
+import ./builder { Builder }
 import ./moves { Move }
 import ./proposer { Proposer }
 import ./renaming
+
+fn nearest_by(code: [u8], path: [u8], destination: [u8]) -> List<u8>? {
+  bytes = pack.encode([code], Builder().finish().states)
+  Standard { rewrite: 0, slashes: :as_written }.nearest(pack.open(bytes), path, destination)
+}
 
 // Reads the rewrite that's proposed for the example, as it would judge another move.
 fn read_as(example: (Str, Str), path: Str, destination: Str) -> Text? {
   var code = List<u8>(), proposer = Proposer()
   proposer.propose(Move { path: example.0, destination: example.1 }, true, edit code)
-  nearest(rewrites.decode(code), path, destination)?.utf8_lossy()
+  nearest_by(code, path, destination)?.utf8_lossy()
 }
 
 const renamed_page = ("/p/Big_ace_saw.html", "/q/big-zenith-saw")
@@ -33,10 +39,10 @@ test "one reading is the rewrite's own answer" (parts: List<u8>) {
   proposer.propose(Move { path: renamed_page.0, destination: renamed_page.1 }, true, edit code)
   with_cut =
     renaming.guess(Move { path: "/p/7-BigAce_Saw", destination: "/7/big-zenith-saw" }, :title)
-  rewrite = rewrites.decode(if each(true, false) { code[..] } else { (try with_cut)[..] })
+  if each(true, false) { code = try with_cut }
 
   path = "/p/7-{parts.map(part => name_parts[Int(part) % name_parts.size]).join("")}"
   var answer = List<u8>()
-  fits = rewrite.apply(path, edit answer)
-  expect nearest(rewrite, path, answer) == if fits { answer } else { none }
+  fits = rewrites.decode(code).apply(path, edit answer)
+  expect nearest_by(code, path, answer) == if fits { answer } else { none }
 }

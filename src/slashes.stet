@@ -66,15 +66,24 @@ pub fn applied(plain: [Move], slashes: [Slash]) -> List<Move> {
 }
 
 // Returns the destination with a slash at the end of its address, or none if it doesn't want one.
-fn with_slash(destination: [u8]) -> List<u8>? {
+pub fn with_slash(destination: [u8]) -> List<u8>? {
   claim result == by_hand.with_slash(destination)
 
-  address = destination[..destination.find_in_or_end(address_ends)]
+  address = address_of(destination)
   if not address.starts_with("/") or address.starts_with("//") { return none }
   name = try address.cut_last('/').1
   if name.is_empty() or name.has('.') { return none }
   concat([address, "/", destination[address.size..]])
 }
+
+// Whether the destination has a slash that it would want if it were taken out.
+pub fn has_wanted_slash(destination: [u8]) -> Bool {
+  address = address_of(destination)
+  bare = address.strip_suffix("/") else return false
+  with_slash(concat([bare, destination[address.size..]])) is not none
+}
+
+pub fn address_of(path: [u8]) -> [u8] { path[..path.find_in_or_end(address_ends)] }
 
 pub spec fn are_right(flat: Flattened, slashes: [Slash]) -> Bool {
   slashes.size == flat.arrivals.size and every at, move in flat.arrivals {
