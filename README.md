@@ -52,9 +52,34 @@ a folder of 50 or more moves like `/node/17` to `/story/big-anvil`. It still res
 `odd` is a guess. It can miss a misspelling that 3 or more pages share, since that may be learned as
 a renaming, and it can report a rare renaming that's right.
 
+Where `ace` becomes `zenith`, a move that leaves `fireplace` alone isn't odd. That also hides a
+renaming that was forgotten inside a longer word. If more of a folder's pages have such words than
+have the name itself, its commonest rewrite renames nothing, and correct moves can still be
+reported.
+
+A path that isn't UTF-8 is only found through standard input. As an argument to `resolve`, it's
+answered as if it hadn't moved.
+
 Older packs still open. A pack that needs format 2, as one with a `where` below does, is refused by
 the program from before that format, which says that it isn't a pack. Update the server first.
 [NOTES.md](NOTES.md) has the finer rules, and the top of src/pack.stet has the file's format.
+
+## Destinations with a `#`
+A destination's *page* is all that comes before its first `#`, which is what a browser asks for. A
+destination that's an old path as written is followed. Otherwise, if its page is an old path, the
+move goes wherever that page finally goes. It keeps its `#` part, unless that place has its own or
+would then be an old path.
+
+| The list | What becomes of `/a` |
+|-|-|
+| `/a /b#top` and `/b /c` | It goes to `/c#top`. |
+| `/a /b#top` and `/b /c#end` | It goes to `/c#end`. |
+| `/a /b#top`, `/b /c` and `/c#top /d` | It goes to `/c`. |
+| `/a /a#top` | It's reported as a loop. |
+| `/a #todo` | The line is bad, since there's no page. |
+
+Lookups are byte for byte, so listing `/b` doesn't redirect `/b#top`. Other spellings of one page,
+such as `/caf%C3%A9` and `/café`, or a relative destination, can hide a loop.
 
 ## Adding a final slash
 `pack --slash` follows chains first. Then it puts a slash at the end of each destination's
@@ -74,12 +99,16 @@ The slashes are part of the pack, so `resolve`, `list`, `odd` and `rewrites` sho
 program from before this option reads it. Old paths never change, and the report quotes the list as
 you wrote it.
 
-A destination also stays as it is if the slash would make it one of the list's old paths, even one
-that's left out. Otherwise `/a /b` and `/b/ /c` would send a visitor on twice, and `/x/ /x` would
-send one round for ever. Such a move is still packed, and the exit code is the same, but `pack`
-names it on standard error so that you can mend the list:
+A destination also stays as it is if the slash would make it or its page one of the list's old
+paths, even one that's left out. Otherwise `/a /b` and `/b/ /c` would send a visitor on twice, and
+`/faq/ /faq#top` would send one round for ever. Such a move is still packed, and the exit code is
+the same, but `pack` names it on standard error so that you can mend the list:
 
-    no slash: /a moves to /b, since /b/ is an old path
+    no slash: /faq/ moves to /faq#top, since /faq/ is an old path
+
+`odd` allows for all this. A move isn't odd if it's what the folder's commonest rewrite gives once
+the slash is put, or left off, as `--slash` would have it, and the expected destination follows
+suit. A page that lacks the slash of the pages beside it, or has one that they lack, is odd.
 
 ## Reading a rewrite
 `{3}` is the old path's third segment, `{-1}` is its last, and `{3..-1}` is those two and all
@@ -116,7 +145,13 @@ These moves get rewrites of their own, or several for one folder, and still reso
 - One cut for both the pages at a folder's top and those in subfolders that are kept. That takes two.
 
 Where a folder's moves all have one of the six shapes, one rewrite normally explains at least 99% of
-them. It can explain fewer in three rare kinds of folder, whose moves still resolve correctly:
+them, even if every title has a renamed word. It can explain fewer in these kinds of folder, whose
+moves still resolve correctly:
+- The old name is also part of other words, as `ace` is of `fireplace`.
+- A name has two words, as when `acme` becomes `acme-group`.
+- `--slash` treats the moves differently, as it does pages and files.
+- Some titles are just the renamed word, the rest nearly all end with it, and both the old names and
+  the new ones have a fixed word before the title.
 - The titles are all one word, and keep an ending like `.en.html`.
 - The titles are all one word, and come after a `.`, as in `123.anvil`.
 - Only a few of the pages have capitals.
@@ -128,11 +163,11 @@ These were measured on four cores, with the million moves that test/made_up_site
 |-|-|
 | The list | 72 MB, or 12.6 MB sorted and gzipped |
 | The pack | 11.5 MB, mostly the pages' random names. Six rewrites explain all but 104 misspelled moves. |
-| Packing | 3.5 s, in 190 MB of memory |
-| Packing with `--slash` | About a tenth longer, in 285 MB of memory |
+| Packing | 3.5 s, in 230 MB of memory |
+| Packing with `--slash` | About a tenth longer, in 335 MB of memory |
 | Resolving | 7 ms to start, and then over a million paths a second |
 
-The million moves of test/reshaped_site.py, which have all six shapes above, pack in 8 s and 330 MB
+The million moves of test/reshaped_site.py, which have all six shapes above, pack in 8 s and 375 MB
 of memory, from 57 MB to 16 MB.
 
 A million moves from `/p/N` to `/q/N` pack into 153 bytes. A million random ones don't shrink at all.
@@ -141,21 +176,18 @@ A million moves from `/p/N` to `/q/N` pack into 153 bytes. A million random ones
 The claims at the top of src/main.stet cover all that the command saves. They're stated in terms of
 src/by_hand.stet, which says what it means to follow a list by hand.
 
-All of these rules compare paths byte for byte, so `/faq/#top` isn't `/faq/`. A browser asks for the
-same page for both. So a destination with a `#` can still send a visitor on twice, or round for
-ever, with no report. `--slash` can cause that too, as it does with `/faq/ /faq#top`.
-
 **Proved**
 - The moves that are read are exactly those on the list's lines. A list is refused just if it has a
   bad line, has no line end on its last line, or has no moves, and no pack is saved from such a
   list. The first bad line is named, or else a last line that has no end.
-- Once chains are followed, every listed path has either exactly its final destination or a report.
-  A reported path has no final destination, and the reason is true: it has two destinations, is in a
-  loop, or only leads to one of those. The report is printed before the pack is saved. Its wording
-  and order, and that no path is in it twice, are only tested.
+- Once chains are followed, [through any `#`](#destinations-with-a-), every listed path has either
+  exactly its final destination, with the `#` part that it's due, or a report. A reported path has
+  no final destination, and the reason is true: it has two destinations, is in a loop, or only leads
+  to one of those. The report is printed before the pack is saved. Its wording and order, and that
+  no path is in it twice, are only tested.
 - With `--slash`, each final destination gets a slash just as [described above](#adding-a-final-slash),
-  and without it none does. Either way, no old path changes, and no destination is one of the list's
-  old paths. The `no slash:` lines are only tested.
+  and without it none does. Either way, no old path changes, and neither a destination nor its page
+  is, byte for byte, one of the list's old paths. The `no slash:` lines are only tested.
 - The rewrite that's learned for a move gives that move's destination.
 - No file can crash or hang the opening of a pack or the lookup of a path, and no list can crash the
   parser, as long as memory lasts. A pack only opens if its checksum matches. But one that was
@@ -181,11 +213,13 @@ ever, with no report. `--slash` can cause that too, as it does with `/faq/ /faq#
 - How `resolve` reads its paths and prints its answers, what `list` and `rewrites` print, the counts
   and the exit codes. `pack`, `resolve` and `list` agree with plain models of the spec, on generated
   paths and sites, on near misses of those paths, and on a million moves.
-- Each move's verdict agrees with a plain model of the rules in NOTES.md, and the count of unjudged
-  moves is the number that `--unjudged` prints. Those rules count learned rewrites, which are a best
-  guess, so `odd` can report a right move or miss a wrong one.
+- Each move's verdict agrees with a plain model of the counting rules in NOTES.md, and the count of
+  unjudged moves is the number that `--unjudged` prints. Those rules count learned rewrites, which
+  are a best guess, so `odd` can report a right move or miss a wrong one.
+- `odd` finds just the planted mistakes in made-up folders that `--slash` treats unevenly, and in
+  those whose other words contain the old name.
 - One rewrite explains at least 99% of a folder that has one of the six shapes, on made-up folders
-  and on a million moves, apart from the three rare kinds above. Different rewrites are printed
+  and on a million moves, apart from the kinds above. Different rewrites are printed
   differently.
 - A pack from before format 2 reads as it did, and a pack with a cut is marked as format 2.
 - The automaton has the fewest states possible, the rewrites are few, and the order of the lines
