@@ -143,11 +143,6 @@ pub proof fn final_is_settled(list: [Listing], path: [u8], end: [u8]) {
   }
 }
 
-pub proof fn ends_in(list: [Listing], path: [u8], end: [u8], hops: Hops) {
-  require end_of_chain(list, path, hops.count) == end
-  claim is_final_destination(list, path, end)
-}
-
 pub proof fn one_final_destination(list: [Listing], path: [u8], one: [u8], other: [u8]) {
   require is_final_destination(list, path, one), is_final_destination(list, path, other)
   claim one == other

@@ -149,7 +149,6 @@ fn ends_of(groups: [[Listing]], links: [Link], fates: [Fate]) -> List<End> {
   var ends = groups.map(group => End.listed(group[0].destination))
   order = shortest_chains_first(fates)
   for step, at in order {
-    invariant ends.size == groups.size
     invariant every other in 0..groups.size {
       if hops_of(fates[other]) == 0 or order[..step].has(other) {
         is_end(groups, links, fates, ends, other)

@@ -88,7 +88,6 @@ proof fn sorted_runs_are_groups(list: [Listing]) {
   if list.size > 0 {
     groups = list.chunks_by(listing => listing.path)
     size = groups[0].size
-    prove every at in 0..size { list[at].path == list[0].path }
     sorted_runs_are_groups(list[size..])
     one_more_group(list, size, list[size..].chunks_by(listing => listing.path))
   }
@@ -125,9 +124,6 @@ proof fn one_hop(list: [Listing], groups: [List<Listing>], links: [Link], at: In
     :final => by_hand.next_path(list, line.path) == by_hand.page_of(line.destination)
       and not by_hand.has_moved(list, line.destination)
   }
-
-  same_paths(list, groups, line.destination)
-  same_paths(list, groups, by_hand.page_of(line.destination))
 }
 
 proof fn same_hops(
@@ -174,8 +170,6 @@ proof fn arrival_is_final(
       ends[next].bytes() + groups[at][0].destination[groups[next][0].path.size..],
     )
   }
-
-  by_hand.ends_in(list, groups[at][0].path, ends[at].bytes(), Hops { count: hops + 1 })
 }
 
 proof fn reason_is_true(
@@ -201,8 +195,6 @@ proof fn reason_is_true(
           by_hand.reaches(list, groups[other][0].path, groups[other][0].path)
         }
     }
-  } by {
-    one_hop(list, groups, links, other)
   }
 }
 
