@@ -65,13 +65,13 @@ fn segments_of(path: [u8]) -> List<[u8]> { path.split_where(byte => separators.h
 
 // Returns the word, and the index of the new segment that has it.
 fn renamed_word(old_segments: [[u8]], new_segments: [[u8]]) -> (Swap, Int)? {
+  new_names = new_segments.map(each => if old_segments.has(each) { Name() } else { name_of(each) })
   for old_segment in reverse old_segments {
     if new_segments.has(old_segment) { continue }
     old_name = name_of(old_segment)
     if old_name.size < 2 { continue }
-    for index, new_segment in reverse new_segments {
-      if old_segments.has(new_segment) { continue }
-      if changed_word(old_name, name_of(new_segment)) is some(word) { return (word, index) }
+    for index, new_name in reverse new_names {
+      if changed_word(old_name, new_name) is some(word) { return (word, index) }
     }
   }
 
