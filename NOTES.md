@@ -1,14 +1,5 @@
 # Notes
 
-## Open questions
-- Should `odd` also excuse a move that only a *less* common rewrite explains, read by whole words?
-  If more titles have `space` than have `ace`, the commonest rewrite renames nothing, so correct
-  renamings can be reported. Excusing them would also hide a misspelling that 3 pages share. For now
-  only the commonest counts, as the ticket that added the rule says.
-- Should `odd` treat a folder's pages and files as one pattern after `--slash`? For now they're
-  counted apart, and only a move that's then suspected is excused. So two pages and a file show no
-  pattern, and a plain page can be odd in a folder where most moves keep a query.
-
 ## Rules that must always hold
 1. Every listed path leads in one step to exactly its final destination.
 2. A path that wasn't listed is never redirected, even if a rewrite would fit it.
@@ -100,8 +91,7 @@
   have it, both to judge a move and for the expected destination. There `{-1}` may also stand for a
   name with its final slash or query.
 - A page that lacks its slash isn't usual for sharing a pattern's rewrite, if most pages beside it
-  have one, and those that lack it are fewer than 3 or outnumbered 50 to 1. A slash that was
-  withheld for an old path that's left out counts as lacking, since the pack doesn't have that path.
+  have one, and those that lack it are fewer than 3 or outnumbered 50 to 1.
 - `odd` counts the unjudged moves on standard error, if there are any. `odd --unjudged` prints just
   those, as `list` would. Both exit with 0.
 - An odd or unjudged move is still packed, and goes where the list says.

@@ -57,6 +57,12 @@ renaming that was forgotten inside a longer word. If more of a folder's pages ha
 have the name itself, its commonest rewrite renames nothing, and correct moves can still be
 reported.
 
+After `--slash`, a folder's pages and its files are counted as separate patterns. So two pages and a
+file show no pattern, and a plain page can be reported in a folder where most moves keep a query.
+
+A slash that was withheld for a path that's left out looks to `odd` like a missing one, since the
+pack doesn't have that path.
+
 A path that isn't UTF-8 is only found through standard input. As an argument to `resolve`, it's
 answered as if it hadn't moved.
 
