@@ -4,6 +4,7 @@ part proofs/flatten
 import parallel
 import ./by_hand
 import ./chains { Fate, Hops, Link, Reason }
+import ./destinations { page_of }
 import ./moves { Listing, Move }
 
 pub data Flattened {
@@ -120,13 +121,6 @@ fn link_of(group: [Listing], groups: [[Listing]]) -> Link {
   page = page_of(destination)
   if page.size < destination.size and number_of(page, groups) is some(next) { return :to(next) }
   :final
-}
-
-// A browser asks for all that comes before the first #, and keeps the rest to itself.
-pub fn page_of(destination: [u8]) -> [u8] {
-  claim result == by_hand.page_of(destination)
-
-  destination[..destination.find_or_end('#')]
 }
 
 // Returns none if it isn't an old path.

@@ -4,10 +4,10 @@
 // may have renamed "ace" and left "fireplace" alone, or have given a slash to pages and not to
 // files.
 import ./automaton { Damaged }
-import ./flatten
+import ./destinations { address_of }
 import ./pack { Pack }
 import ./rewrites { Piece, Rewrite, Swap, separators }
-import ./slashes { address_of }
+import ./slashes
 import ./words { punctuation }
 
 // What a folder's moves are compared with, which is its commonest rewrite.
@@ -29,7 +29,7 @@ pub type Ending =
 type Reach = whole_words | anywhere
 
 pub fn ending_of(opened: Pack, rewrite: Size, destination: [u8]) -> Ending fails Damaged {
-  if slash_due(opened, destination) is not none { return :bare }
+  if slash_in(opened, destination) is :added(_) { return :bare }
   if not slashes.has_wanted_slash(destination) { return :neither }
   if without_slash(opened.rewrite(rewrite).piece_list()) is none { :neither } else { :slashed }
 }
@@ -50,17 +50,16 @@ pub fn Standard.nearest(self, opened: Pack, path: [u8], destination: [u8]) -> Li
   if @slashes is not :as_written {
     readings.append(readings_of(with_whole_name(pieces, path), rewrite, path))
     for edit reading in readings {
-      if slash_due(opened, reading) is some(slashed) { reading = slashed }
+      if slash_in(opened, reading) is :added(slashed) { reading = slashed }
     }
   }
 
   readings.max_by(reading => (reading == destination, likeness(reading, destination)))
 }
 
-// Returns the destination with its slash, unless `--slash` would leave that off or withhold it.
-fn slash_due(opened: Pack, destination: [u8]) -> List<u8>? fails Damaged {
-  slashed = try slashes.with_slash(destination)
-  if opened.has(slashed) or opened.has(flatten.page_of(slashed)) { none } else { slashed }
+// What `--slash` would do with this destination, going by the old paths that the pack has.
+fn slash_in(opened: Pack, destination: [u8]) -> slashes.Slash fails Damaged {
+  slashes.slash_for(destination, path => opened.has(path))
 }
 
 // Takes out the slash at the end of the address. Returns none unless that's fixed text.

@@ -1,10 +1,9 @@
 // Adds the final slash that `pack --slash` gives destinations.
 import parallel
 import ./by_hand
+import ./destinations { address_of, page_of }
 import ./flatten { Flattened }
 import ./moves { Move }
-
-const address_ends = ascii_set("?#")
 
 // What becomes of one move's destination.
 pub type Slash =
@@ -17,7 +16,7 @@ pub fn choose(flat: Flattened) -> List<Slash> {
   claim are_right(flat, result)
 
   old_paths = old_paths_of(flat)
-  parallel.map(flat.arrivals, move => slash_for(move.end.bytes(), old_paths))
+  parallel.map(flat.arrivals, move => slash_among(move.end.bytes(), old_paths))
 }
 
 fn old_paths_of(flat: Flattened) -> List<[u8]> {
@@ -30,7 +29,7 @@ fn old_paths_of(flat: Flattened) -> List<[u8]> {
   paths
 }
 
-fn slash_for(destination: [u8], old_paths: [[u8]]) -> Slash {
+fn slash_among(destination: [u8], old_paths: [[u8]]) -> Slash {
   proved require old_paths.is_sorted()
   spec wanted = by_hand.with_slash(destination)
   claim match result {
@@ -41,10 +40,16 @@ fn slash_for(destination: [u8], old_paths: [[u8]]) -> Slash {
     :withheld(path) => is_asked_for(wanted, path) and old_paths.has(path)
   }
 
+  slash_for(destination, path => is_among(path, old_paths))
+}
+
+// The whole rule for one destination. `pack` goes by the list's old paths, and `odd` by the pack's.
+pub inline fn slash_for<E>(destination: [u8], is_old_path: fn([u8]) -> Bool fails E) -> Slash
+    fails E {
   slashed = with_slash(destination) else return :not_wanted
-  if is_among(slashed, old_paths) { return :withheld(slashed) }
-  page = flatten.page_of(slashed)
-  if page.size < slashed.size and is_among(page, old_paths) { return :withheld(page) }
+  if is_old_path(slashed) { return :withheld(slashed) }
+  page = page_of(slashed)
+  if page.size < slashed.size and is_old_path(page) { return :withheld(page) }
   :added(slashed)
 }
 
@@ -82,8 +87,6 @@ pub fn has_wanted_slash(destination: [u8]) -> Bool {
   bare = address.strip_suffix("/") else return false
   with_slash(concat([bare, destination[address.size..]])) is not none
 }
-
-pub fn address_of(path: [u8]) -> [u8] { path[..path.find_in_or_end(address_ends)] }
 
 pub spec fn are_right(flat: Flattened, slashes: [Slash]) -> Bool {
   slashes.size == flat.arrivals.size and every at, move in flat.arrivals {
