@@ -6,14 +6,11 @@
 import parallel
 import ./catalog { Catalog }
 import ./moves { Move, prefetch_after, prefetch_before }
+import ./patterns { min_pattern_size }
 import ./proposer { Proposer, explains, gives }
 import ./renaming
 import ./reshaping
 import ./rewrites { has_cut }
-
-// A rewrite that fewer moves than this need isn't offered to others. Otherwise one misspelled
-// destination could become part of the usual rewrite, as a swap that no other path happens to meet.
-pub const min_pattern_size = 3
 
 // How many of its neighbors' rewrites each move tries.
 const recent_count = 6

@@ -2,12 +2,10 @@
 //
 // What's usual differs from one part of a site to the next, so a move is compared with the others
 // in its folder. If that settles nothing, it's compared with the folder above, and so on up.
-import ./learning { min_pattern_size }
 import ./pack { Pack }
-import ./readings { Ending, Slashes, Standard }
-
-// A rewrite is rare in a folder if another is used there at least this many times as often.
-const rare_ratio = 50
+import ./patterns { is_pattern, is_rare, min_pattern_size }
+import ./readings { Standard }
+import ./slash_signs { Ending }
 
 // In a folder of this many moves, the lack of a pattern isn't for want of examples.
 const large_folder_size = 50
@@ -79,7 +77,7 @@ fn survey_folders(opened: Pack) -> List<Finding> {
 
     survey.unsettled.push(Unsettled { index: survey.choices.size })
     survey.choices.push(rewrite)
-    survey.endings.push(readings.ending_of(opened, rewrite, destination))
+    survey.endings.push(slash_signs.ending_of(opened, rewrite, destination))
     survey.findings.push(:unjudged)
     last_path.truncate(common_size)
     last_path.extend(path[common_size..])
@@ -122,15 +120,16 @@ fn Survey.settle(edit self, folder: Folder) {
   is_main = 2 * most_uses > choices.size and most_uses > folder.largest_subfolder
 
   unsettled = @unsettled.split_off(first_unsettled)
-  pages = @count_pages(folder, unsettled, commonest)
-  standard = Standard { rewrite: commonest, slashes: pages.slashes() }
+  endings = unsettled.map(move => @endings[move.index])
+  slashes = slash_signs.signs_of(@endings[folder.first_move..], choices, commonest, endings)
+  standard = Standard { rewrite: commonest, slashes }
 
   for move in unsettled {
     (index, choice) = (move.index, @choices[move.index])
     suspect = Finding.suspect(standard, is_main, move.own)
     match tally.ruling(@uses_in_folder[choice], @uses_in_pack[choice]) {
       // A page that lacks its slash can share a pattern's rewrite with the files beside it.
-      :usual if @endings[index] is :bare and pages.are_rarely_bare() => @findings[index] = suspect
+      :usual if @endings[index] is :bare and slashes.few_are_bare => @findings[index] = suspect
       :usual => @findings[index] = :usual
       :suspect => @findings[index] = suspect
       :unjudged => @findings[index] = :unjudged
@@ -142,39 +141,6 @@ fn Survey.settle(edit self, folder: Folder) {
 
   for choice in choices { @uses_in_folder[choice] = 0 }
 }
-
-// A folder's pages: those that lack their slash, and those that have one and are still to be
-// judged.
-data Pages { bare: Size, slashed: Size, is_commonest_slashed: Bool }
-
-fn Survey.count_pages(self, folder: Folder, unsettled: [Unsettled], commonest: Size) -> Pages {
-  var pages = Pages {
-    bare: 0,
-    slashed: unsettled.count(move => @endings[move.index] is :slashed),
-    is_commonest_slashed: false,
-  }
-
-  for index in folder.first_move..@choices.size {
-    pages.bare += Int(@endings[index] is :bare)
-    if @endings[index] is :slashed and @choices[index] == commonest {
-      pages.is_commonest_slashed = true
-    }
-  }
-
-  pages
-}
-
-fn Pages.slashes(self) -> Slashes {
-  if @is_commonest_slashed {
-    :in_rewrite
-  } else if @slashed > @bare {
-    :on_pages
-  } else {
-    :as_written
-  }
-}
-
-fn Pages.are_rarely_bare(self) -> Bool { @slashed > @bare and not is_pattern(@bare, @slashed) }
 
 // A folder's moves: all of them, those with its commonest rewrite, and those that follow patterns.
 data Tally { size: Size, most_uses: Int, in_patterns: Size }
@@ -196,10 +162,4 @@ fn Tally.ruling(self, uses: Int, uses_in_pack: Int) -> Ruling {
 
   // A small folder's one PDF isn't odd if all the other folders' PDFs move the same way.
   if uses_in_pack < min_pattern_size or is_rare(uses, @most_uses) { :suspect } else { :passed_up }
-}
-
-fn is_rare(uses: Int, most_uses: Int) -> Bool { uses * rare_ratio <= most_uses }
-
-fn is_pattern(uses: Int, most_uses: Int) -> Bool {
-  uses >= min_pattern_size and not is_rare(uses, most_uses)
 }

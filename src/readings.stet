@@ -7,72 +7,37 @@ import ./automaton { Damaged }
 import ./destinations { address_of }
 import ./pack { Pack }
 import ./rewrites { Piece, Rewrite, Swap, separators }
-import ./slashes
+import ./slash_signs { Signs, slash_in }
 import ./words { punctuation }
 
 // What a folder's moves are compared with, which is its commonest rewrite.
-pub data Standard { rewrite: Size, slashes: Slashes }
-
-// A pack doesn't say whether it was made with `--slash`, so each folder's pages have to show it.
-pub type Slashes =
-  | as_written  // They show no sign of it.
-  | in_rewrite  // The rewrite gives them their slashes, but would give one to a file too.
-  | on_pages    // They have slashes that the rewrite doesn't give, as in a folder of files.
-
-// What one move shows of that.
-pub type Ending =
-  | slashed  // Its rewrite has put a slash where `--slash` would.
-  | bare     // It lacks a slash that `--slash` would put.
-  | neither
+pub data Standard { rewrite: Size, slashes: Signs }
 
 // Where a renamed word is replaced.
 type Reach = whole_words | anywhere
-
-pub fn ending_of(opened: Pack, rewrite: Size, destination: [u8]) -> Ending fails Damaged {
-  if slash_in(opened, destination) is :added(_) { return :bare }
-  if not slashes.has_wanted_slash(destination) { return :neither }
-  if without_slash(opened.rewrite(rewrite).piece_list()) is none { :neither } else { :slashed }
-}
 
 // Returns the reading that's most like the move's destination, or none if the rewrite doesn't fit
 // its path.
 pub fn Standard.nearest(self, opened: Pack, path: [u8], destination: [u8]) -> List<u8>?
     fails Damaged {
   rewrite = opened.rewrite(@rewrite)
-  if @slashes is :in_rewrite and rewrite.explains(path, destination) { return copy destination }
+  if @slashes.in_rewrite and rewrite.explains(path, destination) { return copy destination }
 
-  var pieces = rewrite.piece_list()
-  if @slashes is :in_rewrite {
-    pieces = without_slash(pieces) else panic("it has put a slash")
-  }
+  as_saved = rewrite.piece_list()
+  pieces = @slashes.unslashed(as_saved)
+    else return most_like(destination, readings_of(as_saved, rewrite, path))
 
   var readings = readings_of(pieces, rewrite, path)
-  if @slashes is not :as_written {
-    readings.append(readings_of(with_whole_name(pieces, path), rewrite, path))
-    for edit reading in readings {
-      if slash_in(opened, reading) is :added(slashed) { reading = slashed }
-    }
+  readings.append(readings_of(with_whole_name(pieces, path), rewrite, path))
+  for edit reading in readings {
+    if slash_in(opened, reading) is :added(slashed) { reading = slashed }
   }
 
+  most_like(destination, readings)
+}
+
+fn most_like(destination: [u8], readings: [List<u8>]) -> List<u8>? {
   readings.max_by(reading => (reading == destination, likeness(reading, destination)))
-}
-
-// What `--slash` would do with this destination, going by the old paths that the pack has.
-fn slash_in(opened: Pack, destination: [u8]) -> slashes.Slash fails Damaged {
-  slashes.slash_for(destination, path => opened.has(path))
-}
-
-// Takes out the slash at the end of the address. Returns none unless that's fixed text.
-fn without_slash(pieces: [Piece]) -> List<Piece>? {
-  for at, piece in pieces {
-    :text(fixed) = piece else continue
-    address = address_of(fixed)
-    if address.size == fixed.size and at + 1 < pieces.size { continue }
-    around = [Piece.text(try address.strip_suffix("/")), Piece.text(fixed[address.size..])]
-    return pieces[..at] + around + pieces[at + 1..]
-  }
-
-  none
 }
 
 // A rewrite that copies just the last segment stands for one that copies a name with any final

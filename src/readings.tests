@@ -5,7 +5,7 @@ import ./renaming
 
 fn nearest_by(code: [u8], path: [u8], destination: [u8]) -> List<u8>? {
   bytes = pack.encode([code], Builder().finish().states)
-  Standard { rewrite: 0, slashes: :as_written }.nearest(pack.open(bytes), path, destination)
+  Standard { rewrite: 0, slashes: Signs {} }.nearest(pack.open(bytes), path, destination)
 }
 
 // Reads the rewrite that's proposed for the example, as it would judge another move.
