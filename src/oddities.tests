@@ -17,7 +17,7 @@ fn verdicts_in(bytes: [u8]) -> List<(Text, Text)> {
     shown: Text = match verdict {
       :usual => "usual"
       :unjudged => "unjudged"
-      :odd(expected) => (expected else "?".bytes).utf8_lossy()
+      :odd(expected) => expected?.utf8_lossy() else "?"
     }
 
     found.push((path.utf8_lossy(), shown))

@@ -18,7 +18,7 @@ type Reach = whole_words | anywhere
 
 // Returns the reading that's most like the move's destination, or none if the rewrite doesn't fit
 // its path.
-pub fn Standard.nearest(self, opened: Pack, path: [u8], destination: [u8]) -> List<u8>?
+pub fn Standard.likeliest(self, opened: Pack, path: [u8], destination: [u8]) -> List<u8>?
     fails Damaged {
   rewrite = opened.rewrite(@rewrite)
   if @slashes.in_rewrite and rewrite.explains(path, destination) { return copy destination }

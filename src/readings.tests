@@ -3,16 +3,16 @@ import ./moves { Move }
 import ./proposer { Proposer }
 import ./renaming
 
-fn nearest_by(code: [u8], path: [u8], destination: [u8]) -> List<u8>? {
+fn likeliest_by(code: [u8], path: [u8], destination: [u8]) -> List<u8>? {
   bytes = pack.encode([code], Builder().finish().states)
-  Standard { rewrite: 0, slashes: Signs {} }.nearest(pack.open(bytes), path, destination)
+  Standard { rewrite: 0, slashes: Signs {} }.likeliest(pack.open(bytes), path, destination)
 }
 
 // Reads the rewrite that's proposed for the example, as it would judge another move.
 fn read_as(example: (Str, Str), path: Str, destination: Str) -> Text? {
   var code = List<u8>(), proposer = Proposer()
   proposer.propose(Move { path: example.0, destination: example.1 }, true, edit code)
-  nearest_by(code, path, destination)?.utf8_lossy()
+  likeliest_by(code, path, destination)?.utf8_lossy()
 }
 
 const renamed_page = ("/p/Big_ace_saw.html", "/q/big-zenith-saw")
@@ -44,5 +44,5 @@ test "one reading is the rewrite's own answer" (parts: List<u8>) {
   path = "/p/7-{parts.map(part => name_parts[Int(part) % name_parts.size]).join("")}"
   var answer = List<u8>()
   fits = rewrites.decode(code).apply(path, edit answer)
-  expect nearest_by(code, path, answer) == if fits { answer } else { none }
+  expect likeliest_by(code, path, answer) == if fits { answer } else { none }
 }
