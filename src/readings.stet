@@ -57,25 +57,31 @@ fn likeness(one: [u8], other: [u8]) -> Int {
 }
 
 fn readings_of(pieces: [Piece], rewrite: Rewrite, path: [u8]) -> List<List<u8>> {
-  Reach.all.filter_map(reach => made_of(pieces, rewrite, path, reach))
+  Reach.all.filter_map(reach => run_loosely(pieces, rewrite, path, reach))
 }
 
-fn made_of(pieces: [Piece], rewrite: Rewrite, path: [u8], reach: Reach) -> List<u8>? {
+// Runs a rewrite with other pieces, or renaming only whole words. `Rewrite.run` can do neither, as
+// it works straight from a pack's code. It's also what `resolve` runs and is proved of, so a guess
+// at what was meant is kept out of it.
+//
+// Given the rewrite's own pieces and `:anywhere`, the two have to agree, or a move that follows the
+// rewrite could be called odd. readings.tests checks that.
+fn run_loosely(pieces: [Piece], rewrite: Rewrite, path: [u8], reach: Reach) -> List<u8>? {
   var made = List<u8>()
   for piece in pieces {
     made.extend(match piece {
       :text(fixed) => fixed
-      :segments(first, last) =>
-        respelled(try rewrites.segments_of(path, first, last), rewrite, reach)
+      :segments(first, last) => copy_of(try rewrites.segments_of(path, first, last), rewrite, reach)
       :id => (try rewrite.id_and_title(path)).0
-      :title => respelled((try rewrite.id_and_title(path)).1, rewrite, reach)
+      :title => copy_of((try rewrite.id_and_title(path)).1, rewrite, reach)
     })
   }
 
   made
 }
 
-fn respelled(copied: [u8], rewrite: Rewrite, reach: Reach) -> List<u8> {
+// What the rewrite makes of text that it copies.
+fn copy_of(copied: [u8], rewrite: Rewrite, reach: Reach) -> List<u8> {
   text = rewrite.cut?.tidied(copied, rewrite.is_lowercased) else copy copied
   var made = List<u8>(), at = 0
   while at < text.size {

@@ -42,7 +42,9 @@ test "one reading is the rewrite's own answer" (parts: List<u8>) {
   if each(true, false) { code = try with_cut }
 
   path = "/p/7-{parts.map(part => name_parts[Int(part) % name_parts.size]).join("")}"
+  rewrite = rewrites.decode(code)
   var answer = List<u8>()
-  fits = rewrites.decode(code).apply(path, edit answer)
-  expect likeliest_by(code, path, answer) == if fits { answer } else { none }
+  expected: List<u8>? = if rewrite.apply(path, edit answer) { answer } else { none }
+  expect run_loosely(rewrite.piece_list(), rewrite, path, :anywhere) == expected
+  expect likeliest_by(code, path, answer) == expected
 }

@@ -222,7 +222,8 @@ pub fn escaped(fixed: [u8]) -> List<u8> { fixed.replace(`{`, `{{`) }
 // All the parts that have been passed on so far.
 type Sent = ProofOnly<List<u8>>
 
-// Passes the destination to `emit` in parts, for as long as that returns true.
+// Passes the destination to `emit` in parts, for as long as that returns true. A change to
+// what it makes also belongs in `readings.run_loosely`, which runs rewrites for `odd`.
 inline fn Rewrite.run(self, path: [u8], edit sent: Sent, emit: fn([u8]) -> Bool) -> Bool
     fails Damaged {
   var at: Size = 0
