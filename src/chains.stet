@@ -9,7 +9,7 @@ pub type Link =
 
 // Where an old path's chain ends.
 pub type Fate =
-  | arrives(last: Size, hops: Size)  // It goes where `last` does, after `hops` other old paths.
+  | arrives(hops: Size)  // It gets there by way of this many other old paths.
   | left_out(Reason)
 
 pub type Reason = two_destinations | in_loop | leads_to_two_destinations | leads_to_loop
@@ -54,7 +54,7 @@ pub fn follow(links: [Link]) -> List<Fate> {
 
       is_visited[at] = true
       match links[at] {
-        :final => fates[at] = :arrives(at, 0)
+        :final => fates[at] = :arrives(0)
         :conflicting => fates[at] = :left_out(:two_destinations)
         :to(next) => {
           trail.push(at)
@@ -93,7 +93,7 @@ pub fn follow(links: [Link]) -> List<Fate> {
 
 fn one_hop_before(fate: Fate) -> Fate {
   match fate {
-    :arrives(last, hops) => :arrives(last, hops + 1)
+    :arrives(hops) => :arrives(hops + 1)
     :left_out(:in_loop | :leads_to_loop) => :left_out(:leads_to_loop)
     :left_out(:two_destinations | :leads_to_two_destinations) =>
       :left_out(:leads_to_two_destinations)
@@ -103,10 +103,10 @@ fn one_hop_before(fate: Fate) -> Fate {
 // A path that moves to another shares that one's fate, with one more hop.
 pub spec fn agrees_with_link(links: [Link], fates: [Fate], at: Int) -> Bool {
   match links[at] {
-    :final => fates[at] is :arrives(last, hops) and last == at and hops == 0
+    :final => fates[at] is :arrives(hops) and hops == 0
     :conflicting => fates[at] is :left_out(:two_destinations)
     :to(next) => next < fates.size and match fates[next] {
-      :arrives(last, hops) => fates[at] is :arrives(end, more) and end == last and more == hops + 1
+      :arrives(hops) => fates[at] is :arrives(more) and more == hops + 1
       :left_out(:in_loop | :leads_to_loop) => fates[at] is :left_out(:in_loop | :leads_to_loop)
       :left_out(_) => fates[at] is :left_out(:leads_to_two_destinations)
     }
@@ -126,7 +126,9 @@ pub spec fn followed_by_hand(links: [Link], at: Int, max_hops: Int) -> Int? {
 
 spec fn is_right(links: [Link], at: Int, fate: Fate, max_hops: Int) -> Bool {
   match fate {
-    :arrives(last, hops) => if max_hops >= hops { followed_by_hand(links, at, max_hops) == last }
+    :arrives(hops) => if max_hops >= hops {
+      followed_by_hand(links, at, max_hops) is some(last) and after_hops(links, at, hops) == last
+    }
     :left_out(_) => followed_by_hand(links, at, max_hops) is none
   }
 }
@@ -149,7 +151,7 @@ pub spec data Hops { count: Int }
 
 pub spec fn has_true_reason(links: [Link], at: Int, fate: Fate) -> Bool {
   match fate {
-    :arrives(_, _) => true
+    :arrives(_) => true
     :left_out(:two_destinations) => links.get(at) is some(:conflicting)
     :left_out(:in_loop) => reaches(links, at, at)
     :left_out(:leads_to_two_destinations) => any other in 0..links.size {

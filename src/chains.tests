@@ -4,7 +4,7 @@ fn plain_fate(links: [Link], start: Size) -> Fate {
   var at = start
   for hops in 0..links.size {
     match links[at] {
-      :final => return :arrives(at, hops)
+      :final => return :arrives(hops)
       :conflicting if hops == 0 => return :left_out(:two_destinations)
       :conflicting => return :left_out(:leads_to_two_destinations)
       :to(next) if next == start => return :left_out(:in_loop)
@@ -29,5 +29,5 @@ test "a very long chain, and a very long loop" {
   expect follow(links).all(fate => fate == :left_out(:in_loop))
 
   links[size - 1] = :final
-  expect follow(links)[0] == :arrives(size - 1, size - 1)
+  expect follow(links)[0] == :arrives(size - 1)
 }

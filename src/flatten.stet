@@ -73,7 +73,7 @@ pub fn flatten(take listings: List<Listing>) -> Flattened {
     invariant every done in 0..at { flat.accounts_for(groups[done][0].path) }
 
     match fates[at] {
-      :arrives(_, hops) => {
+      :arrives(hops) => {
         proof arrival_is_final(list, groups, links, fates, ends, at, hops)
         flat.arrivals.push(Arrival { path: group[0].path, end: ends[at] })
         flat.chain_count += Int(hops > 0)
@@ -174,7 +174,7 @@ fn shortest_chains_first(fates: [Fate]) -> List<Int> {
 }
 
 fn hops_of(fate: Fate) -> Size {
-  if fate is :arrives(_, hops) { hops } else { 0 }
+  if fate is :arrives(hops) { hops } else { 0 }
 }
 
 // A move keeps its # part, unless the place that it goes to has its own or would be an old path.

@@ -155,7 +155,7 @@ proof fn arrival_is_final(
   require are_groups(list, groups), are_links(groups, links), are_fates(links, fates)
   require ends.size == groups.size,
     every path in 0..groups.size { is_end(groups, links, fates, ends, path) }
-  require 0 <= at < links.size, fates[at] is :arrives(_, count) and count == hops
+  require 0 <= at < links.size, fates[at] is :arrives(count) and count == hops
   decreases hops
   claim by_hand.end_of_chain(list, groups[at][0].path, hops + 1) == ends[at].bytes()
   claim by_hand.is_final_destination(list, groups[at][0].path, ends[at].bytes())
