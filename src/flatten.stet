@@ -7,22 +7,22 @@ import ./chains { Fate, Hops, Link, Reason }
 import ./destinations { page_of }
 import ./moves { Listing, Move }
 
-pub data Flattened {
-  arrivals: List<Arrival>,  // Sorted by path, with no path twice.
-  chain_count: Size,        // How many of the moves took more than one step.
-  left_out: List<LeftOut>,  // In the order of their first lines.
-}
+// The list once its chains are followed. A `Move` only borrows its destination, so this keeps them,
+// and lends them out through `moves`.
+pub type Flattened {
+  pub readonly paths: List<[u8]> = [],        // Sorted, with no path twice.
+  ends: List<End> = [],                       // The final destination of each.
+  pub readonly chain_count: Size = 0,         // How many of the moves took more than one step.
+  pub readonly left_out: List<LeftOut> = [],  // In the order of their first lines.
+} where paths.size == ends.size
 
-// An old path, and its final destination.
-pub data Arrival { path: [u8], end: End }
+// A destination is made if no line spells it out, as when a # part or a slash is added.
+type End = listed([u8]) | made(List<u8>)
 
-// A chain may end at a place that no line spells out, if a # part is carried there.
-pub type End = listed([u8]) | joined(List<u8>)
-
-pub fn End.bytes(self) -> [u8] {
+fn End.bytes(self) -> [u8] {
   match self {
     :listed(destination) => destination
-    :joined(destination) => destination
+    :made(destination) => destination
   }
 }
 
@@ -31,20 +31,18 @@ pub data LeftOut { reason: Reason, listings: List<Listing> }
 
 pub fn flatten(take listings: List<Listing>) -> Flattened {
   spec list = old listings
-  claim every at in 1..result.arrivals.size {
-    result.arrivals[at - 1].path < result.arrivals[at].path
-  }
+  claim every at in 1..result.paths.size { result.paths[at - 1] < result.paths[at] }
 
   // Each move goes to its path's final destination, and each report is true.
-  claim every move in result.arrivals {
-    by_hand.is_final_destination(list, move.path, move.end.bytes())
+  claim every move in result.moves() {
+    by_hand.is_final_destination(list, move.path, move.destination)
   }
 
   claim every report in result.left_out { is_true_report(list, report) }
 
   // Nobody is sent to a page that has moved.
-  claim every move in result.arrivals { not by_hand.has_moved(list, move.end.bytes()) } by {
-    by_hand.final_is_settled(list, move.path, move.end.bytes())
+  claim every move in result.moves() { not by_hand.has_moved(list, move.destination) } by {
+    by_hand.final_is_settled(list, move.path, move.destination)
   }
 
   // Every listed path is either kept or reported.
@@ -58,15 +56,15 @@ pub fn flatten(take listings: List<Listing>) -> Flattened {
   fates = chains.follow(links)
   ends = ends_of(groups, links, fates)
 
-  var flat = Flattened { arrivals: [], chain_count: 0, left_out: [] }
+  var flat = Flattened {}
   for at, group in groups {
-    invariant every n in 1..flat.arrivals.size { flat.arrivals[n - 1].path < flat.arrivals[n].path }
+    invariant every n in 1..flat.paths.size { flat.paths[n - 1] < flat.paths[n] }
     invariant if at < groups.size {
-      every move in flat.arrivals { move.path < groups[at][0].path }
+      every path in flat.paths { path < groups[at][0].path }
     }
 
-    invariant every move in flat.arrivals {
-      by_hand.is_final_destination(list, move.path, move.end.bytes())
+    invariant every n, path in flat.paths {
+      by_hand.is_final_destination(list, path, flat.ends[n].bytes())
     }
 
     invariant every report in flat.left_out { is_true_report(list, report) }
@@ -75,7 +73,7 @@ pub fn flatten(take listings: List<Listing>) -> Flattened {
     match fates[at] {
       :arrives(hops) => {
         proof arrival_is_final(list, groups, links, fates, ends, at, hops)
-        flat.arrivals.push(Arrival { path: group[0].path, end: ends[at] })
+        flat.keep(group[0].path, ends[at])
         flat.chain_count += Int(hops > 0)
       }
       :left_out(reason) => {
@@ -97,10 +95,17 @@ pub fn flatten(take listings: List<Listing>) -> Flattened {
   flat
 }
 
-pub fn Flattened.moves(self) -> List<Move> {
-  claim @are_moves(result)
+fn Flattened.keep(edit self, take path: [u8], take end: End) {
+  @paths.push(path)
+  @ends.push(end)
+}
 
-  @arrivals.map(arrival => Move { path: arrival.path, destination: arrival.end.bytes() })
+pub fn Flattened.moves(self) -> List<Move> {
+  List.filled_by(@paths.size, at => Move { path: @paths[at], destination: @ends[at].bytes() })
+}
+
+pub fn Flattened.set_destination(edit self, at: Size, take destination: List<u8>) {
+  @ends[at] = :made(destination)
 }
 
 // Each group has all the lines for one old path, and they're sorted by those paths.
@@ -184,7 +189,7 @@ fn with_fragment(take place: End, fragment: [u8], groups: [[Listing]]) -> End {
 
   if fragment.is_empty() or place.bytes().has('#') { return place }
   joined = concat([place.bytes(), fragment])
-  if number_of(joined, groups) is none { :joined(joined) } else { place }
+  if number_of(joined, groups) is none { :made(joined) } else { place }
 }
 
 fn without_repeats(group: [Listing]) -> List<Listing> {
@@ -218,14 +223,8 @@ pub fn LeftOut.describe(self) -> List<u8> {
   text
 }
 
-pub spec fn Flattened.are_moves(self, plain: [Move]) -> Bool {
-  plain.size == @arrivals.size and every at, arrival in @arrivals {
-    plain[at].path == arrival.path and plain[at].destination == arrival.end.bytes()
-  }
-}
-
 pub spec fn Flattened.accounts_for(self, path: [u8]) -> Bool {
-  (any move in @arrivals { move.path == path }) or is_reported(@left_out, path)
+  @paths.has(path) or is_reported(@left_out, path)
 }
 
 pub spec fn is_reported(left_out: [LeftOut], path: [u8]) -> Bool {

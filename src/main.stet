@@ -9,7 +9,7 @@ import ./moves { BadLine, Move, NoMoves }
 import ./oddities
 import ./pack { NotAPack, Pack }
 import ./packing { Packed }
-import ./slashes { Slash }
+import ./slashes { Withheld }
 
 // What's saved is the pack of the list that was read, and each listed path that it lacks has been
 // reported by then.
@@ -116,19 +116,16 @@ fn pack_list(list: Path?, out: Path, adds_slashes: Bool) -> Outcome {
   is_dry_run = is_null_device(out)
   if not is_dry_run { check_replaceable(out) }
   input = io.reader_or_stdin(list).read_all()
-  flat = flatten.flatten(moves.parse_whole(input))
-  plain = flat.moves()
-  chosen: List<Slash> = if adds_slashes { slashes.choose(flat) } else { [] }
-  slashed: List<Move> = if adds_slashes { slashes.applied(plain, chosen) } else { [] }
-  final = if adds_slashes { slashed[..] } else { plain[..] }
+  var flat = flatten.flatten(moves.parse_whole(input))
+  spec unslashed = flat
+  withheld: List<Withheld> = if adds_slashes { slashes.add_to(edit flat) } else { [] }
+  final = flat.moves()
   packed = packing.pack_moves(final)
   proof packing.flattened_and_packed(
     moves.parse(input),
-    flat,
-    plain,
+    unslashed,
     adds_slashes,
-    chosen,
-    final,
+    flat,
     pack.open(packed.bytes),
   )
 
@@ -141,7 +138,7 @@ fn pack_list(list: Path?, out: Path, adds_slashes: Bool) -> Outcome {
     io.save(out, packed.bytes)
   }
 
-  print_withheld(plain, chosen)
+  print_withheld(withheld, final)
   io.print_error(summary(flat, packed, input.size))
   if flat.left_out.is_empty() { :complete } else { :incomplete }
 }
@@ -154,12 +151,12 @@ fn print_report(left_out: [LeftOut]) {
   io.write_stdout(left_out.flat_map(each => concat([each.describe(), "\n"])))
 }
 
-fn print_withheld(plain: [Move], chosen: [Slash]) {
-  for at, slash in chosen {
-    :withheld(old_path) = slash else continue
-    (path, destination) = (plain[at].path.utf8_lossy(), plain[at].destination.utf8_lossy())
+fn print_withheld(withheld: [Withheld], final: [Move]) {
+  for each in withheld {
+    move = final[each.at]
+    (path, destination) = (move.path.utf8_lossy(), move.destination.utf8_lossy())
     io.print_error(
-      "no slash: {path} moves to {destination}, since {old_path.utf8_lossy()} is an old path"
+      "no slash: {path} moves to {destination}, since {each.old_path.utf8_lossy()} is an old path"
     )
   }
 }
@@ -200,7 +197,7 @@ fn is_stream_device(out: Path) -> Bool {
 
 fn summary(flat: Flattened, packed: Packed, list_size: Size) -> Text {
   """
-    moves:    {flat.arrivals.size.with_commas()} ({flat.chain_count.with_commas()} shortened from chains)
+    moves:    {flat.paths.size.with_commas()} ({flat.chain_count.with_commas()} shortened from chains)
     left out: {flat.left_out.size.with_commas()}
     rewrites: {packed.rewrite_count.with_commas()}
     states:   {packed.state_count.with_commas()}

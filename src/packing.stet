@@ -8,7 +8,7 @@ import ./flatten { Flattened, LeftOut }
 import ./learning
 import ./moves { Listing, Move, prefetch_after }
 import ./pack { Pack, Paths }
-import ./slashes { Slash }
+import ./slashes
 
 const batch_size = 1 << 14
 

@@ -3,7 +3,6 @@ import parallel
 import ./by_hand
 import ./destinations { address_of, page_of }
 import ./flatten { Flattened }
-import ./moves { Move }
 
 // What becomes of one move's destination.
 pub type Slash =
@@ -11,20 +10,39 @@ pub type Slash =
   | added(List<u8>)     // This is its new destination.
   | withheld(List<u8>)  // With a slash, it or its page would be this old path.
 
+// The move at `at` keeps its destination, since a slash would make that or its page `old_path`.
+pub data Withheld { at: Size, old_path: List<u8> }
+
+// Gives each destination the slash that it's due, and returns those that were withheld.
+pub fn add_to(edit flat: Flattened) -> List<Withheld> {
+  claim are_added(old flat, flat)
+
+  var withheld = List<Withheld>()
+  chosen = choose(flat)
+  for at, slash in take chosen {
+    match take slash {
+      :not_wanted => {}
+      :added(destination) => flat.set_destination(at, destination)
+      :withheld(old_path) => withheld.push(Withheld { at, old_path })
+    }
+  }
+
+  withheld
+}
+
 // Returns the slash for each of the moves.
-pub fn choose(flat: Flattened) -> List<Slash> {
+fn choose(flat: Flattened) -> List<Slash> {
   claim are_right(flat, result)
 
   old_paths = old_paths_of(flat)
-  parallel.map(flat.arrivals, move => slash_among(move.end.bytes(), old_paths))
+  parallel.map(flat.moves(), move => slash_among(move.destination, old_paths))
 }
 
 fn old_paths_of(flat: Flattened) -> List<[u8]> {
   claim result.is_sorted()
   claim every path: List<u8> { result.has(path) == flat.accounts_for(path) }
 
-  var paths = flat.arrivals.map(move => move.path)
-  paths.append(flat.left_out.map(report => report.listings[0].path))
+  var paths = flat.paths + flat.left_out.map(report => report.listings[0].path)
   paths.sort()
   paths
 }
@@ -61,15 +79,6 @@ fn is_among(path: [u8], old_paths: [[u8]]) -> Bool {
   at < old_paths.size and old_paths[at] == path
 }
 
-// Returns the moves as they are once each has its slash.
-pub fn applied(plain: [Move], slashes: [Slash]) -> List<Move> {
-  claim are_applied(plain, slashes, result)
-
-  List.filled_by(plain.size, at => {
-    if slashes[at] is :added(destination) { Move { ..plain[at], destination } } else { plain[at] }
-  })
-}
-
 // Returns the destination with a slash at the end of its address, or none if it doesn't want one.
 pub fn with_slash(destination: [u8]) -> List<u8>? {
   claim result == by_hand.with_slash(destination)
@@ -88,9 +97,9 @@ pub fn has_wanted_slash(destination: [u8]) -> Bool {
   with_slash(concat([bare, destination[address.size..]])) is not none
 }
 
-pub spec fn are_right(flat: Flattened, slashes: [Slash]) -> Bool {
-  slashes.size == flat.arrivals.size and every at, move in flat.arrivals {
-    wanted = by_hand.with_slash(move.end.bytes())
+spec fn are_right(flat: Flattened, slashes: [Slash]) -> Bool {
+  slashes.size == flat.moves().size and every at, move in flat.moves() {
+    wanted = by_hand.with_slash(move.destination)
     match slashes[at] {
       :not_wanted => wanted is none
       :added(slashed) => wanted == slashed
@@ -105,11 +114,17 @@ spec fn is_asked_for(wanted: List<u8>?, path: [u8]) -> Bool {
   wanted is some(slashed) and (path == slashed or path == by_hand.page_of(slashed))
 }
 
-// No old path has changed, and no destination but those whose slash was added.
-pub spec fn are_applied(plain: [Move], slashes: [Slash], final: [Move]) -> Bool {
-  final.size == plain.size and every at, move in plain {
-    final[at].path == move.path
-      and final[at].destination
-        == if slashes.get(at) is some(:added(slashed)) { slashed } else { move.destination }
-  }
+// No old path has changed, and no destination but those that are due a slash.
+pub spec fn are_added(before: Flattened, after: Flattened) -> Bool {
+  after.left_out == before.left_out
+    and after.paths == before.paths
+    and every at, move in before.moves() {
+      after.moves()[at].destination == as_due(before, move.destination)
+    }
+}
+
+spec fn as_due(flat: Flattened, destination: [u8]) -> [u8] {
+  slashed = by_hand.with_slash(destination) else return destination
+  is_old_path = flat.accounts_for(slashed) or flat.accounts_for(by_hand.page_of(slashed))
+  if is_old_path { destination } else { slashed }
 }

@@ -20,27 +20,23 @@ proof fn no_room_for_others(opened: Pack, moves: [Move]) {
 pub proof fn flattened_and_packed(
   list: [Listing],
   flat: Flattened,
-  plain: [Move],
   adds_slashes: Bool,
-  chosen: [Slash],
-  final: [Move],
+  slashed: Flattened,
   opened: Pack,
 ) {
-  require flat.are_moves(plain)
+  spec plain = flat.moves()
+  spec final = slashed.moves()
+
   require every move in plain {
     by_hand.is_final_destination(list, move.path, move.destination)
   }
 
   require every report in flat.left_out { flatten.is_true_report(list, report) }
   require every line in list { flat.accounts_for(line.path) }
-  require if adds_slashes {
-    slashes.are_right(flat, chosen) and slashes.are_applied(plain, chosen, final)
-  } else {
-    final == plain
-  }
-
+  require if adds_slashes { slashes.are_added(flat, slashed) } else { identical(slashed, flat) }
   require answers_exactly(opened, final)
-  claim is_pack_of(list, adds_slashes, opened, flat.left_out)
+
+  claim is_pack_of(list, adds_slashes, opened, slashed.left_out)
 
   prove every path: List<u8> {
     every end: List<u8> {
