@@ -1,6 +1,9 @@
 import random
 import ./flatten
+import ./proposals { batch_size }
+import ./recent { recent_count }
 import ./rewrites
+import ./voting { stretch_size }
 
 // Returns each rewrite that's learned from these lines, after its number of moves.
 fn learned_from(lines: [Text]) -> List<Text> {
