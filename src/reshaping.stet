@@ -10,8 +10,8 @@ import ./rewrites
 import ./runs { Run }
 import ./words { Span, is_number, numbers_of, stem_of, words_of }
 
-// A word or a folder that a path shares with its destination may be chance, so each reading is
-// tried, the plainest first.
+// A word or a folder that a path shares with its destination may be chance, so voting.stet tries
+// each of these readings.
 pub table Plan      | keeps_title: Bool | copies_folders: Bool {
   title             | true              | false
   title_and_folders | true              | true

@@ -1,4 +1,10 @@
 // The second stage of learning, in which some moves guess rewrites with cuts, and vote on them.
+//
+// A renamed word is learned here in two ways, since neither finds them all:
+// - A move guesses the word and the cut together, in the first round. That's the only way if every
+//   title has the word, but it needs a title with another word that's kept.
+// - After the rounds, a move adds the word to a cut that a neighbor has. That also works for a
+//   title that's just the word, but it needs a neighbor whose cut is right.
 import parallel
 import ./catalog { Catalog }
 import ./learned { all_suit, count_uses }
@@ -6,74 +12,102 @@ import ./moves { Move }
 import ./patterns { min_pattern_size }
 import ./proposer { explains, gives }
 import ./renaming
-import ./reshaping
+import ./reshaping { Plan }
 import ./rewrites { has_cut }
 
 // In each stretch of this many moves, only the first few with each proposal are tried with a cut.
 pub const stretch_size = 64
 
+// What the moves vote on, in this order, so that an earlier round wins a tie. A renamed word comes
+// first, since it fits more titles than the same word as fixed text.
+table Round     | renames: Bool | name_only: Plan | with_folders: Plan {
+  renamed_title | true          | :title          | :title_and_folders
+  title         | false         | :title          | :title_and_folders
+  id            | false         | :id             | :id_and_folders
+}
+
 // A move whose name was cut up proposes a rewrite that fits few others. So some moves make a guess
-// with a cut too, and take it if more of them agree on that. In a tie, they keep the one they have.
+// with a cut too, and take it if more of them agree on that.
 pub fn reconsider_shapes(moves: [Move], edit choices: [Size], edit proposed: Catalog) {
   proved require all_suit(proposed, choices, moves)
   claim all_suit(proposed, choices, moves)
 
   sample = sample_of(choices, proposed)
-  var guesses = List<List<u8>?>()
-
-  // A renamed word comes first, since it fits more titles than the same word as fixed text.
-  for is_renamed in [true, false] {
-    for plan in reshaping.Plan.all {
-      if is_renamed and not plan.keeps_title { continue }
-
-      // Folders are only worth a try where the same plan without them has just found a cut.
-      guesses = parallel.filled_by(sample.size, index => {
-        if plan.copies_folders and guesses[index] is none { return none }
-        move = moves[sample[index]]
-        if is_renamed { renaming.guess(move, plan) } else { reshaping.guess(move, plan) }
-      })
-
-      votes = count_uses(sample.map(at => choices[at]), proposed)
-      adopt(
-        moves,
-        sample,
-        guesses,
-        sample.map(at => votes[choices[at]]),
-        edit choices,
-        edit proposed,
-      )
-    }
+  for round in Round.all {
+    hold_round(round, moves, sample, edit choices, edit proposed)
   }
 
-  // A renaming is taken even from a cut with more votes, which has the word as its fixed text.
   for order in [sample, sample.reversed()] {
-    guesses = guess_renamings(moves, order, choices, proposed)
-    adopt(moves, order, guesses, order.map(_ => 0), edit choices, edit proposed)
+    rename_from_neighbors(moves, order, edit choices, edit proposed)
   }
 }
 
-// Each sampled move takes its guess, if that has enough votes, and more than its rival has.
-fn adopt(
+fn hold_round(
+  round: Round,
+  moves: [Move],
+  sample: [Size],
+  edit choices: [Size],
+  edit proposed: Catalog,
+) {
+  proved require all_suit(proposed, choices, moves)
+  claim all_suit(proposed, choices, moves)
+
+  name_only = parallel.map(sample, at => round.guess(moves[at], round.name_only))
+  adopt_winners(moves, sample, name_only, edit choices, edit proposed)
+
+  // Folders are only worth a try where a cut was found without them.
+  with_folders = parallel.filled_by(sample.size, index => {
+    if name_only[index] is none { return none }
+    round.guess(moves[sample[index]], round.with_folders)
+  })
+
+  adopt_winners(moves, sample, with_folders, edit choices, edit proposed)
+}
+
+fn Round.guess(self, move: Move, plan: Plan) -> List<u8>? {
+  if @renames { renaming.guess(move, plan) } else { reshaping.guess(move, plan) }
+}
+
+// Each sampled move takes its guess, if that has enough votes, and more than the rewrite that the
+// move has now.
+fn adopt_winners(
   moves: [Move],
   sample: [Size],
   guesses: [List<u8>?],
-  rival_votes: [Int],
   edit choices: [Size],
   edit proposed: Catalog,
 ) {
   proved require all_suit(proposed, choices, moves), all_give(guesses, sample, moves)
   claim all_suit(proposed, choices, moves)
 
+  rival_votes = count_uses(sample.map(at => choices[at]), proposed)
   for index, votes in votes_for(guesses) {
     code = guesses[index] else continue
-    if votes >= min_pattern_size and votes > rival_votes[index] {
-      choices[sample[index]] = proposed.add(code)
-    }
+    edit choice = choices[sample[index]]
+    if votes >= min_pattern_size and votes > rival_votes[choice] { choice = proposed.add(code) }
+  }
+}
+
+// A renaming with enough votes is taken even from a cut that has more, since that cut has the word
+// as its fixed text.
+fn rename_from_neighbors(
+  moves: [Move],
+  order: [Size],
+  edit choices: [Size],
+  edit proposed: Catalog,
+) {
+  proved require all_suit(proposed, choices, moves)
+  claim all_suit(proposed, choices, moves)
+
+  guesses = guess_from_neighbors(moves, order, choices, proposed)
+  for index, votes in votes_for(guesses) {
+    code = guesses[index] else continue
+    if votes >= min_pattern_size { choices[order[index]] = proposed.add(code) }
   }
 }
 
 // For each move in turn, tries a renamed word on the last cut that a move before it needed.
-fn guess_renamings(
+fn guess_from_neighbors(
   moves: [Move],
   order: [Size],
   choices: [Size],
