@@ -2,7 +2,7 @@
 import ./catalog { Catalog }
 import ./moves { Move, prefetch_after, prefetch_before }
 import ./patterns { min_pattern_size }
-import ./recent { Entry, Recent }
+import ./recent { Recent }
 
 // Returns roughly how many moves each rewrite explains, or 0 if it isn't to be offered to others.
 //
@@ -15,20 +15,19 @@ pub fn score(moves: [Move], choices: [Size], proposed: Catalog, votes: [Int]) ->
     prefetch_after(moves, at)
     own = choices[at]
     if votes[own] >= min_pattern_size and not recent.entries.any(entry => entry.rewrite == own) {
-      entry = Entry { rewrite: own, used_at: at, worth: votes[own] }
-      gaps.push(Gap { start: dropped_at[own], end: at, rewrite: own, votes: votes[own] })
-      if recent.add(entry) is some(dropped) { dropped_at[dropped.rewrite] = at }
+      gaps.push(Gap { start: dropped_at[own], end: at, rewrite: own })
+      if recent.add(own, at, tie_break: votes) is some(dropped) { dropped_at[dropped] = at }
     }
 
     recent.try_each(move, own, at, proposed, edit scores)
   }
 
-  score_gaps(moves, choices, proposed, gaps, edit scores)
+  score_gaps(moves, choices, proposed, votes, gaps, edit scores)
   scores
 }
 
 // Moves that a rewrite hasn't been tried on. The move at `end` proposed it.
-data Gap { start: Size, end: Size, rewrite: Size, votes: Int }
+data Gap { start: Size, end: Size, rewrite: Size }
 
 // Goes back through the moves, and tries each rewrite on its gaps. Without this, one could lose to
 // a narrower rewrite that was only proposed sooner.
@@ -36,6 +35,7 @@ fn score_gaps(
   moves: [Move],
   choices: [Size],
   proposed: Catalog,
+  votes: [Int],
   take gaps: List<Gap>,
   edit scores: [Int],
 ) {
@@ -45,7 +45,7 @@ fn score_gaps(
     step = moves.size - at
     if gaps.last() is some(gap) and gap.end == at + 1 {
       starts[gap.rewrite] = gap.start
-      _ = recent.add(Entry { rewrite: gap.rewrite, used_at: step, worth: gap.votes })
+      _ = recent.add(gap.rewrite, step, tie_break: votes)
       _ = gaps.pop()
     }
 

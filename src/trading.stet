@@ -5,7 +5,7 @@ import ./catalog { Catalog }
 import ./learned { all_suit }
 import ./moves { Move, prefetch_after, prefetch_before }
 import ./proposer { explains }
-import ./recent { Entry, Recent }
+import ./recent { Recent }
 import ./rewrites { has_cut }
 
 // Gives each move the best rewrite that explains it, of those before it and then of those after it.
@@ -37,9 +37,9 @@ pub fn trade_up(
     var best = choices[at]
     for entry in recent.entries {
       other = entry.rewrite
-      if (entry.worth, other) <= (scores[own], own) { continue }
+      if (scores[other], other) <= (scores[own], own) { continue }
       nearness = shared_folder_size(moves[at].path, moves[last_proposer[other]].path)
-      is_better = (nearness, entry.worth, other) > (nearness_of_choice[at], scores[best], best)
+      is_better = (nearness, scores[other], other) > (nearness_of_choice[at], scores[best], best)
       if is_better and explains(proposed.get(other), moves[at]) {
         best = other
         nearness_of_choice[at] = nearness
@@ -51,7 +51,7 @@ pub fn trade_up(
     if edit recent.entries.first_where(entry => entry.rewrite == best) is some(entry) {
       entry.used_at = step
     } else if scores[best] > 0 {
-      _ = recent.add(Entry { rewrite: best, used_at: step, worth: scores[best] })
+      _ = recent.add(best, step, tie_break: scores)
     }
   }
 
