@@ -22,7 +22,7 @@ pub fn learn(moves: [Move]) -> Learned {
   claim every at, move in moves { suits(result.rewrites, result.choices[at], move) }
 
   var proposed = Catalog()
-  var choices = proposals.propose_all(moves, true, edit proposed)
+  var choices = proposals.propose_all(moves, :respelled_too, edit proposed)
   proposals.reconsider_rare(moves, edit choices, edit proposed)
   voting.reconsider_shapes(moves, edit choices, edit proposed)
 

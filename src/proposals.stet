@@ -4,18 +4,18 @@ import ./catalog { Catalog }
 import ./learned { Learned, all_suit, are_renumbered, count_uses, extends }
 import ./moves { Move, prefetch_after }
 import ./patterns { min_pattern_size }
-import ./proposer { Proposer }
+import ./proposer { Copying, Proposer }
 
 // How many moves a thread proposes rewrites for at a time.
 pub const batch_size = 1 << 15
 
 // Adds each move's proposal to the catalog, and returns their numbers.
-pub fn propose_all(moves: [Move], may_respell: Bool, edit proposed: Catalog) -> List<Size> {
+pub fn propose_all(moves: [Move], copying: Copying, edit proposed: Catalog) -> List<Size> {
   claim all_suit(proposed, result, moves)
   claim extends(proposed, old proposed)
 
   batches = parallel.filled_by(moves.size.ceil_div(batch_size), batch => {
-    propose_batch(moves.chunk_up_to(batch, batch_size), may_respell)
+    propose_batch(moves.chunk_up_to(batch, batch_size), copying)
   })
 
   var choices = List<Size>()
@@ -30,13 +30,13 @@ pub fn propose_all(moves: [Move], may_respell: Bool, edit proposed: Catalog) -> 
   choices
 }
 
-fn propose_batch(moves: [Move], may_respell: Bool) -> Learned {
+fn propose_batch(moves: [Move], copying: Copying) -> Learned {
   claim all_suit(result.rewrites, result.choices, moves)
 
   var proposer = Proposer(), code = List<u8>(), codes = Catalog(), choices = List<Size>()
   for at, move in moves {
     prefetch_after(moves, at)
-    proposer.propose(move, may_respell, edit code)
+    proposer.propose(move, copying, edit code)
     choices.push(codes.add(code))
   }
 
@@ -73,7 +73,7 @@ pub fn reconsider_rare(moves: [Move], edit choices: [Size], edit proposed: Catal
     if votes[choice] < min_pattern_size { rare.push(at) }
   }
 
-  plain_choices = propose_all(rare.map(at => moves[at]), false, edit proposed)
+  plain_choices = propose_all(rare.map(at => moves[at]), :only_unchanged, edit proposed)
   var all_votes = count_uses(choices, proposed)
   for index, plain in plain_choices { all_votes[plain] += Int(plain != choices[rare[index]]) }
 

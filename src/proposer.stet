@@ -11,6 +11,11 @@ import ./words { Span }
 // Matching segments takes quadratic time, so a move with more than this is just spelled out.
 pub const max_segments = 64
 
+// Which of the old path's segments a proposal copies.
+pub type Copying =
+  | only_unchanged
+  | respelled_too  // Also those whose spelling has changed in a way that a few swaps explain.
+
 // Holds only scratch space, so that a million moves need no allocation each.
 pub type Proposer {
   old_segments: List<Span> = [],
@@ -20,9 +25,8 @@ pub type Proposer {
 
 pub fn Proposer.new() -> Proposer { Proposer {} }
 
-// Sets `code` to a rewrite that copies the segments that haven't changed. If it `may_respell`, it
-// also copies those whose spelling has changed in a way that a few swaps explain.
-pub fn Proposer.propose(edit self, move: Move, may_respell: Bool, edit code: List<u8>) {
+// Sets `code` to a rewrite that copies the segments that it can, and has the rest as fixed text.
+pub fn Proposer.propose(edit self, move: Move, copying: Copying, edit code: List<u8>) {
   claim gives(code, move)
 
   split(move.path, edit @old_segments)
@@ -33,14 +37,14 @@ pub fn Proposer.propose(edit self, move: Move, may_respell: Bool, edit code: Lis
   var spelling = Spelling(), is_guess = false
   if max(@old_segments.size, @new_segments.size) <= max_segments {
     @match_equal_segments(move)
-    is_guess = may_respell and @match_respelled_segments(move, edit spelling)
+    is_guess = copying is :respelled_too and @match_respelled_segments(move, edit spelling)
   }
 
   code.clear()
   spelling.put(edit code)
   @put_pieces(move, edit code)
   proof rewrites.plain_code(code, move.path)
-  if is_guess and not explains(code, move) { @propose(move, false, edit code) }
+  if is_guess and not explains(code, move) { @propose(move, :only_unchanged, edit code) }
 }
 
 // Whether the rewrite gives the move's destination.

@@ -1,6 +1,6 @@
-fn proposed(path: Str, destination: Str, may_respell: Bool = true) -> Text {
+fn proposed(path: Str, destination: Str, copying: Copying = :respelled_too) -> Text {
   var proposer = Proposer(), code = List<u8>()
-  proposer.propose(Move { path, destination }, may_respell, edit code)
+  proposer.propose(Move { path, destination }, copying, edit code)
   rewrites.decode(code).describe().utf8_lossy()
 }
 
@@ -37,7 +37,7 @@ test "text is added before and after a segment" {
 
 test "a respelling isn't used if it doesn't explain the move, or isn't wanted" {
   expect proposed("/p/a_b_c", "/p/a-b_c") == `/{1}/a-b_c`
-  expect proposed("/p/saw.html", "/p/gone.html", may_respell: false) == `/{1}/gone.html`
+  expect proposed("/p/saw.html", "/p/gone.html", :only_unchanged) == `/{1}/gone.html`
 }
 
 table Part | text: Str {
@@ -57,6 +57,6 @@ test "any move is described exactly" (old_parts: List<Part>, new_parts: List<Par
   destination = new_parts.map(part => part.text).join("")
   move = Move { path, destination }
   var proposer = Proposer(), code = List<u8>()
-  proposer.propose(move, each(false, true), edit code)
+  proposer.propose(move, each(Copying.all), edit code)
   expect explains(code, move)
 }

@@ -11,7 +11,7 @@ fn likeliest_by(code: [u8], path: [u8], destination: [u8]) -> List<u8>? {
 // Reads the rewrite that's proposed for the example, as it would judge another move.
 fn read_as(example: (Str, Str), path: Str, destination: Str) -> Text? {
   var code = List<u8>(), proposer = Proposer()
-  proposer.propose(Move { path: example.0, destination: example.1 }, true, edit code)
+  proposer.propose(Move { path: example.0, destination: example.1 }, :respelled_too, edit code)
   likeliest_by(code, path, destination)?.utf8_lossy()
 }
 
@@ -36,7 +36,11 @@ const name_parts: List<Text> = ["/", "?", "-", "_", "7", "ace", "Ace", "Big", "Ã
 
 test "one reading is the rewrite's own answer" (parts: List<u8>) {
   var code = List<u8>(), proposer = Proposer()
-  proposer.propose(Move { path: renamed_page.0, destination: renamed_page.1 }, true, edit code)
+  proposer.propose(
+    Move { path: renamed_page.0, destination: renamed_page.1 },
+    :respelled_too,
+    edit code,
+  )
   with_cut =
     renaming.guess(Move { path: "/p/7-BigAce_Saw", destination: "/7/big-zenith-saw" }, :title)
   if each(true, false) { code = try with_cut }
