@@ -8,8 +8,7 @@ import ./proposer { explains, gives, max_segments }
 import ./reshaping { Plan }
 import ./respelling { Spelling, is_same_word, lookahead }
 import ./rewrites { Swap, separators }
-import ./runs
-import ./words { gap_end, is_number, stem_of }
+import ./words { is_number, stem_of, word_from }
 
 // Returns the rewrite with more swaps or lower case, if that's all that the move needs of it.
 pub fn renamed(code: [u8], move: Move) -> List<u8>? {
@@ -78,16 +77,15 @@ fn renamed_word(old_segments: [[u8]], new_segments: [[u8]]) -> (Swap, Int)? {
   none
 }
 
-// The words of a segment, apart from its extension. "BigAnvil" is two words here.
+// The words of a segment, apart from its extension.
 type Name = List<[u8]>
 
 fn name_of(segment: [u8]) -> Name {
   stem = stem_of(segment)
-  var name = Name(), at = gap_end(stem, 0)
-  while at < stem.size {
-    word = runs.first_word(stem[at..])
-    name.push(word)
-    at = gap_end(stem, at + word.size)
+  var name = Name(), end = 0
+  while word_from(stem, end, :gaps_and_capitals) is some(word) {
+    name.push(word.of(stem))
+    end = word.end
   }
 
   name

@@ -127,10 +127,10 @@ fn Draft.keep_id(edit self) -> Cut? {
 
   (before, after) = (stem[..id.start], stem[id.end..])
   if after.size >= before.size {
-    title = try words_of(after).first_where(word => word.start > 0)
+    title = try words_of(after, :gaps).first_where(word => word.start > 0)
     Cut { ..@whole_name(), form: :id_first, prefix: before, marker: after[..title.start] }
   } else {
-    title = try words_of(before).last_where(word => word.end < before.size)
+    title = try words_of(before, :gaps).last_where(word => word.end < before.size)
     Cut { ..@whole_name(), form: :id_last, marker: before[title.end..], ending: @name[id.end..] }
   }
 }

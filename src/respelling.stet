@@ -2,7 +2,7 @@
 // What it finds is only a guess, which the caller has to try.
 import ./cuts { Cut }
 import ./rewrites { Swap, max_swaps }
-import ./words { escaped_space, punctuation }
+import ./words { escaped_space, without_punctuation, word_from }
 
 // How many words may be passed over, on each side, in search of one that the segments share.
 pub const lookahead = 6
@@ -63,13 +63,13 @@ fn Spelling.note_gap(edit self, take old_gap: [u8], take new_gap: [u8]) -> Int {
   if old_gap.is_empty() { return new_gap.size }
   if old_gap == new_gap { return 0 }
 
-  if words_in(old_gap) is some((old_start, old_end))
-      and words_in(new_gap) is some((new_start, new_end))
-      and (old_start == 0) == (new_start == 0)
-      and (old_end == old_gap.size) == (new_end == new_gap.size) {
-    @note_swap(old_gap[..old_start], new_gap[..new_start])
-    @note_swap(old_gap[old_start..old_end], new_gap[new_start..new_end])
-    @note_swap(old_gap[old_end..], new_gap[new_end..])
+  if without_punctuation(old_gap) is some(old_words)
+      and without_punctuation(new_gap) is some(new_words)
+      and (old_words.start == 0) == (new_words.start == 0)
+      and (old_words.end == old_gap.size) == (new_words.end == new_gap.size) {
+    @note_swap(old_gap[..old_words.start], new_gap[..new_words.start])
+    @note_swap(old_words.of(old_gap), new_words.of(new_gap))
+    @note_swap(old_gap[old_words.end..], new_gap[new_words.end..])
   } else {
     @note_swap(old_gap, new_gap)
   }
@@ -92,36 +92,25 @@ pub fn Spelling.note_swap(edit self, take find: [u8], take put: [u8]) {
   @swap_count += 1
 }
 
-// Returns where the first word starts and the last one ends.
-fn words_in(text: [u8]) -> (Int, Int)? {
-  last = try text.find_last_where(byte => not punctuation.has(byte))
-  (text.skip(0, punctuation), last + 1)
-}
-
 data SharedWord { old_at: Int, new_at: Int, size: Int }
 
 fn first_shared_word(old_text: [u8], new_text: [u8]) -> SharedWord? {
   var old_end = 0
   for _ in 0..lookahead {
-    (old_at, size) = try next_word(old_text, edit old_end)
+    old_word = try word_from(old_text, old_end, :punctuation)
+    old_end = old_word.end
     var new_end = 0
     for _ in 0..lookahead {
-      (new_at, new_size) = next_word(new_text, edit new_end) else break
-      if new_size == size and is_same_word(old_text[old_at..old_end], new_text[new_at..new_end]) {
-        return SharedWord { old_at, new_at, size }
+      new_word = word_from(new_text, new_end, :punctuation) else break
+      new_end = new_word.end
+      if new_word.size() == old_word.size()
+          and is_same_word(old_word.of(old_text), new_word.of(new_text)) {
+        return SharedWord { old_at: old_word.start, new_at: new_word.start, size: old_word.size() }
       }
     }
   }
 
   none
-}
-
-// Returns the start and the size of the next word, and moves `at` to its end.
-inline fn next_word(text: [u8], edit at: Int) -> (Int, Int)? {
-  while at < text.size and punctuation.has(text[at]) { at += 1 }
-  start = at
-  while at < text.size and not punctuation.has(text[at]) { at += 1 }
-  if at == start { none } else { (start, at - start) }
 }
 
 // A word may have lost its capitals, but not gained any.

@@ -1,7 +1,6 @@
 // Finds a run of words that an old name and a new one share, as "Big%20Anvil" and "big-anvil" do.
-import ./cuts { starts_inner_word }
 import ./respelling { Spelling, is_same_word, lookahead }
-import ./words { Span, gap_end, is_number, punctuation, stem_of, word_from }
+import ./words { Span, gap_end, is_number, stem_of, word_end, word_from }
 
 // Where the words are in each name, and how they've changed.
 pub data Run {
@@ -17,11 +16,11 @@ pub fn longest_run(take old_name: [u8], take new_name: [u8]) -> Run? {
   var old_end = 0
   stem = stem_of(old_name)
   for _ in 0..lookahead {
-    old_word = word_from(stem, old_end) else break
+    old_word = word_from(stem, old_end, :gaps) else break
     old_end = old_word.end
     var new_end = 0
     for _ in 0..lookahead {
-      new_word = word_from(new_name, new_end) else break
+      new_word = word_from(new_name, new_end, :gaps) else break
       new_end = new_word.end
       if stem[old_word.start].lower_ascii() != new_name[new_word.start].lower_ascii() { continue }
 
@@ -45,7 +44,8 @@ pub fn longest_run(take old_name: [u8], take new_name: [u8]) -> Run? {
 pub fn Run.extended(take self, take old_name: [u8], take new_name: [u8]) -> Run? {
   var run = self, whole: Run? = none
   loop {
-    old_word = first_word(old_name[run.old_place.end..])
+    old_at = run.old_place.end
+    old_word = old_name[old_at..word_end(old_name, old_at, :gaps_and_capitals)]
     new_word = new_name[run.new_place.end..].first_items(old_word.size)
     if old_word.is_empty() or not is_same_word(old_word, new_word) { return whole }
 
@@ -66,13 +66,4 @@ pub fn Run.extended(take self, take old_name: [u8], take new_name: [u8]) -> Run?
     run.old_place.end += old_gap.size
     run.new_place.end += new_gap.size
   }
-}
-
-// "BigAnvil" is two words here.
-pub fn first_word(text: [u8]) -> [u8] {
-  for at, byte in text {
-    if punctuation.has(byte) or starts_inner_word(text, at) { return text[..at] }
-  }
-
-  text
 }

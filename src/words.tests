@@ -4,9 +4,19 @@ fn texts_of(text: Str, spans: [Span]) -> List<Text> {
 
 test "an escaped space is neither part of a word nor a number" {
   name = "Top%2010_cafés%20-%204x4.mp3"
-  expect texts_of(name, words_of(name)) == ["Top", "10", "cafés", "4x4", "mp3"]
+  expect texts_of(name, words_of(name, :gaps)) == ["Top", "10", "cafés", "4x4", "mp3"]
   expect texts_of(name, numbers_of(name)) == ["10", "4", "4", "3"]
-  expect words_of(each("", "-", "%20")) == []
+  expect words_of(each("", "-", "%20"), :gaps) == []
+}
+
+test "the ways of breaking a name differ only over %20 and inner capitals" {
+  name = "Big%20RedSaw"
+  expect texts_of(name, words_of(name, :punctuation)) == ["Big", "20RedSaw"]
+  expect texts_of(name, words_of(name, :gaps)) == ["Big", "RedSaw"]
+  expect texts_of(name, words_of(name, :gaps_and_capitals)) == ["Big", "Red", "Saw"]
+
+  plain = "-Top_10--cafés.XML"
+  expect texts_of(plain, words_of(plain, each(Breaks.all))) == ["Top", "10", "cafés", "XML"]
 }
 
 test "an extension is one word that starts with a letter" {
