@@ -9,7 +9,7 @@ import ./rewrites {
 import ./words { Span }
 
 // Matching segments takes quadratic time, so a move with more than this is just spelled out.
-pub const max_segments = 64
+const max_segments = 64
 
 // Which of the old path's segments a proposal copies.
 pub type Copying =
@@ -61,7 +61,16 @@ pub fn explains(code: [u8], move: Move) -> Bool {
   }
 }
 
-pub fn split(path: [u8], edit segments: List<Span>) {
+// Returns the segments of the move's path and of its destination, unless either has too many.
+pub inline fn split_move(move: Move) -> (List<Span>, List<Span>)? {
+  var old_segments = List<Span>(), new_segments = List<Span>()
+  split(move.path, edit old_segments)
+  split(move.destination, edit new_segments)
+  if max(old_segments.size, new_segments.size) > max_segments { return none }
+  (old_segments, new_segments)
+}
+
+fn split(path: [u8], edit segments: List<Span>) {
   claim is_split(path, segments)
 
   segments.clear()

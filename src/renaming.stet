@@ -4,21 +4,24 @@
 // text. The rewrite that its neighbors use may already say where the title is. If they all have the
 // word too, each has to guess, and the votes decide.
 import ./moves { Move }
-import ./proposer { explains, gives, max_segments }
+import ./proposer { explains, gives, split_move }
 import ./reshaping { Plan }
 import ./respelling { Spelling, is_same_word, lookahead }
-import ./rewrites { Swap, separators }
-import ./words { is_number, stem_of, word_from }
+import ./rewrites { Swap }
+import ./words { Span, is_number, stem_of, word_from }
 
 // Returns the rewrite with more swaps or lower case, if that's all that the move needs of it.
 pub fn renamed(code: [u8], move: Move) -> List<u8>? {
   claim if result is some(amended) { gives(amended, move) }
 
-  amended = respelled(code, move) catch _ { panic("a rewrite was proposed that can't be read") }
+  amended = with_more_swaps(code, move) catch _ {
+    panic("a rewrite was proposed that can't be read")
+  }
+
   if explains(try amended, move) { amended } else { none }
 }
 
-fn respelled(code: [u8], move: Move) -> List<u8>? {
+fn with_more_swaps(code: [u8], move: Move) -> List<u8>? {
   rewrite = rewrites.decode(code)
   var made = List<u8>(), spelling = Spelling()
   if not rewrite.apply(move.path, edit made) { return none }
@@ -40,34 +43,39 @@ fn respelled(code: [u8], move: Move) -> List<u8>? {
 pub fn guess(move: Move, plan: Plan) -> List<u8>? {
   claim if result is some(code) { gives(code, move) }
 
-  (old_segments, new_segments) = (segments_of(move.path), segments_of(move.destination))
-  if max(old_segments.size, new_segments.size) > max_segments { return none }
-  (word, title_index) = try renamed_word(old_segments, new_segments)
+  (old_segments, new_segments) = try split_move(move)
+  (word, title_index) = try renamed_word(move, old_segments, new_segments)
   var old_word = copy word.find
   if word.put == word.put.lower_ascii() { old_word = old_word.lower_ascii() }
 
   // The new name stays wherever it's fixed text.
-  var destination = List<u8>(), end = 0
-  for index, segment in new_segments {
+  var destination = List<u8>()
+  for index, span in new_segments {
+    segment = span.of(move.destination)
     undone = segment.replace(word.put, old_word)
     is_copied = index == title_index
-      or (plan.copies_folders and old_segments.any(each => is_same_word(each, undone)))
+      or (plan.copies_folders
+        and old_segments.any(each => is_same_word(each.of(move.path), undone)))
     destination.extend(if is_copied { undone[..] } else { segment })
-    destination.extend(move.destination[end + segment.size..].first_items(1))
-    end += segment.size + 1
+    destination.extend(move.destination[span.end..].first_items(1))
   }
 
   renamed(try reshaping.guess(Move { ..move, destination }, plan), move)
 }
 
-fn segments_of(path: [u8]) -> List<[u8]> { path.split_where(byte => separators.has(byte)) }
-
 // Returns the word, and the index of the new segment that has it.
-fn renamed_word(old_segments: [[u8]], new_segments: [[u8]]) -> (Swap, Int)? {
-  new_names = new_segments.map(each => if old_segments.has(each) { Name() } else { name_of(each) })
-  for old_segment in reverse old_segments {
-    if new_segments.has(old_segment) { continue }
-    old_name = name_of(old_segment)
+fn renamed_word(move: Move, old_segments: [Span], new_segments: [Span]) -> (Swap, Int)? {
+  from move
+
+  new_names = new_segments.map(span => {
+    segment = span.of(move.destination)
+    if old_segments.any(each => each.of(move.path) == segment) { Name() } else { name_of(segment) }
+  })
+
+  for span in reverse old_segments {
+    segment = span.of(move.path)
+    if new_segments.any(each => each.of(move.destination) == segment) { continue }
+    old_name = name_of(segment)
     if old_name.size < 2 { continue }
     for index, new_name in reverse new_names {
       if changed_word(old_name, new_name) is some(word) { return (word, index) }

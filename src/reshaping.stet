@@ -4,7 +4,7 @@
 // moves. The others take that rewrite later, because it explains the most.
 import ./cuts { Cut }
 import ./moves { Move }
-import ./proposer { explains, gives, max_segments, split }
+import ./proposer { explains, gives, split_move }
 import ./respelling { Spelling, lookahead }
 import ./rewrites
 import ./runs { Run }
@@ -22,11 +22,7 @@ pub table Plan      | keeps_title: Bool | copies_folders: Bool {
 pub fn guess(move: Move, plan: Plan) -> List<u8>? {
   claim if result is some(code) { gives(code, move) }
 
-  var old_segments = List<Span>(), new_segments = List<Span>()
-  split(move.path, edit old_segments)
-  split(move.destination, edit new_segments)
-  if max(old_segments.size, new_segments.size) > max_segments { return none }
-
+  (old_segments, new_segments) = try split_move(move)
   for name_index, span in reverse old_segments {
     name = span.of(move.path)
     if new_segments.any(each => each.of(move.destination) == name) { continue }
