@@ -71,7 +71,8 @@ fn Tally.has_main_rewrite(self) -> Bool {
 }
 
 // Gives the verdict on a move, once every folder that it's in has had its turn.
-pub fn Finding.verdict(self, opened: Pack, path: [u8], destination: [u8]) -> Verdict fails Damaged {
+pub inline fn Finding.verdict(self, opened: Pack, path: [u8], destination: [u8]) -> Verdict
+    fails Damaged {
   match self {
     :usual => :usual
     :unjudged | :unsettled(_) => :unjudged
