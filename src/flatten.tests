@@ -1,17 +1,17 @@
+import ./helpers { flattened }
+
 fn packed_moves(list: Str) -> List<Text> {
-  flatten(moves.parse(list))
-    .moves()
-    .map(move => "{move.path.utf8_lossy()} {move.destination.utf8_lossy()}")
+  flattened(list).moves().map(move => "{move.path.utf8_lossy()} {move.destination.utf8_lossy()}")
 }
 
 fn report(list: Str) -> List<Text> {
-  flatten(moves.parse(list)).left_out.map(each => each.describe().utf8_lossy())
+  flattened(list).left_out.map(each => each.describe().utf8_lossy())
 }
 
 test "chains are followed, whatever the order of their lines" {
   list = "/c /d\n/a /b\n/x /y\n/b /c"
   expect packed_moves(list) == ["/a /d", "/b /d", "/c /d", "/x /y"]
-  expect flatten(moves.parse(list)).chain_count == 2
+  expect flattened(list).chain_count == 2
   expect report(list) == []
 }
 

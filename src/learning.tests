@@ -1,16 +1,15 @@
 import random
-import ./flatten
+import ./helpers { capitalized, described, flattened, one_of }
 import ./proposals { batch_size }
 import ./recent { recent_count }
-import ./rewrites
 import ./voting { stretch_size }
 
 // Returns each rewrite that's learned from these lines, after its number of moves.
 fn learned_from(lines: [Text]) -> List<Text> {
   list = lines.join("\n")
-  learned = learn(flatten.flatten(moves.parse(list)).moves())
+  learned = learn(flattened(list).moves())
   List.filled_by(learned.rewrites.count(), number => {
-    description = rewrites.decode(learned.rewrites.get(number)).describe().utf8_lossy()
+    description = described(learned.rewrites.get(number))
     "{learned.choices.count(choice => choice == number)} {description}"
   })
 }
@@ -182,12 +181,6 @@ const title_words: List<Text> = [
   "html",
 ]
 
-fn one_of(choices: [Text], edit rng: random.Rng) -> Text { choices[rng.below(choices.size)] }
-
-fn capitalized(word: Str) -> Text {
-  concat([word.bytes[..1].upper_ascii(), word.bytes[1..]]).utf8_lossy()
-}
-
 // Written from the ticket's words, with nothing from the code.
 fn split_at_capitals(name: Str, gap: Str) -> Text {
   var split = "", previous: Char = ' '
@@ -259,7 +252,7 @@ test "one rewrite explains 99% of each shape's folder, whatever its fixed text" 
   rng.shuffle(edit shapes)
   folders = shapes.first_items(rng.between(1, 3)).map(shape => made_up_folder(shape, edit rng))
   list = folders.flatten().join("\n")
-  listed = flatten.flatten(moves.parse(list)).moves()
+  listed = flattened(list).moves()
   learned = learn(listed)
   for shape in shapes.first_items(folders.size) {
     var choices = List<Size>()

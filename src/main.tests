@@ -5,6 +5,7 @@ import server/scenarios {
   CommandResult, becomes_true, check_all_or_nothing, check_concurrent, read_file, read_file_bytes,
   run_command, start_command, write_file,
 }
+import ./helpers { one_of }
 import ./plain_model { Line }
 
 const list = "/p/1 /acme/1\n/p/2 /acme/2\n/acme/1 /zenith/1\n"
@@ -590,8 +591,6 @@ fn written_out(listed: [(Text, Text)], edit rng: random.Rng) -> (Text, List<Line
 
   (text, lines)
 }
-
-fn one_of(choices: [Text], edit rng: random.Rng) -> Text { choices[rng.below(choices.size)] }
 
 // Each path that the moves name, and others that nearly are one, or that begin as one does and end
 // as another does. Those are what an automaton that shared too much would accept.

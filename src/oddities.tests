@@ -1,8 +1,6 @@
 import random
 import ./builder { Builder }
-import ./flatten
-import ./moves
-import ./packing
+import ./helpers { capitalized, one_of, pack_of }
 import ./plain_model { Line }
 import ./rewrites
 
@@ -26,10 +24,7 @@ fn verdicts_in(bytes: [u8]) -> List<(Text, Text)> {
   found
 }
 
-fn verdicts_among(lines: [Text]) -> List<(Text, Text)> {
-  list = lines.join("\n")
-  verdicts_in(packing.pack_moves(flatten.flatten(moves.parse(list)).moves()).bytes)
-}
+fn verdicts_among(lines: [Text]) -> List<(Text, Text)> { verdicts_in(pack_of(lines.join("\n"))) }
 
 fn only_odd(verdicts: [(Text, Text)]) -> List<Text> {
   verdicts
@@ -135,17 +130,13 @@ test "a subfolder's verdicts stand in a folder that has no pattern" {
   expect count_unjudged(lines) == 60
 }
 
-fn one_of(choices: [Text], edit rng: random.Rng) -> Text { choices[rng.below(choices.size)] }
-
 // A page's old name, in each way that keeps its title.
 fn old_name(shape: Int, id: Int, words: [Text]) -> Text {
-  capitalized =
-    words.map(word => concat([word.bytes[..1].upper_ascii(), word.bytes[1..]]).utf8_lossy())
   match shape {
     0 => "{id}/{words.join("-")}"
     1 => "{id}-{words.join("_")}.html"
-    2 => "{capitalized.join("%20")}-p-{id}.pdf"
-    else => "{id}_{capitalized.join("")}.aspx"
+    2 => "{words.map(capitalized).join("%20")}-p-{id}.pdf"
+    else => "{id}_{words.map(capitalized).join("")}.aspx"
   }
 }
 

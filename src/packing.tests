@@ -1,5 +1,6 @@
 import crc
 import ./automaton { Damaged }
+import ./helpers { flattened, pack_of }
 import ./oddities
 
 const sample = """
@@ -17,11 +18,6 @@ const sample_with_cut = """
   /p/2-TinCan.html /shop/2/tin-can
   """
 
-// The list has to be sorted, with no chains.
-fn moves_in(list: Str) -> List<Move> {
-  moves.parse(list).map(line => Move { path: line.path, destination: line.destination })
-}
-
 fn resolved(bytes: [u8], path: Str) -> Text? {
   var destination = List<u8>()
   if pack.open(bytes).resolve(path, edit destination) { destination.utf8_lossy() } else { none }
@@ -29,27 +25,26 @@ fn resolved(bytes: [u8], path: Str) -> Text? {
 
 test "the file, worked by hand" {
   body = concat([[1, 4, 0, 4], "/b", "/a", [0x10, 0]])
-  expect pack_moves(moves_in("/a /b")).bytes
-    == concat(["OLF", [1], crc.crc32c(0, body).le_bytes(), body])
+  expect pack_of("/a /b") == concat(["OLF", [1], crc.crc32c(0, body).le_bytes(), body])
 }
 
 test "a path that wasn't listed isn't redirected, though a rewrite fits it" {
-  bytes = pack_moves(moves_in(sample)).bytes
+  bytes = pack_of(sample)
   expect resolved(bytes, "/p/10") == "/shop/10"
   expect resolved(bytes, "/acme/Old_Acme_Axe.html") == "/zenith/old-zenith-axe"
   expect resolved(bytes, each("/p/20", "/p/3", "/p/", "/p/1/", "/P/1", "/shop/1", "")) is none
 }
 
 test "the last check notices a wrong destination, a missing path and an extra one" {
-  bytes = pack_moves(moves_in("/a /x\n/b /y")).bytes
-  expect holds_exactly(bytes, moves_in("/a /x\n/b /y"))
-  expect not holds_exactly(bytes[..bytes.size - 1], moves_in("/a /x\n/b /y"))
+  bytes = pack_of("/a /x\n/b /y")
+  expect holds_exactly(bytes, flattened("/a /x\n/b /y").moves())
+  expect not holds_exactly(bytes[..bytes.size - 1], flattened("/a /x\n/b /y").moves())
   other = each("/a /x\n/b /z", "/a /x\n/c /y", "/a /x\n/b /y\n/c /z", "/a /x")
-  expect not holds_exactly(bytes, moves_in(other))
+  expect not holds_exactly(bytes, flattened(other).moves())
 }
 
 test "a pack with any bit flipped, or cut short anywhere, is refused" {
-  bytes = pack_moves(moves_in(each(sample, sample_with_cut))).bytes
+  bytes = pack_of(each(sample, sample_with_cut))
   for at in 0..bytes.size {
     expect pack.open(bytes[..at]) fails _
     for bit in 0..8 {
@@ -62,18 +57,18 @@ test "a pack with any bit flipped, or cut short anywhere, is refused" {
 
 test "version 2 is only written for a rewrite that needs it" {
   (list, version) = each((sample, 1), (`/a /{name}`, 1), (`/a /{-1}`, 2), (`/a /{2}`, 2))
-  expect pack_moves(moves_in(list)).bytes[3] == version
+  expect pack_of(list)[3] == version
 }
 
 test "a cut is saved in version 2, and redirects no other path that it fits" {
-  bytes = pack_moves(moves_in(sample_with_cut)).bytes
+  bytes = pack_of(sample_with_cut)
   expect bytes[3] == 2 and pack.open(bytes).rewrite_uses() == [3]
   expect resolved(bytes, "/p/10-OldAxe.html") == "/shop/10/old-axe"
   expect resolved(bytes, each("/p/1-OldAxe.html", "/p/20-TinCan.html", "/p/2-tin-can.html")) is none
 }
 
 test "a pack whose version has changed is refused" {
-  bytes = pack_moves(moves_in(each(sample, `/a /{-1}`))).bytes
+  bytes = pack_of(each(sample, `/a /{-1}`))
   for version in 0..256 {
     var changed = copy bytes
     changed[3] = u8(version)
@@ -87,7 +82,7 @@ fn describe_rewrites(bytes: [u8]) {
 }
 
 test "damage under a matching checksum can't crash or hang a reader" (changes: List<(u8, u8)>) {
-  var bytes = pack_moves(moves_in(each(sample, sample_with_cut))).bytes
+  var bytes = pack_of(each(sample, sample_with_cut))
   for (at, byte) in changes { bytes[8 + Int(at) % (bytes.size - 8)] = byte }
   bytes.store_le32(4, crc.crc32c(bytes[3] - 1, bytes[8..]))
   for path in ["/about", "/acme/Big_Saw.html", "/p/10", "/p/1-BigSaw.html"] {

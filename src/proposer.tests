@@ -1,7 +1,9 @@
+import ./helpers { described }
+
 fn proposed(path: Str, destination: Str, copying: Copying = :respelled_too) -> Text {
   var proposer = Proposer(), code = List<u8>()
   proposer.propose(Move { path, destination }, copying, edit code)
-  rewrites.decode(code).describe().utf8_lossy()
+  described(code)
 }
 
 test "segments are replaced, dropped, added and reordered" {

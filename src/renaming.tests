@@ -1,10 +1,11 @@
+import ./helpers { described }
 import ./reshaping
 
 // What becomes of the rewrite for "/kb/7-BigSaw.html", to explain this move too.
 fn amended_for(path: Str, destination: Str) -> Text? {
   usual = Move { path: "/kb/7-BigSaw.html", destination: "/help/big-saw" }
   code = reshaping.guess(usual, :title) else panic("that's a cut")
-  rewrites.decode(try renamed(code, Move { path, destination })).describe().utf8_lossy()
+  described(try renamed(code, Move { path, destination }))
 }
 
 test "a word is renamed wherever it is in a title" {
@@ -32,7 +33,7 @@ test "no other change is taken for a renaming" {
 }
 
 fn guessed(path: Str, destination: Str, plan: Plan = :title) -> Text? {
-  rewrites.decode(try guess(Move { path, destination }, plan)).describe().utf8_lossy()
+  described(try guess(Move { path, destination }, plan))
 }
 
 test "one move can show both a cut and a renamed word" {

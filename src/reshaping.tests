@@ -1,5 +1,7 @@
+import ./helpers { described }
+
 fn guessed(path: Str, destination: Str, plan: Plan = :id) -> Text? {
-  rewrites.decode(try guess(Move { path, destination }, plan)).describe().utf8_lossy()
+  described(try guess(Move { path, destination }, plan))
 }
 
 test "an id is kept, and its title dropped" {
