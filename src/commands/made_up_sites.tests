@@ -5,53 +5,6 @@ import ../helpers { one_of }
 import ../main { expect_refused, no_line_end, no_moves, with_tool }
 import ../plain_model { Line }
 
-// Few enough that chains, loops and conflicts are common, and alike enough to share rewrites.
-const pages: List<Text> = [
-  "/", "/a", "/a/", "/a/1", "/a/2", "/a/3", "/a/X_1", "/b/1", "/b/2", "/b/3", "/b/x-1", "/b?id=1",
-]
-
-type Page = Int where 0 <= it < 12
-
-// Written from the spec alone: follow the list one move at a time.
-fn final_destination(lines: [(Page, Page)], start: Int) -> Int? {
-  var at = start
-  for hops in 0..=lines.size {
-    destinations = Set.of(lines.filter(line => line.0 == at).map(line => Int(line.1))).keys()
-    if destinations.size > 1 { return none }
-    at = destinations.first() else return if hops == 0 { none } else { at }
-  }
-
-  none
-}
-
-test "matches a plain model of the spec" (lines: List<(Page, Page)>) with scenarios {
-  var answers = "", listed = List<Text>(), left_out = List<Text>()
-  for page, path in pages {
-    if final_destination(lines, page) is some(end) {
-      answers.add(pages[end])
-      listed.push("{path}\t{pages[end]}\n")
-    } else if lines.any(line => line.0 == page) {
-      left_out.push(path)
-    }
-
-    answers.add("\n")
-  }
-
-  input = lines.map(line => "{pages[line.0]} {pages[line.1]}\n").join("")
-  with_tool(() => {
-    if lines.is_empty() { return expect_refused(input, no_moves) }
-    packing = run_command("pack - -o pack", input: input)
-    expect packing.exit_code == if left_out.is_empty() { 0 } else { 1 }
-    reported = packing.stdout.lines().map(line => "{line.words().get(2) else ""}")
-    expect reported.sorted() == left_out.sorted()
-    expect run_command("resolve pack", input: pages.join("\n")).stdout == answers
-    expect run_command("list pack").stdout == listed.sorted().join("")
-
-    _ = run_command("pack - -o reversed", input: input.lines().reversed().join("\n") + "\n")
-    expect read_file_bytes("reversed") == read_file_bytes("pack")
-  })
-}
-
 // Writes the moves out in the various ways that NOTES.md allows.
 fn written_out(listed: [(Text, Text)], edit rng: random.Rng) -> (Text, List<Line>) {
   var text: Text = one_of(["", "\u{feff}"], edit rng), lines = List<Line>(), number = 0
@@ -136,7 +89,7 @@ fn queries_near(listed: [(Text, Text)], edit rng: random.Rng) -> List<Text> {
 }
 
 // Compares the report, the counts, `list` and `resolve` with the model, byte for byte.
-fn expect_as_modeled(listed: [(Text, Text)], edit rng: random.Rng) {
+fn expect_as_modeled(listed: [(Text, Text)], edit rng: random.Rng, also_asked: [Text] = []) {
   (input, lines) = written_out(listed, edit rng)
   var report = "", kept = List<Text>(), chain_count = 0
   for path in Set.of(lines.map(line => line.path)) {
@@ -150,7 +103,7 @@ fn expect_as_modeled(listed: [(Text, Text)], edit rng: random.Rng) {
     }
   }
 
-  queries = queries_near(listed, edit rng)
+  queries = queries_near(listed, edit rng) + also_asked
   answers = queries.map(query => {
     if plain_model.follow(lines, query) is :arrives(destination, _) {
       "{destination}\n"
@@ -172,6 +125,32 @@ fn expect_as_modeled(listed: [(Text, Text)], edit rng: random.Rng) {
       exit_code: if answers.has("\n") { 1 } else { 0 },
       stdout: answers.join(""),
     }
+  })
+}
+
+// Few enough that chains, loops and conflicts are common, and alike enough to share rewrites.
+const pages: List<Text> = [
+  "/", "/a", "/a/", "/a/1", "/a/2", "/a/3", "/a/X_1", "/b/1", "/b/2", "/b/3", "/b/x-1", "/b?id=1",
+]
+
+type Page = Int where 0 <= it < 12
+
+test "matches the model on a few pages" (lines: List<(Page, Page)>, seed: u64) with scenarios {
+  var rng = random.new(seed)
+  expect_as_modeled(
+    lines.map(((from, to)) => (pages[from], pages[to])),
+    edit rng,
+    also_asked: pages,
+  )
+}
+
+test "the order of the lines doesn't change the pack" (lines: List<(Page, Page)>) with scenarios {
+  written = lines.map(((from, to)) => "{pages[from]} {pages[to]}\n")
+  with_tool(() => {
+    _ = run_command("pack - -o forward", input: written.join(""))
+    _ = run_command("pack - -o reversed", input: written.reversed().join(""))
+    expect read_file_bytes("reversed") == read_file_bytes("forward")
+    expect (read_file_bytes("forward") is none) == lines.is_empty()
   })
 }
 
