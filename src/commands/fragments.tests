@@ -57,3 +57,38 @@ test "a destination that starts with # is refused" with scenarios {
     expect_refused("/b /a\n/a #todo\n", "line 2: a destination needs a page before its #")
   })
 }
+
+const tangled_list = """
+  /jobs /careers
+  /jobs /company
+  /jobs /careers
+  /jobs /about#jobs
+  /work /jobs#top
+  /a /b#x
+  /b /c#y
+  /c /d
+  /d#y /e
+  /f /c#
+  /g/ /g/
+  /h /g
+
+  """
+
+test "the report is the same with --slash, and a # part is carried as far as it can be"
+    with scenarios {
+  with_tool(() => {
+    packing = run_command("pack - -o pack", input: tangled_list)
+    expect packing.exit_code == 1 and packing.stderr.contains("6 (3 shortened from chains)")
+    expect packing.stdout.lines() == [
+      "line 1: /jobs has 3 destinations: /careers, /company (line 2), /about#jobs (line 4)",
+      "line 5: /work leads to a path with several destinations, by way of /jobs#top",
+      "line 11: /g/ is in a loop, and moves to /g/",
+    ]
+
+    dry_run = run_command("pack --slash - -o /dev/null", input: tangled_list)
+    expect dry_run.exit_code == 1 and dry_run.stdout == packing.stdout
+    expect dry_run.stderr.contains("no slash: /h moves to /g, since /g/ is an old path")
+    expect run_command("resolve pack", input: "/a\r\n/b\r\n\n/f\n/work\n/d#y\n/h")
+      == CommandResult { exit_code: 1, stdout: "/d#x\n/d\n\n/d#\n\n/e\n/g\n" }
+  })
+}

@@ -97,3 +97,54 @@ test "a renamed word is learned though every title has it somewhere" with scenar
     expect run_command("odd pack") == CommandResult {}
   })
 }
+
+const mixed_list = """
+  /store/rope-p-7.html /p/7/rope
+  /store/big-anvil-p-123.html /p/123/big-anvil
+  /store/top-10-kites-p-4410.html /p/4410/top-10-kites
+  /store/rocket-skates-p-86.html /p/86/rocket-skates
+  /store/giant-magnet-p-55.html /p/55/giant-magnet
+  /store/glue-p-9.html /p/9/glue
+  /store/iron-bird-seed-p-301.html /p/301/iron-bird-seed
+  /docs/a.pdf /dl/a.pdf
+  /docs/b.pdf /dl/b.pdf
+  /docs/c.pdf /dl/c.pdf
+  /docs/d.pdf /dl/d.pdf
+  /docs/e.pdf /dl/e.pdf
+  /docs/four /dl/four
+  /docs/one /dl/one/
+  /docs/two /dl/two/
+  /docs/three /dl/three/
+  /Pages/AcmeBigSaw.aspx /pages/zenith-big-saw
+  /Pages/AboutAcme.aspx /pages/about-zenith
+  /Pages/WhyAcmeRope.aspx /pages/why-zenith-rope
+  /Pages/AskAcme.aspx /pages/ask-zenith
+  /Pages/AcmeRedKite.aspx /pages/zenith-red-kite
+  /files/Big%20Anvil.pdf /assets/big-anvil.pdf
+  /files/Tiny%20Kite.pdf /assets/tiny-kite.pdf
+  /files/Iron%20Bird%20Seed.pdf /assets/iron-bird-seed.pdf
+  /files/Old%20Rope.pdf /assets/old-rope.pdf
+  /lit /x/\{1}
+
+  """
+
+test "each folder of a mixed site gets its own kind of rewrite" with scenarios {
+  with_tool(() => {
+    packing = run_command("pack - -o pack", input: mixed_list)
+    expect packing.exit_code == 0
+      and packing.stdout == ""
+      and packing.stderr.contains("rewrites: 6")
+    expect run_command("rewrites pack").stdout.lines() == [
+      "7\t" + `/p/{id}/{title} where {-1} is {title}-p-{id}.html`,
+      "6\t" + `/dl/{-1}`,
+      "5\t"
+        + `/pages/{title} split at capitals by "-" in lower case with "acme" as "zenith" where {-1} is {title}.aspx`,
+      "4\t" + `/assets/{title} in lower case with "%20" as "-" where {-1} is {title}`,
+      "3\t" + `/dl/{-1}/`,
+      "1\t" + `/x/{{1}`,
+    ]
+
+    expect run_command("odd pack")
+      == CommandResult { stdout: "/docs/four\t/dl/four\texpected /dl/four/\n/lit\t/x/\{1}\n" }
+  })
+}
