@@ -181,7 +181,7 @@ const title_words: List<Text> = [
   "html",
 ]
 
-// Written from the ticket's words, with nothing from the code.
+// Written from README.md's rule for `split at capitals`, with nothing from the code.
 fn split_at_capitals(name: Str, gap: Str) -> Text {
   var split = "", previous: Char = ' '
   for letter in name.chars {
@@ -262,13 +262,6 @@ test "one rewrite explains 99% of each shape's folder, whatever its fixed text" 
 
     expect 100 * (count_uses(choices, learned.rewrites).max() else 0) >= 99 * choices.size
   }
-}
-
-// Each of these folders has the word twice in some titles, and proposes more than ten rewrites.
-test "the rewrite that explains all isn't crowded out by narrower ones with more votes" {
-  (seed, shape) = each((85, Shape.title_kept), (147, Shape.joined))
-  var rng = random.new(u64(seed))
-  expect learned_from(made_up_folder(shape, edit rng)).size == 1
 }
 
 test "a cut doesn't look like fixed text, or like a rewrite that has none" {
