@@ -1,21 +1,15 @@
 #!/usr/bin/env python3
 """Runs large folders that are easy to misjudge, and long chains with a #, through the program."""
-import os
 import random
-import subprocess
+import sys
+
+sys.dont_write_bytecode = True
+import made_up_site
+from program import run
 
 rng = random.Random(1)
-syllables = [c + v for c in "bdfgklmnprstvz" for v in "aeiou"]
-words = ["".join(rng.choices(syllables, k=rng.randint(2, 4))) for _ in range(5000)]
+words = made_up_site.make_words(rng)
 SIZE = 50_000
-
-
-def run(*arguments, given="", exit_code=0):
-    done = subprocess.run(
-        [os.environ["PROGRAM"], *arguments], input=given, capture_output=True, text=True
-    )
-    assert done.returncode == exit_code, (arguments, done.returncode, done.stderr)
-    return done.stdout.splitlines()
 
 
 def pack(moves, *options, exit_code=0):

@@ -6,11 +6,16 @@ import random
 import sys
 
 
+def make_words(rng):
+    """Returns 5,000 words that can be said but mean nothing."""
+    syllables = [c + v for c in "bdfgklmnprstvz" for v in "aeiou"]
+    return ["".join(rng.choices(syllables, k=rng.randint(2, 4))) for _ in range(5000)]
+
+
 def make(size):
     """Returns the moves in no order, and the paths whose destinations were misspelled."""
     rng = random.Random(1)
-    syllables = [c + v for c in "bdfgklmnprstvz" for v in "aeiou"]
-    words = ["".join(rng.choices(syllables, k=rng.randint(2, 4))) for _ in range(5000)]
+    words = make_words(rng)
     moves, typos = {}, []
 
     def title():

@@ -1,20 +1,11 @@
 #!/usr/bin/env python3
 """Runs a million moves through each command of the built program, and checks all that it prints."""
 import os
-import subprocess
 import sys
 
 sys.dont_write_bytecode = True
 import made_up_site
-
-
-def run(*arguments, given="", exit_code=0):
-    done = subprocess.run(
-        [os.environ["PROGRAM"], *arguments], input=given, capture_output=True, text=True
-    )
-    assert done.returncode == exit_code, (arguments, done.returncode, done.stderr)
-    return done.stdout.splitlines()
-
+from program import run
 
 moves, typos = made_up_site.make(1_000_000)
 step = dict(moves)
@@ -41,7 +32,7 @@ assert [line.split("\t")[0] for line in run("odd", "pack")] == odd
 uses = [int(line.split("\t")[0]) for line in run("rewrites", "pack")]
 assert sum(uses[:6]) == len(final) - len(odd) and sum(uses) == len(final), uses
 
-# Cuts have changed nothing here: the rewrites and the size are those from before there were any.
+# None of this site's rules needs a cut, so none is learned, and the pack keeps to its known size.
 assert len(odd) == 104 and run("odd", "--unjudged", "pack") == []
 assert os.path.getsize("pack") <= 11_479_681 * 1.01
 assert [line.split("\t")[1] for line in run("rewrites", "pack")[:6]] == [

@@ -37,8 +37,7 @@ SHAPES = [
 def make(size):
     """Returns the moves, where each mistaken one should have gone, and those with no pattern."""
     rng = random.Random(1)
-    syllables = [c + v for c in "bdfgklmnprstvz" for v in "aeiou"]
-    words = ["".join(rng.choices(syllables, k=rng.randint(2, 4))) for _ in range(5000)]
+    words = made_up_site.make_words(rng)
     words += ["10", "2024", "4x4", "cafés", "p", "html"] * 50
     moves, mistakes, patternless = {}, {}, []
 
