@@ -182,7 +182,7 @@ fn check_replaceable(out: Path) {
   if stat.kind is not :file or is_stream_device(out) { fail BadOut.device_or_pipe }
   if stat.size == 0 { return }
   start = io.open(out).read_exact(0, pack.signature_size) else fail BadOut.other_file
-  if pack.version_of(start) is none { fail BadOut.other_file }
+  if pack.format_of(start) is none { fail BadOut.other_file }
 }
 
 // After `> file`, /dev/stdout looks like that file, but a save would write to the open stream.

@@ -1,13 +1,13 @@
 // The pack file, which is used where it lies, with nothing to unpack:
 //
-//   4 bytes   "OLF" and the format's version, 1 or 2
-//   4 bytes   the CRC-32C of all that follows, lowest byte first. It starts from the version less
-//             one, so that a pack whose version has changed is damaged too
+//   4 bytes   "OLF" and the format's number, 1 or 2
+//   4 bytes   the CRC-32C of all that follows, lowest byte first. It starts from that number less
+//             one, so that a pack whose number has changed is damaged too
 //   varint    the number of rewrites
 //   rewrites  each one's size as a varint, and then its code (rewrites.stet)
 //   the rest  the automaton (automaton.stet)
 //
-// Version 2 is only written if a rewrite needs it, since the program from before it refuses it.
+// Format 2 is only written if a rewrite needs it, since an older server may only read format 1.
 import crc
 import leb128
 import ./automaton { Damaged, Walk, read_number, search }
@@ -18,16 +18,16 @@ const header_size = 8
 
 pub data NotAPack {}
 
-pub type Version = u8 where 1 <= it <= 2
+pub type Format = u8 where 1 <= it <= 2
 
-pub type Pack { version: Version, codes: List<[u8]>, states: [u8] }
+pub type Pack { format: Format, codes: List<[u8]>, states: [u8] }
 
 // Returns none unless the bytes start as a pack does.
-pub fn version_of(bytes: [u8]) -> Version? {
+pub fn format_of(bytes: [u8]) -> Format? {
   claim (result is not none) == (bytes is ['O', 'L', 'F', 1 | 2, ..])
-  claim if result is some(version) { version == bytes[3] }
+  claim if result is some(format) { format == bytes[3] }
 
-  Version.of(try (try bytes.strip_prefix("OLF")).first())
+  Format.of(try (try bytes.strip_prefix("OLF")).first())
 }
 
 pub fn encode(codes: [[u8]], states: [u8]) -> List<u8> {
@@ -39,12 +39,12 @@ pub fn encode(codes: [[u8]], states: [u8]) -> List<u8> {
   }
 
   body.extend(states)
-  version: Version = if codes.any(needs_version_2) { 2 } else { 1 }
-  concat(["OLF", [version], crc.crc32c(version - 1, body).le_bytes(), body])
+  format: Format = if codes.any(needs_format_2) { 2 } else { 1 }
+  concat(["OLF", [format], crc.crc32c(format - 1, body).le_bytes(), body])
 }
 
-fn needs_version_2(code: [u8]) -> Bool {
-  rewrites.decode(code).needs_version_2() catch _ { panic("a rewrite to be saved can't be read") }
+fn needs_format_2(code: [u8]) -> Bool {
+  rewrites.decode(code).needs_format_2() catch _ { panic("a rewrite to be saved can't be read") }
 }
 
 pub fn open(bytes: [u8]) -> Pack fails NotAPack | Damaged {
@@ -54,13 +54,13 @@ pub fn open(bytes: [u8]) -> Pack fails NotAPack | Damaged {
     bytes.size >= 8 and bytes.le32(4) == crc.crc32c(bytes[3] - 1, bytes[8..])
   }
 
-  version = version_of(bytes) else fail NotAPack {}
+  format = format_of(bytes) else fail NotAPack {}
   body = bytes.slice(header_size, bytes.size) else fail Damaged {}
-  if bytes.le32(signature_size) != crc.crc32c(version - 1, body) { fail Damaged {} }
+  if bytes.le32(signature_size) != crc.crc32c(format - 1, body) { fail Damaged {} }
 
   var at: Size = 0, codes = List<[u8]>()
   for _ in 0..read_number(body, edit at) { codes.push(rewrites.read_sized(body, edit at)) }
-  Pack { version, codes, states: body.slice(at, body.size) else fail Damaged {} }
+  Pack { format, codes, states: body.slice(at, body.size) else fail Damaged {} }
 }
 
 // Returns how many moves use each rewrite.
@@ -75,7 +75,7 @@ pub fn Pack.rewrite(self, number: Size) -> Rewrite fails Damaged {
 }
 
 pub fn Pack.describe_rewrite(self, number: Size) -> List<u8> fails Damaged {
-  @rewrite(number).describe(doubles_braces: @version > 1)
+  @rewrite(number).describe(doubles_braces: @format > 1)
 }
 
 // Appends the path's destination to `out`, or returns false if the path isn't in the pack.

@@ -55,23 +55,23 @@ test "a pack with any bit flipped, or cut short anywhere, is refused" {
   }
 }
 
-test "version 2 is only written for a rewrite that needs it" {
-  (list, version) = each((sample, 1), (`/a /{name}`, 1), (`/a /{-1}`, 2), (`/a /{2}`, 2))
-  expect pack_of(list)[3] == version
+test "format 2 is only written for a rewrite that needs it" {
+  (list, format) = each((sample, 1), (`/a /{name}`, 1), (`/a /{-1}`, 2), (`/a /{2}`, 2))
+  expect pack_of(list)[3] == format
 }
 
-test "a cut is saved in version 2, and redirects no other path that it fits" {
+test "a cut is saved in format 2, and redirects no other path that it fits" {
   bytes = pack_of(sample_with_cut)
   expect bytes[3] == 2 and pack.open(bytes).rewrite_uses() == [3]
   expect resolved(bytes, "/p/10-OldAxe.html") == "/shop/10/old-axe"
   expect resolved(bytes, each("/p/1-OldAxe.html", "/p/20-TinCan.html", "/p/2-tin-can.html")) is none
 }
 
-test "a pack whose version has changed is refused" {
+test "a pack whose format has changed is refused" {
   bytes = pack_of(each(sample, `/a /{-1}`))
-  for version in 0..256 {
+  for format in 0..256 {
     var changed = copy bytes
-    changed[3] = u8(version)
+    changed[3] = u8(format)
     if changed != bytes { expect pack.open(changed) fails _ }
   }
 }

@@ -163,9 +163,9 @@ pub fn Rewrite.piece_list(self) -> List<Piece> fails Damaged {
   pieces
 }
 
-// A pack of version 1 has no cuts. It's described without doubled braces, so nor can it have fixed
+// A pack in format 1 has no cuts. It's described without doubled braces, so nor can it have fixed
 // text that would be mistaken for a segment's number.
-pub fn Rewrite.needs_version_2(self) -> Bool fails Damaged {
+pub fn Rewrite.needs_format_2(self) -> Bool fails Damaged {
   if @cut is not none { return true }
 
   var at: Size = 0

@@ -67,7 +67,7 @@ test "a cut's code and description, worked by hand" {
   expect code
     == concat([[16, 2, 1, 1, '{', 3], "-p-", [5], ".html", [0, 2, '/', 0, 0, 2, '/', 0, 1]])
   expect decode(code).describe() == `/{id}/{title} where {-1} is {{{title}-p-{id}.html`.bytes
-  expect decode(code).needs_version_2()
+  expect decode(code).needs_format_2()
   expect decode(code[..each(1..16)]) fails Damaged {}
 }
 

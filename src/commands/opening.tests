@@ -14,7 +14,7 @@ test "only a whole pack is used" with scenarios {
 const braced_list = "/a/x\t/lit/\{-1}\n/b/y\t/lit/y\n/c/Big_Acme_Saw.html\t/d/big-zenith-saw\n"
   + "/forum/7-rope\t/t/7\n"
 
-// What the program from before version 2 made of that list.
+// That list as it was packed by a program that only knew format 1.
 const old_pack =
   "4f4c460136dbf666040b00122f6c69742f7b2d317d09000a2f6c69742f03011300222f642f6269672d7a656e69"
     + "74682d7361770600082f742f372f046162636609111c006f72756d2f372d726f706510032f4269675f41636d65"
