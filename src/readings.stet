@@ -103,7 +103,7 @@ fn copy_of(copied: [u8], rewrite: Rewrite, reach: Reach) -> List<u8> {
 }
 
 // Whether the swap renames a word, as one of "_" or ".html" doesn't, and a letter touches it here.
-// That's looser than the breaks in words.stet, since "2ace" may well be the name with a number.
+// Only ASCII letters count, so "2ace" has the word, though to words.stet it's all one word.
 fn is_inside_word(swap: Swap, text: [u8], at: Int) -> Bool {
   is_word = not punctuation.has(swap.find[0]) and not punctuation.has(swap.find[swap.find.size - 1])
   is_word
