@@ -38,8 +38,6 @@ pub fn follow(links: [Link]) -> List<Fate> {
   var is_visited = List.filled(links.size, false)
   var trail = List<Size>()
   for start in 0..links.size {
-    invariant fates.size == links.size and is_visited.size == links.size and trail.size == 0
-
     // Each path before `start` has been visited, and each that has been visited has its true fate.
     invariant (every path in 0..start { is_visited[path] })
       and is_sound(links, fates, is_visited, trail)
@@ -49,6 +47,8 @@ pub fn follow(links: [Link]) -> List<Fate> {
     var at = start
     while not is_visited[at] {
       invariant (every path in 0..start { is_visited[path] }) and (at == start or is_visited[start])
+
+      // The paths off the trail keep their fates, and the trail is a chain that leads here.
       invariant is_sound(links, fates, is_visited, trail)
       invariant leads_to(links, is_visited, trail, at)
 

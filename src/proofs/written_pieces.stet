@@ -28,7 +28,6 @@ proof fn segments_read_back(before: [u8], code: [u8], head: Int, last: Int, path
     plain_destination(code, path) == made + copied
   }
 
-  unfold plain_destination(code, path)
   if before.size > 0 and segments_between(path, signed(head / 2), signed(last)) is some(copied) {
     pieces = code[1..]
     number_reads_back(pieces, before.size - 1 + leb128.encoding(head).size, last)
